@@ -1,0 +1,89 @@
+// Says why each pileup happened.
+import ./pileups { Patience, Pileup }
+import ./rates { Usual }
+import ./spans { Span }
+import ./totals { Totals }
+
+pub type Cause = surge | slowdown | both
+
+// A pileup's rates, and the usual ones that they're judged by.
+pub data Evidence {
+  // Jobs queued an hour, from the pileup's start to its peak.
+  arrivals: Int,
+  build_up: Span,
+  // Jobs finished an hour, in its slowest stretch.
+  work: Int,
+  slowest: Span,
+  usual: Usual,
+}
+
+// A pileup has no evidence if it had already built up when the counts began.
+pub data Finding { pileup: Pileup, evidence: Evidence? }
+
+pub fn Finding.cause(self) -> Cause? { @evidence.map(evidence => evidence.cause()) }
+
+// A side is blamed if it's off by a factor of 1.5, or makes up a third of the two sides' gap.
+pub fn Evidence.cause(self) -> Cause {
+  // Traffic isn't blamed unless it rose, and workers that kept their pace aren't blamed for a
+  // surge.
+  claim if @arrivals <= @usual.arrivals { result == :slowdown }
+  claim if @arrivals > @usual.arrivals and @work >= @usual.work { result == :surge }
+
+  // However large one cause is, it never hides the other.
+  claim if @arrivals > @usual.arrivals and @arrivals * 2 >= @usual.arrivals * 3 {
+    result != :slowdown
+  }
+
+  claim if @work < @usual.work and @work * 3 <= @usual.work * 2 { result != :surge }
+
+  extra = @arrivals - @usual.arrivals
+  lost = @usual.work - @work
+  is_surge = extra > 0 and (extra * 2 >= @usual.arrivals or extra * 2 >= lost)
+  is_slowdown = lost > 0 and (lost * 3 >= @usual.work or lost * 2 >= extra)
+
+  // With no surge, a queue can only have grown because too few jobs left it.
+  if not is_surge { return :slowdown }
+  if is_slowdown { :both } else { :surge }
+}
+
+pub fn explain(totals: Totals, patience: Patience) -> List<Finding> {
+  found = pileups.find(totals, patience)
+  calm = calm_minutes(totals, found)
+  found.map(pileup => Finding { pileup, evidence: evidence_for(totals, calm, pileup) })
+}
+
+fn calm_minutes(totals: Totals, found: [Pileup]) -> List<Size> {
+  var is_troubled = List.filled_by(totals.minutes.size, at => totals.backlog(at + 1) < 0)
+  for pileup in found {
+    for at in pileup.start()..pileup.end() { is_troubled[at] = true }
+  }
+
+  var calm = List<Size>()
+  for at, troubled in is_troubled {
+    if not troubled { calm.push(at) }
+  }
+
+  calm
+}
+
+fn evidence_for(totals: Totals, calm: [Size], pileup: Pileup) -> Evidence? {
+  if is_inherited(totals, pileup) { return none }
+  build_up = Span { from: pileup.start(), to: pileup.peak }
+  whole = Span { from: pileup.start(), to: pileup.end() }
+
+  // Workers have jobs waiting all through a pileup, so any slow stretch of it is real. An average
+  // would let an hour of running flat out hide a stall.
+  slowest = rates.slowest(totals, whole, min(build_up.length().clamp(5, 15), whole.length()))
+  Evidence {
+    arrivals: rates.average(totals.minutes[build_up.from..build_up.to]).queued,
+    build_up,
+    work: rates.average(totals.minutes[slowest.from..slowest.to]).finished,
+    slowest,
+    usual: rates.usual(totals, calm, build_up),
+  }
+}
+
+// Whether the pileup was there at the first mark, and never grew by more than a tenth.
+fn is_inherited(totals: Totals, pileup: Pileup) -> Bool {
+  pileup.marks.has(0) and totals.backlog(pileup.peak) * 10 <= totals.starting_backlog * 11
+}

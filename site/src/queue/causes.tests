@@ -1,0 +1,72 @@
+import ./helpers { steady }
+import ./totals { Backlog, Minute }
+
+const calm_hour = steady(60, 100, 100)
+
+fn causes_of(minutes: [Minute], starting_backlog: Backlog = 0) -> List<Cause?> {
+  explain(Totals(starting_backlog, minutes), 5).map(finding => finding.cause())
+}
+
+test "more arrivals, with workers running flat out, is a surge" {
+  minutes = calm_hour + steady(20, 400, 150) + steady(100, 100, 150)
+  evidence = explain(Totals(0, minutes), 5)[0].evidence else panic("it built up")
+  expect (evidence.arrivals, evidence.work) == (400 * 60, 150 * 60)
+  expect evidence.usual == Usual { arrivals: 6000, work: 6000, basis: :nearby }
+  expect evidence.cause() == :surge
+}
+
+test "slow workers under the usual load are a slowdown" {
+  expect causes_of(calm_hour + steady(50, 100, 20) + steady(80, 100, 150)) == [:slowdown]
+}
+
+test "a huge surge doesn't hide a stall" {
+  expect causes_of(calm_hour + steady(10, 2000, 0) + steady(100, 100, 300)) == [:both]
+}
+
+test "a stall that follows a surge is seen, though the average work was above usual" {
+  swamped = steady(60, 300, 200) + steady(20, 100, 0)
+  expect causes_of(calm_hour + swamped + steady(80, 100, 200)) == [:both]
+}
+
+test "mild causes are judged against each other" {
+  recovery = steady(40, 100, 200)
+  expect causes_of(calm_hour + steady(100, 120, 80) + recovery) == [:both]
+  expect causes_of(calm_hour + steady(100, 135, 95) + recovery) == [:surge]
+  expect causes_of(calm_hour + steady(100, 108, 68) + recovery) == [:slowdown]
+}
+
+test "discarding jobs isn't work" {
+  expect causes_of(calm_hour + steady(20, 400, 10, discarded: 140) + steady(100, 100, 150))
+    == [:both]
+}
+
+test "the morning's ordinary rise isn't taken for a surge" {
+  night = steady(720, 40, 40)
+  minutes = night + steady(720, 100, 100) + night + steady(90, 100, 10) + steady(81, 100, 200)
+  expect causes_of(minutes) == [:slowdown]
+}
+
+test "a queue that's never calm is compared with what it got through" {
+  evidence = explain(Totals(500, steady(60, 200, 100)), 5)[0].evidence else panic("it built up")
+  expect evidence.usual.basis == :whole_record and evidence.cause() == :surge
+}
+
+test "no cause is guessed for a pileup from before the counts" {
+  expect causes_of(steady(100, 100, 150), starting_backlog: 5000) == [none]
+}
+
+type Length = Int where 1 <= it <= 12
+
+test "any counts give pileups that are in order and apart" (
+  start: u8,
+  parts: List<(Length, u8, u8)>,
+) {
+  minutes = parts.flat_map(((length, queued, finished)) => steady(length, queued, finished))
+  var last_end = 0
+  for finding in explain(Totals(start, minutes), 5) {
+    pileup = finding.pileup
+    expect last_end <= pileup.start() <= pileup.peak <= pileup.end() <= minutes.size
+    expect finding.cause() is not none or pileup.start() == 0
+    last_end = pileup.end()
+  }
+}

@@ -1,0 +1,76 @@
+// How fast jobs came and went, and how fast they usually do. Rates are in jobs an hour, so that
+// whole numbers are fine enough even for a quiet server.
+import ./spans { Span }
+import ./totals { Minute, Totals }
+
+pub const minutes_a_day = 1440
+const enough_minutes = 60
+
+pub data Rates { queued: Int, finished: Int, discarded: Int }
+
+pub fn average(minutes: [Minute]) -> Rates {
+  require not minutes.is_empty()
+
+  Rates {
+    queued: minutes.sum(minute => minute.queued) * 60 / minutes.size,
+    finished: minutes.sum(minute => minute.finished) * 60 / minutes.size,
+    discarded: minutes.sum(minute => minute.discarded) * 60 / minutes.size,
+  }
+}
+
+// Where the usual rates were taken from, best first.
+pub type Basis = other_days | nearby | whole_record
+
+pub data Usual { arrivals: Int, work: Int, basis: Basis }
+
+// Returns what `span` would have been like on an ordinary day. `calm` has the indexes of the
+// minutes that are fit to compare with, in order.
+pub fn usual(totals: Totals, calm: [Size], span: Span) -> Usual {
+  same_hours = on_other_days(calm, span)
+  (basis, minutes) = if same_hours.size >= max(enough_minutes, span.length()) {
+    (Basis.other_days, same_hours.map(at => totals.minutes[at]))
+  } else if not calm.is_empty() {
+    (Basis.nearby, hour_before(calm, span.from).map(at => totals.minutes[at]))
+  } else {
+    (Basis.whole_record, totals.minutes)
+  }
+
+  // When it's calm, as many jobs leave as arrive. Going by those that leave means that a load which
+  // was always a little too much still counts as more than usual.
+  rates = average(minutes)
+  Usual { arrivals: rates.finished + rates.discarded, work: rates.finished, basis }
+}
+
+// Traffic follows the sun, so the fairest comparison is with the same hours of the days around.
+fn on_other_days(calm: [Size], span: Span) -> List<Size> {
+  var found = List<Size>()
+  for day in -7..=7 {
+    from = calm.partition_point(at => at < span.from + day * minutes_a_day)
+    to = calm.partition_point(at => at < span.to + day * minutes_a_day)
+    found.extend(calm[from..to])
+  }
+
+  found
+}
+
+// If there wasn't a calm hour before `mark`, later minutes make up the rest.
+fn hour_before(calm: [Size], mark: Size) -> [Size] {
+  from = max(calm.partition_point(at => at < mark) - enough_minutes, 0)
+  calm[from..min(from + enough_minutes, calm.size)]
+}
+
+// Returns the `length` minutes in a row, within `span`, in which the fewest jobs were finished.
+pub fn slowest(totals: Totals, span: Span, length: Size) -> Span {
+  require 0 < length <= span.length()
+
+  var best = Span { from: span.from, to: span.from + length }
+  var fewest = Int.max_value()
+  for from in span.from..=span.to - length {
+    finished = totals.minutes[from..from + length].sum(minute => minute.finished)
+    if finished < fewest {
+      (best, fewest) = (Span { from, to: from + length }, finished)
+    }
+  }
+
+  best
+}
