@@ -32,7 +32,7 @@ pub fn usual(totals: Totals, calm: [Size], span: Span) -> Usual {
   } else if not calm.is_empty() {
     (Basis.nearby, hour_before(calm, span.from).map(at => totals.minutes[at]))
   } else {
-    (Basis.whole_record, totals.minutes)
+    (Basis.whole_record, copy totals.minutes)
   }
 
   // When it's calm, as many jobs leave as arrive. Going by those that leave means that a load which
