@@ -7,8 +7,8 @@ pub type Form = dated | time_of_day | minute_number
 // A dated `minute` counts from 1970 in UTC, and `offset` is how far its clock was ahead of that.
 pub data Stamp { form: Form, minute: Int, offset: Int = 0 }
 
-// A bare number is a Unix time if it's between September 2001 and the year 2286.
-const first_unix_second = 1_000_000_000
+// A bare number is a Unix time if it's between the years 2004 and 2286. No count is that large.
+const first_unix_second = 1_100_000_000
 const last_unix_second = 9_999_999_999
 
 pub fn parse(text: Str) -> Stamp? {

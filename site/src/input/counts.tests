@@ -1,0 +1,82 @@
+import ../queue/helpers { steady }
+
+fn complaint(text: Str) -> Text {
+  _ = parse(text) catch problem { return problem.message() }
+  "none"
+}
+
+test "the usual ways of writing a table all read the same" {
+  text = each(
+    "1200,2,3\n4,5,6",
+    "  1200   2 3\n\n4 5 6\n",
+    "1,200\t2\t3\r\n4\t5\t6\r\n\t\t\r\n",
+    "23:59;1200;2;3\n00:00;4;5;6",
+    "\u{feff}Dead,Jobs processed,enqueued_per_minute\n3,2,\"1,200\"\n6,5,4",
+    "minute | queued | finished | discarded\n7 | 1200 | 2 | 3\n8 | 4 | 5 | 6",
+  )
+  expect parse(text).minutes == steady(1, 1200, 2, discarded: 3) + steady(1, 4, 5, discarded: 6)
+}
+
+test "times keep the first line's clock, even when the clocks go back" {
+  counts = parse("2026-10-25 02:59+02,1,1,0\n2026-10-25 02:00+01,2,2,0")
+  expect counts.minutes.size == 2 and counts.notes.is_empty()
+  expect counts.timeline.moment(1) == "Sun 25 Oct, 03:00"
+}
+
+test "everything that's assumed gets a note" {
+  counts = parse("time,queued,finished,failed\n9:00,5,,1\n9:01,1,1,1\n9:04,0,5,1")
+  expect counts.minutes == steady(1, 5, 0) + steady(1, 1, 1) + steady(2, 0, 0) + steady(1, 0, 5)
+  expect counts.notes == [
+    "There's no discarded column, so none are counted.",
+    "Ignored: failed.",
+    "Counted 2 missing minutes as idle.",
+    "Counted 1 blank cell as 0.",
+  ]
+}
+
+test "a mistake is reported with its line" {
+  expect complaint("1,2,3\n\n4,-5,6") == "Line 3: “-5” isn't a whole number from 0 to a billion."
+  expect complaint("1,2,3\n4,5") == "Line 2: expected 3 columns, but found 2."
+  expect complaint("time,queued,oops\n1,2,3") == "Line 1: no column is called “finished”."
+  expect parse("1\t2\n1,5\t2") fails Problem { line: 2, fault: :bad_count("1,5") }
+  expect parse("1,1000000001") fails Problem { line: 1, fault: :bad_count(_) }
+  expect parse("queued,done,finished") fails Problem {
+    line: 1,
+    fault: :repeated_column("finished"),
+  }
+
+  expect parse("1,2\n\"3,4") fails Problem { line: 2, fault: :bad_quotes }
+  expect parse("1,2,3,4,5") fails Problem { line: 1, fault: :unknown_layout }
+  expect parse(" \n") fails Problem { fault: :no_counts, .. }
+  expect parse("queued,finished") fails Problem { fault: :no_counts, .. }
+}
+
+test "times have to rise a minute at a time, and not run on too long" {
+  expect parse("9:00,1,1\n9:00,1,1") fails Problem { line: 2, fault: :out_of_order }
+  expect parse("9:01,1,1\n9:00,1,1") fails Problem { line: 2, fault: :out_of_order }
+  expect parse("9:00,1,1\n541,1,1") fails Problem { line: 2, fault: :bad_time("541") }
+  expect parse("9:00,1,1\n9:05,1,1\n9:10,1,1") fails Problem {
+    line: 2,
+    fault: :not_every_minute(5),
+  }
+
+  expect parse("0,1,1,0\n1,1,1,0\n89280,1,1,0") fails Problem { line: 3, fault: :too_long }
+  expect parse("0,1,1,0\n1,1,1,0\n89279,1,1,0").minutes.size == 89_280
+}
+
+test "any counts read back as they were written" (first: Minute, rest: List<Minute>) {
+  minutes = [first] + rest
+  separator = each(",", "\t", ";", " ")
+  lines = minutes.map(it => "{it.queued}{separator}{it.finished}{separator}{it.discarded}")
+  expect parse(lines.join("\n")).minutes == minutes
+}
+
+test "no text makes the reader panic" (text: Text) {
+  _ = complaint(text)
+  _ = complaint("{text},1,1,1")
+  _ = complaint("2027-01-05 14:05{text},1,1,1")
+}
+
+test "the largest count isn't taken for a Unix time" {
+  expect parse("1000000000,2,3").minutes == steady(1, 1_000_000_000, 2, discarded: 3)
+}
