@@ -1,0 +1,4 @@
+#curves { background: var(--paper); border-radius: 8px }
+
+.times text { fill: var(--muted-foreground); font-size: 12px; text-anchor: middle }
+.times .day { fill: var(--foreground); font-weight: 600 }

@@ -1,0 +1,8 @@
+.gap { fill: var(--gap-fill) }
+.curve { fill: none; stroke-width: 2.5; stroke-linejoin: round }
+.arrived { stroke: var(--queued) }
+.departed { stroke: var(--finished) }
+
+.rule { stroke: var(--rule) }
+.rule.strong { stroke: var(--input); stroke-opacity: 0.6 }
+.total { fill: var(--muted-foreground); font-size: 11px }

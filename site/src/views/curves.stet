@@ -1,0 +1,28 @@
+// The running totals, and the graph paper behind them.
+import ../drawing/paths
+import ../drawing/plot { Plot, marks_to_draw }
+import ../state/source
+
+pub view Curves(plot: Plot) {
+  live marks = marks_to_draw(source.totals, plot.axis)
+  live arrived = plot.curve(source.totals.arrived, @marks)
+  live departed = plot.curve(source.totals.departed, @marks)
+
+  <path class="gap" d={paths.band(@arrived, @departed)}/>
+  <path class="curve arrived" d={paths.line(@arrived)}/>
+  <path class="curve departed" d={paths.line(@departed)}/>
+}
+
+pub view Grid(plot: Plot) {
+  for tick in plot.axis.ticks(source.timeline) {
+    <line class="rule" class.strong={tick.is_midnight} x1={tick.x} x2={tick.x} y2={plot.height}/>
+  }
+  for line in plot.gridlines() {
+    <path class="rule" d={paths.line([line.start, line.end])}/>
+    if line.start.x < plot.axis.width - 76.0 {
+      <text class="total" x={line.start.x + 8.0} y={max(line.start.y - 5.0, 14.0)}>
+        {line.total.with_commas()}
+      </text>
+    }
+  }
+}
