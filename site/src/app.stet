@@ -1,13 +1,39 @@
+import icons { Icon }
+import widgets/menus
+import ./state/session
+import ./state/source { Sample }
 import ./views/chart { Chart }
+import ./views/paste_dialog { PasteDialog }
 
 view Page() {
   <main>
-    <header class="masthead">
-      <hgroup>
-        <h1>"Job Backlog Curves"</h1>
-        <p>"The gap upward is the backlog. The gap sideways is how long a post waited."</p>
-      </hgroup>
-    </header>
-    <section class="panel" aria-label="Curves"><Chart/></section>
+    <Masthead/>
+    <section class="panel" aria-label="Curves">
+      <h2 id="title">{source.title}</h2>
+      <Chart/>
+    </section>
   </main>
+}
+
+view Masthead() {
+  var is_pasting = false
+
+  <header class="masthead">
+    <hgroup>
+      <h1>"Job Backlog Curves"</h1>
+      <p>"The gap upward is the backlog. The gap sideways is how long a post waited."</p>
+    </hgroup>
+    <div class="row">
+      <menus.Menu>
+        view label() { "Samples" <Icon name={icons.chevron_down}/> }
+        for sample in Sample.all {
+          <menus.MenuItem on.click={session.open_sample(sample)}>{sample.title}</menus.MenuItem>
+        }
+      </menus.Menu>
+      <button class="primary" on.click={@is_pasting = true}>
+        <Icon name={icons.clipboard_paste}/>"Paste counts"
+      </button>
+    </div>
+  </header>
+  if @is_pasting { <PasteDialog on.close={@is_pasting = false}/> }
 }

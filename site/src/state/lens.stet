@@ -5,6 +5,8 @@ import ./source
 
 pub var viewport = opening_view()
 
+pub fn reset() { @viewport = opening_view() }
+
 // Counts open at their worst pileup, since that's most likely what the person came to see.
 fn worst_pileup() -> Pileup? {
   source.findings.max_by(finding => finding.pileup.longest_wait.seconds())?.pileup

@@ -1,13 +1,62 @@
 // The counts that are open, and what follows from them.
+import json { Json }
+import storage
+import ../input/counts { Counts, parse }
 import ../input/samples
 import ../queue/causes
 import ../queue/pileups { Patience }
 import ../queue/totals { Backlog, Totals }
 
-pub var counts = samples.week()
-pub var starting_backlog: Backlog = 0
+pub table Sample | title: Str {
+  week           | "Sample week"
+  late_export    | "Sample that doesn't add up"
+}
+
+pub data Pasted { text: Text = "", starting_backlog: Backlog = 0 }
+Pasted is Json
+
+// `sample` is none for the person's own counts.
+data Opened { counts: Counts, starting_backlog: Backlog = 0, sample: Sample? = none }
+
+// A tab reads what's saved only as it opens, so that two tabs can show different counts.
+live saved = storage.slot("pasted", Pasted {})
+pub var pasted = @saved.value
+var opened = from_pasted(@pasted) else from_sample(:week)
 pub var patience: Patience = 5
 
-pub live timeline = @counts.timeline
-pub live totals = Totals(@starting_backlog, @counts.minutes)
+pub live title: Text = @opened.sample?.title else "Your counts"
+pub live timeline = @opened.counts.timeline
+pub live notes = @opened.counts.notes
+pub live totals = Totals(@opened.starting_backlog, @opened.counts.minutes)
 pub live findings = causes.explain(@totals, @patience)
+
+fn from_sample(sample: Sample) -> Opened {
+  match sample {
+    :week => Opened { counts: samples.week(), sample }
+    :late_export => Opened { counts: samples.late_export(), sample }
+  }
+}
+
+fn from_pasted(given: Pasted) -> Opened? {
+  Opened {
+    counts: parse(given.text) catch _ { return none },
+    starting_backlog: given.starting_backlog,
+  }
+}
+
+pub fn load_sample(sample: Sample) { @opened = from_sample(sample) }
+
+pub fn load_pasted(given: Pasted) {
+  @opened = from_pasted(given) else panic("the dialog only submits counts that it has read")
+  keep(given)
+}
+
+pub fn set_starting_backlog(starting_backlog: Backlog) {
+  @opened.starting_backlog = starting_backlog
+  if @opened.sample is none { keep(Pasted { ..@pasted, starting_backlog }) }
+}
+
+fn keep(given: Pasted) {
+  @pasted = given
+  @saved.set(given)
+}

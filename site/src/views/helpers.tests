@@ -1,0 +1,37 @@
+import test_tabs { BrowserTab, open_tab }
+import ../queue/helpers { steady }
+import ../queue/totals { Minute }
+
+// Four hours from 09:00, which are simple enough to work out by hand.
+//
+//   09:00  calm, at 100 jobs a minute
+//   10:00  a surge builds a backlog of 3,000
+//   10:10  it drains by 100 a minute
+//   10:30  the last 1,000 are discarded
+//   10:31  calm
+//   12:30  the workers slow down, and 2,400 are waiting at the end
+pub const morning = steady(60, 100, 100)
+  + steady(10, 500, 200)
+  + steady(20, 100, 200)
+  + steady(1, 100, 100, discarded: 1000)
+  + steady(119, 100, 100)
+  + steady(30, 100, 20)
+
+pub fn as_table(minutes: [Minute]) -> Text {
+  var text = "time,queued,finished,discarded\n"
+  for at, minute in minutes {
+    text.add("2027-01-05 {9 + at / 60}:{(at % 60).zero_pad(2)},")
+    text.add("{minute.queued},{minute.finished},{minute.discarded}\n")
+  }
+
+  text
+}
+
+pub fn open_with(minutes: [Minute], starting_backlog: Int = 0) -> BrowserTab {
+  tab = open_tab("/")
+  tab.click("Paste counts")
+  tab.paste("Counts", as_table(minutes))
+  tab.type("Jobs already waiting before the first line", "{starting_backlog}")
+  tab.click("Draw the curves")
+  tab
+}

@@ -1,0 +1,61 @@
+import test_tabs { css, open_tab }
+import ./helpers { as_table, morning, open_with }
+
+with test_tabs
+
+test "a mistake is pointed out, and the counts can be drawn once it's mended" {
+  tab = open_tab("/")
+  tab.click("Paste counts")
+  expect tab.is_disabled("Draw the curves")
+  tab.type("Counts", "1000,2\n4,five")
+  expect tab.texts(css(".preview p"))
+    == ["Line 2: “five” isn't a whole number from 0 to a billion."]
+  expect tab.is_disabled("Draw the curves")
+  tab.type("Counts", "1000,2,1\n4,5,2")
+  expect tab.texts(css(".preview p")) == [
+    "Read 2 minutes: 1,004 queued, 7 finished and 3 discarded.",
+    "There's no time column, so the first line is called 00:00.",
+  ]
+  tab.click("Draw the curves")
+  expect tab.texts(css("#title")) == ["Your counts"]
+}
+
+test "a negative starting backlog is refused, and Cancel changes nothing" {
+  tab = open_with(morning, starting_backlog: -5)
+  tab.click("Cancel")
+  expect tab.texts(css("#title")) == ["Sample week"]
+  expect tab.stored(:local, "pasted") is none
+}
+
+test "pasted counts outlast a look at a sample, and a reload" {
+  tab = open_with(morning, starting_backlog: 7)
+  tab.click("Samples")
+  tab.click("Sample week")
+  expect tab.texts(css("#title")) == ["Sample week"]
+  tab.reload()
+  expect tab.texts(css("#title")) == ["Your counts"]
+  tab.click("Paste counts")
+  expect tab.value("Counts") == as_table(morning)
+  expect tab.value("Jobs already waiting before the first line") == "7"
+  tab.click("Clear")
+  expect tab.value("Counts") == ""
+    and tab.value("Jobs already waiting before the first line") == "0"
+}
+
+test "saved counts that can't be read give way to the sample" {
+  tab = open_tab("/")
+  tab.store(:local, "pasted", `{"text":"1,x","starting_backlog":0}`)
+  tab.reload()
+  expect tab.texts(css("#title")) == ["Sample week"]
+}
+
+test "a dropped file is read, unless it isn't text" {
+  tab = open_tab("/")
+  tab.click("Paste counts")
+  tab.add_file("jobs.csv", "text/csv", "3,2,1".bytes)
+  tab.add_file("jobs.xlsx", "application/zip", [0xff, 0xfe, 0x80])
+  tab.drop_files(css(".drop-zone"), ["jobs.csv"])
+  tab.drop_files(css(".drop-zone"), ["jobs.xlsx"])
+  expect tab.is_visible("That file isn't UTF-8 text.")
+  expect tab.value("Counts") == "3,2,1"
+}

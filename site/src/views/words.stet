@@ -1,0 +1,35 @@
+// How figures are put into words.
+import ../queue/waits { Wait }
+
+// Rounds down, so that a minimum is still true once it's written out.
+pub fn duration(seconds: Int) -> Text {
+  minutes = seconds / 60
+  hours = minutes / 60
+  if minutes == 0 { return "{seconds} s" }
+  if minutes < 10 { return with_rest("{minutes} min", seconds % 60, "s") }
+  if hours == 0 { return "{minutes} min" }
+  if hours < 48 { return with_rest("{hours} h", minutes % 60, "min") }
+  with_rest("{hours / 24} days", hours % 24, "h")
+}
+
+fn with_rest(whole: Str, rest: Int, unit: Str) -> Text {
+  if rest == 0 { whole } else { "{whole} {rest} {unit}" }
+}
+
+pub fn wait(length: Wait) -> Text {
+  match length {
+    :about(0) => "no wait"
+    :about(seconds) => "about {duration(seconds)}"
+    :at_least(0) => "still waiting"
+    :at_least(seconds) => "at least {duration(seconds)}"
+    :unknown => "unknown"
+  }
+}
+
+pub fn jobs(count: Int) -> Text {
+  "{count.with_commas()} {if count.abs() == 1 { "job" } else { "jobs" }}"
+}
+
+expect [59, 60, 599, 659, 3599].map(duration) == ["59 s", "1 min", "9 min 59 s", "10 min", "59 min"]
+expect [3600, 172_799, 176_400].map(duration) == ["1 h", "47 h 59 min", "2 days 1 h"]
+expect [1, -1200].map(jobs) == ["1 job", "-1,200 jobs"]
