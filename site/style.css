@@ -35,6 +35,16 @@ main {
   border-radius: 14px;
 }
 
+.panel h2 { font-size: 1.15rem }
+
+.bench { display: grid; grid-template-columns: minmax(0, 1fr); gap: 1rem }
+.beside { display: grid; grid-template-columns: repeat(auto-fit, minmax(17rem, 1fr)); gap: 1rem }
+
+@media (width >= 62rem) {
+  .bench { grid-template-columns: minmax(0, 1fr) 19.5rem }
+  .beside { grid-template-rows: auto 1fr }
+}
+
 #charts svg { display: block; width: 100%; user-select: none }
 
 .legend {

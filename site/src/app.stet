@@ -4,14 +4,20 @@ import ./state/session
 import ./state/source { Sample }
 import ./views/chart { Chart }
 import ./views/paste_dialog { PasteDialog }
+import ./views/readout { Readout }
 
 view Page() {
   <main>
     <Masthead/>
-    <section class="panel" aria-label="Curves">
-      <h2 id="title">{source.title}</h2>
-      <Chart/>
-    </section>
+    <div class="bench">
+      <section class="panel" aria-label="Curves">
+        <h2 id="title">{source.title}</h2>
+        <Chart/>
+      </section>
+      <div class="beside">
+        <Readout/>
+      </div>
+    </div>
   </main>
 }
 

@@ -11,6 +11,16 @@ pub type Backlog = Int where 0 <= it <= 1_000_000_000_000_000, "Enter a whole nu
 
 pub data Minute { queued: Count = 0, finished: Count = 0, discarded: Count = 0 }
 
+pub data Tally { queued: Int, finished: Int, discarded: Int }
+
+pub fn tally(minutes: [Minute]) -> Tally {
+  Tally {
+    queued: minutes.sum(minute => minute.queued),
+    finished: minutes.sum(minute => minute.finished),
+    discarded: minutes.sum(minute => minute.discarded),
+  }
+}
+
 pub type Totals {
   pub readonly starting_backlog: Backlog,
   pub readonly minutes: List<Minute>,

@@ -1,11 +1,26 @@
 // Where the person is looking.
 import ../drawing/viewport { Viewport }
 import ../queue/pileups { Pileup }
+import ../queue/waits { wait_at }
 import ./source
 
 pub var viewport = opening_view()
 
-pub fn reset() { @viewport = opening_view() }
+// The caliper's mark, which is always inside the viewport.
+pub var mark = opening_mark()
+
+pub live backlog = source.totals.backlog(@mark)
+pub live wait = wait_at(source.totals, @mark)
+
+pub fn reset() {
+  @viewport = opening_view()
+  @mark = opening_mark()
+}
+
+pub fn move_caliper(to: Int) {
+  @mark = to.clamp(0, @viewport.last_mark)
+  @viewport = @viewport.reaching(@mark)
+}
 
 // Counts open at their worst pileup, since that's most likely what the person came to see.
 fn worst_pileup() -> Pileup? {
@@ -15,6 +30,8 @@ fn worst_pileup() -> Pileup? {
 fn opening_view() -> Viewport {
   worst_pileup().map(pileup => view_of(pileup)) else Viewport.whole(source.totals.last_mark())
 }
+
+fn opening_mark() -> Size { worst_pileup()?.worst else (source.totals.last_mark() / 2) }
 
 fn view_of(pileup: Pileup) -> Viewport {
   Viewport.around(pileup.start(), pileup.end(), source.totals.last_mark())

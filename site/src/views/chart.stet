@@ -4,7 +4,10 @@ import ../drawing/axis { Axis }
 import ../drawing/plot { Plot }
 import ../state/lens
 import ../state/source
+import ./caliper { Caliper }
 import ./curves { Curves, Grid }
+import ./handling
+import ./words
 
 pub view Chart() {
   // The charts are drawn in real pixels, so that their labels stay readable on a phone.
@@ -29,6 +32,7 @@ view Legend() {
     <li class="queued">"Total queued"</li>
     <li class="finished">"Total finished or discarded"</li>
     <li class="backlog">"Backlog"</li>
+    <li id="hint">"Drag across the chart to move the caliper"</li>
   </ul>
 }
 
@@ -36,10 +40,27 @@ view MainChart(axis: Axis) {
   live height = (axis.width * 0.44).clamp(300.0, 420.0).round()
   live plot = Plot(source.totals, axis, @height, 0.0)
 
-  <svg id="curves" viewBox="0 0 {axis.width} {@height}" role="img" aria-label="Running totals">
-    <Grid plot={@plot}/>
-    <Curves plot={@plot}/>
-  </svg>
+  <div
+    id="curves"
+    tabindex="0"
+    role="slider"
+    aria-label="Caliper"
+    aria-valuemin="0"
+    aria-valuemax={lens.viewport.last_mark}
+    aria-valuenow={lens.mark}
+    aria-valuetext="{source.timeline.moment(lens.mark)}: {words.jobs(lens.backlog)}, {words.wait(lens.wait)}"
+    on.pointerdown={handling.press(event)}
+    on.pointermove={handling.move(event)}
+    on.pointerup={handling.lift(event)}
+    on.pointercancel={handling.cancel(event)}
+    on.keydown={handling.press_key(event)}
+  >
+    <svg viewBox="0 0 {axis.width} {@height}">
+      <Grid plot={@plot}/>
+      <Curves plot={@plot}/>
+      <Caliper plot={@plot}/>
+    </svg>
+  </div>
 }
 
 view TimeLabels(axis: Axis) {

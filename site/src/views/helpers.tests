@@ -1,4 +1,5 @@
-import test_tabs { BrowserTab, open_tab }
+import test_tabs { BrowserTab, css, open_tab }
+import ../drawing/paths { Point }
 import ../queue/helpers { steady }
 import ../queue/totals { Minute }
 
@@ -34,4 +35,34 @@ pub fn open_with(minutes: [Minute], starting_backlog: Int = 0) -> BrowserTab {
   tab.type("Jobs already waiting before the first line", "{starting_backlog}")
   tab.click("Draw the curves")
   tab
+}
+
+// The caliper's time, backlog and wait.
+pub fn reading(tab: BrowserTab) -> List<Text> { tab.texts(css("#readout h2, .readings dd")) }
+
+// Points at the place that's this fraction of the way across an element.
+pub fn point_across(tab: BrowserTab, selector: Str, fraction: F64) {
+  box = tab.bounding_box(css(selector))
+  tab.point_at(css(selector), box.width * fraction, box.height / 2.0)
+}
+
+pub fn move_caliper(tab: BrowserTab, mark: Int) {
+  tab.press_in("Caliper", "home")
+  for _ in 0..mark / 60 { tab.press("PageUp") }
+  for _ in 0..mark % 60 / 10 { tab.press("shift+right") }
+  for _ in 0..mark % 10 { tab.press("right") }
+}
+
+// Reads back the corners of a path that's on the page.
+pub fn points_of(tab: BrowserTab, selector: Str) -> List<Point> {
+  path = tab.attribute(css(selector), "d") else panic("that isn't a path")
+  numbers = path
+    .replace("M", " ")
+    .replace("L", " ")
+    .replace("Z", " ")
+    .replace(",", " ")
+    .words()
+    .list()
+    .map(word => word.to_float() else panic("that isn't a number"))
+  List.filled_by(numbers.size / 2, at => Point { x: numbers[2 * at], y: numbers[2 * at + 1] })
 }

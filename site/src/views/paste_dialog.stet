@@ -4,7 +4,7 @@ import extra/code_view
 import widgets/dialog
 import ../input/counts { Counts }
 import ../input/problems { Problem }
-import ../queue/totals { Backlog }
+import ../queue/totals { Backlog, tally }
 import ../state/session
 import ../state/source { Pasted }
 
@@ -113,9 +113,9 @@ view Preview(reading: Reading) {
 }
 
 fn summary(found: Counts) -> Text {
-  minutes = found.minutes
-  "Read {minutes.size.with_noun("minute", "minutes")}: "
-    + "{minutes.sum(it => it.queued).with_commas()} queued, "
-    + "{minutes.sum(it => it.finished).with_commas()} finished and "
-    + "{minutes.sum(it => it.discarded).with_commas()} discarded."
+  sum = tally(found.minutes)
+  "Read {found.minutes.size.with_noun("minute", "minutes")}: "
+    + "{sum.queued.with_commas()} queued, "
+    + "{sum.finished.with_commas()} finished and "
+    + "{sum.discarded.with_commas()} discarded."
 }
