@@ -5,13 +5,14 @@ import ./state/source { Sample }
 import ./views/chart { Chart }
 import ./views/paste_dialog { PasteDialog }
 import ./views/readout { Readout }
+import ./views/toolbar { Toolbar }
 
 view Page() {
   <main>
     <Masthead/>
     <div class="bench">
       <section class="panel" aria-label="Curves">
-        <h2 id="title">{source.title}</h2>
+        <Toolbar/>
         <Chart/>
       </section>
       <div class="beside">

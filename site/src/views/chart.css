@@ -4,3 +4,5 @@
 
 .times text { fill: var(--muted-foreground); font-size: 12px; text-anchor: middle }
 .times .day { fill: var(--foreground); font-weight: 600 }
+
+#tilt-caption { fill: var(--foreground); font-size: 12px; font-weight: 600 }

@@ -4,6 +4,7 @@ import ../drawing/axis { Axis }
 import ../drawing/plot { Plot }
 import ../state/lens
 import ../state/source
+import ../state/tilt
 import ./caliper { Caliper }
 import ./curves { Curves, Grid }
 import ./handling
@@ -38,7 +39,7 @@ view Legend() {
 
 view MainChart(axis: Axis) {
   live height = (axis.width * 0.44).clamp(300.0, 420.0).round()
-  live plot = Plot(source.totals, axis, @height, 0.0)
+  live plot = Plot(source.totals, axis, @height, tilt.amount)
 
   <div
     id="curves"
@@ -58,9 +59,19 @@ view MainChart(axis: Axis) {
     <svg viewBox="0 0 {axis.width} {@height}">
       <Grid plot={@plot}/>
       <Curves plot={@plot}/>
+      if tilt.amount > 0.0 { <TiltCaption plot={@plot}/> }
       <Caliper plot={@plot}/>
     </svg>
   </div>
+}
+
+view TiltCaption(plot: Plot) {
+  live level = Plot(source.totals, plot.axis, plot.height, 0.0)
+  live enlargement = plot.pixels_per_job() / @level.pixels_per_job()
+
+  <text id="tilt-caption" x="10" y={plot.height - 10.0}>
+    "Tilted by {words.rate(plot.slope)}. Gaps are {@enlargement.to_fixed(1)}× as tall."
+  </text>
 }
 
 view TimeLabels(axis: Axis) {
