@@ -2,12 +2,10 @@
 // queue from its arrival to its departure. Tilting slants that arm along with the gridlines.
 import ../drawing/paths { Point }
 import ../drawing/plot { Plot }
+import ../drawing/tags
 import ../state/lens
 import ../state/source
 import ./words
-
-const tag_height = 24.0
-const tag_margin = 10.0
 
 pub view Caliper(plot: Plot) {
   live mark = F64(lens.mark)
@@ -32,43 +30,28 @@ pub view Caliper(plot: Plot) {
         d={paths.line([@corner, @tip])}
       />
       if lens.wait is :about(_) { <path class="arm" d="M{@tip.x},{@tip.y - 6.0}v12"/> }
-      <Tag
-        plot={plot}
-        text={words.wait(lens.wait)}
-        center={Point { ..@halfway, y: @halfway.y - 20.0 }}
-      />
     }
-    <BacklogTag plot={plot} corner={@corner} foot={@foot}/>
+    <Tags plot={plot} corner={@corner} foot={@foot} halfway={@halfway}/>
     <circle class="handle" cx={@corner.x} cy={@corner.y} r="6"/>
   </g>
 }
 
-// The tag goes to the right of its arm if there's room, and always below the other arm's tag.
-view BacklogTag(plot: Plot, corner: Point, foot: Point) {
-  live text = words.jobs(lens.backlog)
-  live offset = tag_width(@text) / 2.0 + tag_margin
-  live x = if corner.x + 2.0 * @offset < plot.axis.width {
-    corner.x + @offset
+view Tags(plot: Plot, corner: Point, foot: Point, halfway: Point) {
+  live limit = Point { x: plot.axis.width, y: plot.height }
+  live middle = Point { ..corner, y: (corner.y + foot.y) / 2.0 }
+  live wait_tag = if lens.wait.seconds() > 0 {
+    some(tags.for_wait(words.wait(lens.wait), corner, halfway, @limit))
   } else {
-    corner.x - @offset
+    none
   }
 
-  <Tag
-    plot={plot}
-    text={@text}
-    center={Point { x: @x, y: max((corner.y + foot.y) / 2.0, corner.y + tag_height) }}
-  />
+  if @wait_tag is some(tag) { <Label tag={tag}/> }
+  <Label tag={tags.for_backlog(words.jobs(lens.backlog), @middle, @wait_tag, @limit)}/>
 }
 
-fn tag_width(text: Str) -> F64 { F64(text.size) * 6.6 + 20.0 }
-
-view Tag(plot: Plot, text: Str, center: Point) {
-  live width = tag_width(text)
-  live left = max(min(center.x - @width / 2.0, plot.axis.width - @width - 2.0), 2.0)
-  live top = max(min(center.y - tag_height / 2.0, plot.height - tag_height - 2.0), 2.0)
-
-  <g class="tag" transform="translate({@left} {@top})">
-    <rect width={@width} height={tag_height} rx={tag_height / 2.0}/>
-    <text x={@width / 2.0} y="16.5">{text}</text>
+view Label(tag: tags.Tag) {
+  <g class="tag" transform="translate({tag.left} {tag.top})">
+    <rect width={tag.width} height={tags.height} rx={tags.height / 2.0}/>
+    <text x={tag.width / 2.0} y="16.5">{tag.text}</text>
   </g>
 }
