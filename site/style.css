@@ -29,7 +29,7 @@ main {
 .masthead h1 { font-size: 1.75rem }
 
 .panel {
-  padding: clamp(0.75rem, 2vw, 1rem);
+  padding: 1rem clamp(0.75rem, 3vw, 1.4rem);
   background: var(--card);
   border: 1px solid var(--rule);
   border-radius: 14px;

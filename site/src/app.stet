@@ -1,5 +1,6 @@
 import icons { Icon }
 import widgets/menus
+import widgets/tooltips
 import ./state/session
 import ./state/source { Sample }
 import ./views/chart { Chart }
@@ -19,6 +20,7 @@ view Page() {
         <Readout/>
       </div>
     </div>
+    <tooltips.Tooltips/>
   </main>
 }
 

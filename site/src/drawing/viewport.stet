@@ -43,11 +43,9 @@ pub fn Viewport.moved(self, minutes: Int) -> Viewport {
 // Moves just far enough to show `mark`.
 pub fn Viewport.reaching(self, mark: Size) -> Viewport { @moved(mark - @nearest(mark)) }
 
-// Zooms in if `scale` is over 1, and keeps `anchor` in its place. The length is rounded away from
-// what it was, so that a slow pinch still gets somewhere.
+// Zooms in if `scale` is over 1, and keeps `anchor` in its place.
 pub fn Viewport.zoomed(self, scale: F64, anchor: Size) -> Viewport {
-  exact = F64(@length()) / scale
-  rounded = if scale > 1.0 { exact.floor() } else { exact.ceil() }
+  rounded = (F64(@length()) / scale).round()
   length = max(rounded.to_int_clamped(0, @last_mark), narrowest)
   before = F64(anchor - @from) * F64(length) / F64(@length())
   Viewport(anchor - before.round().to_int_clamped(0, length), length, @last_mark)
@@ -58,7 +56,7 @@ test "zooming keeps the anchor in its place, and stops at the limits" {
   expect start.zoomed(2.0, 200) == Viewport { from: 150, to: 350, last_mark: 1000 }
   expect start.zoomed(0.1, 200).is_whole()
   expect start.zoomed(900.0, 500) == Viewport { from: 490, to: 500, last_mark: 1000 }
-  expect start.zoomed(1.0001, 200).length() == 399
+  expect start.zoomed(1.0001, 200) == start
 }
 
 test "moving stops at the ends, and keeps the length" {

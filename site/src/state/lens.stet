@@ -22,6 +22,17 @@ pub fn move_caliper(to: Int) {
   @viewport = @viewport.reaching(@mark)
 }
 
+pub fn show(next: Viewport) {
+  @viewport = next
+  @mark = next.nearest(@mark)
+}
+
+pub fn show_all() { show(Viewport.whole(@viewport.last_mark)) }
+
+pub fn pan(minutes: Int) { show(@viewport.moved(minutes)) }
+
+pub fn zoom(scale: F64, anchor: Size) { show(@viewport.zoomed(scale, anchor)) }
+
 // Counts open at their worst pileup, since that's most likely what the person came to see.
 fn worst_pileup() -> Pileup? {
   source.findings.max_by(finding => finding.pileup.longest_wait.seconds())?.pileup

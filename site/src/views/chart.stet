@@ -8,6 +8,8 @@ import ../state/tilt
 import ./caliper { Caliper }
 import ./curves { Curves, Grid }
 import ./handling
+import ./overview { Overview }
+import ./time_labels { TimeLabels }
 import ./words
 
 pub view Chart() {
@@ -25,6 +27,7 @@ pub view Chart() {
     <Legend/>
     <MainChart axis={@axis}/>
     <TimeLabels axis={@axis}/>
+    <Overview width={@width}/>
   </div>
 }
 
@@ -54,6 +57,7 @@ view MainChart(axis: Axis) {
     on.pointermove={handling.move(event)}
     on.pointerup={handling.lift(event)}
     on.pointercancel={handling.cancel(event)}
+    on.wheel={handling.turn_wheel(event)}
     on.keydown={handling.press_key(event)}
   >
     <svg viewBox="0 0 {axis.width} {@height}">
@@ -72,12 +76,4 @@ view TiltCaption(plot: Plot) {
   <text id="tilt-caption" x="10" y={plot.height - 10.0}>
     "Tilted by {words.rate(plot.slope)}. Gaps are {@enlargement.to_fixed(1)}× as tall."
   </text>
-}
-
-view TimeLabels(axis: Axis) {
-  <svg class="times" viewBox="0 0 {axis.width} 22" aria-hidden="true">
-    for tick in axis.ticks(source.timeline) {
-      <text class.day={tick.is_midnight} x={tick.x} y="16">{tick.label}</text>
-    }
-  </svg>
 }

@@ -30,11 +30,16 @@ pub fn as_table(minutes: [Minute]) -> Text {
 
 pub fn open_with(minutes: [Minute], starting_backlog: Int = 0) -> BrowserTab {
   tab = open_tab("/")
+  paste_counts(tab, minutes, starting_backlog)
+  tab
+}
+
+pub fn paste_counts(tab: BrowserTab, minutes: [Minute], starting_backlog: Int = 0) {
   tab.click("Paste counts")
+  tab.click("Clear")
   tab.paste("Counts", as_table(minutes))
   tab.type("Jobs already waiting before the first line", "{starting_backlog}")
   tab.click("Draw the curves")
-  tab
 }
 
 // The caliper's time, backlog and wait.
