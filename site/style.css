@@ -61,4 +61,5 @@ main {
 .legend li[class]::before { content: ""; width: 14px; height: 3px; border-radius: 2px }
 .legend .queued::before { background: var(--queued) }
 .legend .finished::before { background: var(--finished) }
+.legend .discarded::before { background: var(--discarded) }
 .legend li.backlog::before { height: 10px; background: var(--gap-fill) }

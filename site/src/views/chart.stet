@@ -9,6 +9,7 @@ import ./caliper { Caliper }
 import ./curves { Curves, Grid }
 import ./handling
 import ./overview { Overview }
+import ./rate_strip { RateStrip }
 import ./time_labels { TimeLabels }
 import ./words
 
@@ -27,6 +28,7 @@ pub view Chart() {
     <Legend/>
     <MainChart axis={@axis}/>
     <TimeLabels axis={@axis}/>
+    <RateStrip axis={@axis}/>
     <Overview width={@width}/>
   </div>
 }
@@ -35,6 +37,7 @@ view Legend() {
   <ul class="legend">
     <li class="queued">"Total queued"</li>
     <li class="finished">"Total finished or discarded"</li>
+    <li class="discarded">"Mostly discards"</li>
     <li class="backlog">"Backlog"</li>
     <li id="hint">"Drag across the chart to move the caliper"</li>
   </ul>

@@ -2,6 +2,7 @@
 .curve { fill: none; stroke-width: 2.5; stroke-linejoin: round }
 .arrived { stroke: var(--queued) }
 .departed { stroke: var(--finished) }
+.purged { stroke: var(--discarded); stroke-width: 3.5 }
 
 .rule { stroke: var(--rule) }
 .rule.strong { stroke: var(--input); stroke-opacity: 0.6 }

@@ -1,6 +1,8 @@
 // The running totals, and the graph paper behind them.
 import ../drawing/paths
 import ../drawing/plot { Plot, marks_to_draw }
+import ../queue/spans { Span }
+import ../queue/totals { tally }
 import ../state/source
 
 pub view Curves(plot: Plot) {
@@ -11,6 +13,17 @@ pub view Curves(plot: Plot) {
   <path class="gap" d={paths.band(@arrived, @departed)}/>
   <path class="curve arrived" d={paths.line(@arrived)}/>
   <path class="curve departed" d={paths.line(@departed)}/>
+  <path
+    class="curve purged"
+    d={purges(@marks).map(run => paths.line(@departed[run.from..run.to + 1])).join("")}
+  />
+}
+
+// Returns the runs of steps, from one of `marks` to the next, that discard more than they finish.
+fn purges(marks: [Size]) -> List<Span> {
+  minutes = source.totals.minutes
+  steps = List.filled_by(marks.size - 1, at => tally(minutes[marks[at]..marks[at + 1]]))
+  spans.runs(steps.map(step => step.discarded > step.finished))
 }
 
 pub view Grid(plot: Plot) {

@@ -1,0 +1,23 @@
+import test_tabs { css }
+import ./helpers { morning, move_caliper, open_with, points_of }
+
+with test_tabs
+
+test "the strip draws each count to scale, and reads out the caliper's minute" {
+  tab = open_with(morning)
+  tab.click("Show all")
+  move_caliper(tab, 60)
+  expect tab.texts(css("#minute li"))
+    == ["Jobs a minute, at 10:00", "500 queued", "200 finished", "0 discarded"]
+
+  // Each minute has two points, and the 1,000 discards are 60 pixels tall.
+  expect points_of(tab, "#rates .queued")[120].y == 34.0
+  expect points_of(tab, "#rates .finished")[120].y == 52.0
+  expect points_of(tab, "#rates .discarded")[180].y == 4.0
+}
+
+test "a purge is picked out on the lower curve" {
+  tab = open_with(morning)
+  tab.click("Show all")
+  expect points_of(tab, ".curve.purged") == points_of(tab, ".curve.departed")[90..92]
+}
