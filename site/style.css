@@ -63,3 +63,9 @@ main {
 .legend .finished::before { background: var(--finished) }
 .legend .discarded::before { background: var(--discarded) }
 .legend li.backlog::before { height: 10px; background: var(--gap-fill) }
+
+.cause-surge { color: var(--queued) }
+.cause-slowdown { color: var(--finished) }
+.cause-both { color: light-dark(#6b3fc4, #bda2ff) }
+.cause-earlier { color: var(--muted-foreground) }
+.badge { background: color-mix(in srgb, currentColor 9%, transparent); font-weight: 600 }

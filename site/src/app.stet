@@ -1,9 +1,11 @@
 import icons { Icon }
 import widgets/menus
+import widgets/toasts
 import widgets/tooltips
 import ./state/session
 import ./state/source { Sample }
 import ./views/chart { Chart }
+import ./views/diagnosis { Diagnosis }
 import ./views/paste_dialog { PasteDialog }
 import ./views/readout { Readout }
 import ./views/toolbar { Toolbar }
@@ -18,8 +20,10 @@ view Page() {
       </section>
       <div class="beside">
         <Readout/>
+        <Diagnosis/>
       </div>
     </div>
+    <toasts.ToastList/>
     <tooltips.Tooltips/>
   </main>
 }

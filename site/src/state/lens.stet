@@ -12,6 +12,11 @@ pub var mark = opening_mark()
 pub live backlog = source.totals.backlog(@mark)
 pub live wait = wait_at(source.totals, @mark)
 
+// The pileup that the caliper is in, and those on either side.
+pub live finding_index = source.findings.find_where(it => it.pileup.marks.has(@mark))
+pub live previous_pileup = source.findings.last_where(it => it.pileup.marks.to <= @mark)?.pileup
+pub live next_pileup = source.findings.first_where(it => it.pileup.marks.from > @mark)?.pileup
+
 pub fn reset() {
   @viewport = opening_view()
   @mark = opening_mark()
@@ -28,6 +33,11 @@ pub fn show(next: Viewport) {
 }
 
 pub fn show_all() { show(Viewport.whole(@viewport.last_mark)) }
+
+pub fn show_pileup(pileup: Pileup) {
+  @viewport = view_of(pileup)
+  @mark = pileup.worst
+}
 
 pub fn pan(minutes: Int) { show(@viewport.moved(minutes)) }
 

@@ -7,6 +7,7 @@ import ../state/source
 import ../state/tilt
 import ./caliper { Caliper }
 import ./curves { Curves, Grid }
+import ./flags { Flags }
 import ./handling
 import ./overview { Overview }
 import ./rate_strip { RateStrip }
@@ -26,6 +27,7 @@ pub view Chart() {
 
   <div id="charts">
     <Legend/>
+    <Flags axis={@axis}/>
     <MainChart axis={@axis}/>
     <TimeLabels axis={@axis}/>
     <RateStrip axis={@axis}/>

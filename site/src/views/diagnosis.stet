@@ -1,0 +1,131 @@
+// Explains the pileup that the caliper is in.
+import icons { Icon }
+import widgets/toasts
+import ../queue/causes { Evidence, Finding }
+import ../queue/pileups { Pileup }
+import ../queue/rates { Basis }
+import ../state/lens
+import ../state/source
+import ./verdicts { Badge, verdict_for }
+import ./words
+
+table basis_note(basis: Basis) -> Str {
+  :other_days   => "“Usual” is the same hours on other days."
+  :nearby       => "“Usual” is the calm minutes nearby."
+  :whole_record => "It was never calm, so “usual” is what the workers averaged, and the cause is a guess."
+}
+
+pub view Diagnosis() {
+  <section class="panel" id="diagnosis" aria-label="Diagnosis">
+    <header class="row">
+      <h2>
+        if lens.finding_index is some(index) {
+          "Pileup {index + 1} of {source.findings.size}"
+        } else {
+          "No pileup here"
+        }
+      </h2>
+      <StepButton label="Previous pileup" to={lens.previous_pileup}>
+        <Icon name={icons.chevron_left}/>
+      </StepButton>
+      <StepButton label="Next pileup" to={lens.next_pileup}>
+        <Icon name={icons.chevron_right}/>
+      </StepButton>
+    </header>
+    if lens.finding_index is some(index) {
+      <Explanation finding={source.findings[index]}/>
+    } else if source.findings.is_empty() {
+      <p class="muted">"These counts show no wait of {source.patience} minutes or more."</p>
+    } else {
+      <p class="muted">
+        "Move the caliper into a pileup, or step to one with the arrows, to see what caused it."
+      </p>
+    }
+  </section>
+}
+
+view StepButton(label: Literal, to: Pileup?, children: view()) {
+  <button
+    class="icon small"
+    aria-label={label}
+    data-tip={label}
+    disabled={to is none}
+    on.click={lens.show_pileup(to else return)}
+  >
+    children()
+  </button>
+}
+
+view Explanation(finding: Finding) {
+  <Badge verdict={verdict_for(finding.cause())}/>
+  if finding.evidence is some(evidence) {
+    <Comparison evidence={evidence}/>
+  } else {
+    <p class="muted">"It had built up before the counts began, so they can't show its cause."</p>
+  }
+  <button class="small" on.click={copy_summary(finding)}>
+    <Icon name={icons.clipboard_copy}/>"Copy a summary to post"
+  </button>
+}
+
+view Comparison(evidence: Evidence) {
+  live usual = evidence.usual
+  live most = [evidence.arrivals, evidence.work, @usual.arrivals, 1].max() else 1
+
+  <Gauge
+    class="arrivals"
+    label="Arrivals as it built up"
+    rate={evidence.arrivals}
+    usual={@usual.arrivals}
+    most={@most}
+  />
+  <Gauge
+    class="work"
+    label="Work at its slowest"
+    rate={evidence.work}
+    usual={@usual.work}
+    most={@most}
+  />
+  <small class="muted">{basis_note(@usual.basis)}</small>
+}
+
+// A bar for the rate, with a notch at the usual one.
+view Gauge(label: Str, rate: Int, usual: Int, most: Int, ...div) {
+  <div class="gauge" ...>
+    <p><span>{label}</span><strong>{words.rate(F64(rate) / 60.0)}</strong></p>
+    <div class="track">
+      <div class="bar" style.width="{rate * 100 / most}%"></div>
+      <div class="notch" style.left="{usual * 100 / most}%"></div>
+    </div>
+    <small class="muted">
+      if usual == 0 {
+        "usually none"
+      } else {
+        "{(F64(rate) / F64(usual)).to_fixed(1)}× the usual {words.rate(F64(usual) / 60.0)}"
+      }
+    </small>
+  </div>
+}
+
+action copy_summary(finding: Finding) {
+  skip if running
+
+  if await Clipboard.write(summary(finding)) {
+    toasts.show("Copied the summary.", kind: :success)
+  } else {
+    toasts.show("This browser wouldn't copy it.", kind: :error)
+  }
+}
+
+fn summary(finding: Finding) -> Text {
+  pileup = finding.pileup
+  period = if pileup.is_open {
+    "{source.timeline.moment(pileup.start())} onward"
+  } else {
+    source.timeline.between(pileup.start(), pileup.end())
+  }
+
+  "Deliveries lagged from {period}, because {verdict_for(finding.cause()).reason}. "
+    + "The backlog reached {words.jobs(source.totals.backlog(pileup.peak))}, "
+    + "and the longest wait was {words.wait(pileup.longest_wait)}."
+}

@@ -1,0 +1,42 @@
+import test_tabs { css, open_tab }
+import ../queue/helpers as queue_helpers { steady }
+import ./helpers { morning, open_with, reading }
+
+with test_tabs
+
+test "the arrows step through the pileups, and each shows the rates behind its label" {
+  tab = open_with(morning)
+  expect tab.texts(css("#diagnosis :is(h2, .badge)")) == ["Pileup 2 of 2", "Slowdown"]
+  expect tab.texts(css(".work :is(strong, small)"))
+    == ["20 a minute", "0.2× the usual 100 a minute"]
+  expect tab.is_disabled("Next pileup")
+  tab.click("Previous pileup")
+  expect tab.texts(css("#diagnosis :is(h2, .badge)")) == ["Pileup 1 of 2", "Surge"]
+  expect tab.texts(css(".gauge strong")) == ["500 a minute", "190 a minute"]
+  expect tab.attribute(css(".work .bar"), "style") == "width: 38%;"
+  expect reading(tab) == ["Tue 5 Jan, 10:10", "3,000 jobs", "about 15 min"]
+}
+
+test "a summary gives the pileup's times, cause, peak and wait" {
+  tab = open_with(morning)
+  tab.click("Copy a summary to post")
+  expect tab.copied()
+    == "Deliveries lagged from Tue 5 Jan, 12:30 onward, because the workers slowed down. "
+      + "The backlog reached 2,400 jobs, and the longest wait was at least 24 min."
+}
+
+test "each pileup is labeled above the chart, and a click on its label goes to it" {
+  tab = open_tab("/")
+  expect tab.texts(css("#flags text")) == ["Surge + slowdown"]
+  tab.click("Show all")
+  expect tab.texts(css("#flags text"))
+    == ["Slowdown", "Surge", "Slowdown", "Surge + slowdown", "Surge"]
+  tab.click(css("#flags g:nth-of-type(3) text"))
+  expect tab.is_visible("Pileup 3 of 5")
+}
+
+test "a pileup from before the counts is given no cause" {
+  tab = open_with(steady(60, 100, 200), starting_backlog: 6000)
+  expect tab.texts(css("#diagnosis .badge")) == ["Began earlier"]
+  expect tab.count(css(".gauge")) == 0
+}
