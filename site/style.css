@@ -63,6 +63,7 @@ main {
 .legend .finished::before { background: var(--finished) }
 .legend .discarded::before { background: var(--discarded) }
 .legend li.backlog::before { height: 10px; background: var(--gap-fill) }
+.legend li.inconsistent::before { height: 10px; background: var(--destructive); opacity: 0.25 }
 
 .cause-surge { color: var(--queued) }
 .cause-slowdown { color: var(--finished) }

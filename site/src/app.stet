@@ -4,6 +4,7 @@ import widgets/toasts
 import widgets/tooltips
 import ./state/session
 import ./state/source { Sample }
+import ./views/balance { Balance, Inconsistency }
 import ./views/chart { Chart }
 import ./views/diagnosis { Diagnosis }
 import ./views/paste_dialog { PasteDialog }
@@ -13,6 +14,7 @@ import ./views/toolbar { Toolbar }
 view Page() {
   <main>
     <Masthead/>
+    <Inconsistency/>
     <div class="bench">
       <section class="panel" aria-label="Curves">
         <Toolbar/>
@@ -23,6 +25,7 @@ view Page() {
         <Diagnosis/>
       </div>
     </div>
+    <Balance/>
     <toasts.ToastList/>
     <tooltips.Tooltips/>
   </main>

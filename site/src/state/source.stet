@@ -28,6 +28,7 @@ pub live title: Text = @opened.sample?.title else "Your counts"
 pub live timeline = @opened.counts.timeline
 pub live notes = @opened.counts.notes
 pub live totals = Totals(@opened.starting_backlog, @opened.counts.minutes)
+pub live inconsistent_marks = @totals.inconsistent_marks()
 pub live findings = causes.explain(@totals, @patience)
 
 fn from_sample(sample: Sample) -> Opened {

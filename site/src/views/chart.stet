@@ -6,7 +6,7 @@ import ../state/lens
 import ../state/source
 import ../state/tilt
 import ./caliper { Caliper }
-import ./curves { Curves, Grid }
+import ./curves { Curves, Grid, NegativeZones }
 import ./flags { Flags }
 import ./handling
 import ./overview { Overview }
@@ -41,6 +41,7 @@ view Legend() {
     <li class="finished">"Total finished or discarded"</li>
     <li class="discarded">"Mostly discards"</li>
     <li class="backlog">"Backlog"</li>
+    if not source.inconsistent_marks.is_empty() { <li class="inconsistent">"Inconsistent"</li> }
     <li id="hint">"Drag across the chart to move the caliper"</li>
   </ul>
 }
@@ -67,6 +68,7 @@ view MainChart(axis: Axis) {
   >
     <svg viewBox="0 0 {axis.width} {@height}">
       <Grid plot={@plot}/>
+      <NegativeZones axis={axis} height={@height}/>
       <Curves plot={@plot}/>
       if tilt.amount > 0.0 { <TiltCaption plot={@plot}/> }
       <Caliper plot={@plot}/>

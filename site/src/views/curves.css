@@ -1,4 +1,5 @@
 .gap { fill: var(--gap-fill) }
+.negative { fill: var(--destructive); fill-opacity: 0.14 }
 .curve { fill: none; stroke-width: 2.5; stroke-linejoin: round }
 .arrived { stroke: var(--queued) }
 .departed { stroke: var(--finished) }

@@ -1,4 +1,5 @@
 // The running totals, and the graph paper behind them.
+import ../drawing/axis { Axis }
 import ../drawing/paths
 import ../drawing/plot { Plot, marks_to_draw }
 import ../queue/spans { Span }
@@ -24,6 +25,20 @@ fn purges(marks: [Size]) -> List<Span> {
   minutes = source.totals.minutes
   steps = List.filled_by(marks.size - 1, at => tally(minutes[marks[at]..marks[at + 1]]))
   spans.runs(steps.map(step => step.discarded > step.finished))
+}
+
+// Shades the times when the backlog is negative. It's one path, since there may be thousands.
+pub view NegativeZones(axis: Axis, height: F64) {
+  live zones = source.inconsistent_marks.filter_map(marks => zone(axis, marks, height))
+
+  if not @zones.is_empty() { <path class="negative" d={@zones.join("")}/> }
+}
+
+fn zone(axis: Axis, marks: Span, height: F64) -> Text? {
+  left = axis.x(axis.viewport.nearest(marks.from - 1))
+  right = axis.x(axis.viewport.nearest(marks.to))
+  if left == right { return none }
+  "M{left.to_fixed(1)},0h{max(right - left, 2.0).to_fixed(1)}V{height}H{left.to_fixed(1)}Z"
 }
 
 pub view Grid(plot: Plot) {

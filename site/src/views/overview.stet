@@ -7,6 +7,7 @@ import ../drawing/plot { marks_to_draw }
 import ../drawing/viewport { Viewport }
 import ../state/lens
 import ../state/source
+import ./curves { NegativeZones }
 import ./time_labels { TimeLabels }
 import ./words
 
@@ -47,6 +48,7 @@ pub view Overview(width: F64) {
     on.pointerup={@grip = none}
     on.pointercancel={@grip = none}
   >
+    <NegativeZones axis={@axis} height={height}/>
     <path class="skyline" d={paths.area(skyline(@axis, @marks, @peak), height)}/>
     <rect
       class="frame"

@@ -1,0 +1,51 @@
+import test_tabs { css }
+import ../queue/helpers as queue_helpers { steady }
+import ./helpers { morning, open_with, reading }
+
+with test_tabs
+
+// The backlog changes by -3 a minute from 09:10 to 09:15, and then by +5 a minute.
+const short = steady(10, 9, 9) + steady(5, 6, 7, discarded: 2) + steady(5, 14, 9)
+
+test "the balance adds up, and follows the starting backlog, which is kept" {
+  tab = open_with(morning)
+  expect tab.texts(css(".term strong")) == ["28,000", "24,600", "1,000", "2,400"]
+  expect tab.is_visible("The oldest job that's still in the queue has waited at least 23 min.")
+  tab.type("Starting backlog", "50")
+  tab.press("enter")
+  tab.reload()
+  expect tab.texts(css(".term strong"))[3] == "2,450"
+  tab.type("Starting backlog", "-1")
+  tab.press("enter")
+  expect tab.texts(css(".term strong"))[3] == "2,450"
+}
+
+test "counts that make the backlog negative are flagged, there and in a warning" {
+  tab = open_with(short, starting_backlog: 6)
+  expect tab.texts(css("#shortfall"))
+    == ["The backlog is negative by Tue 5 Jan, 09:13, and falls as low as -9 jobs."]
+  tab.click("Show where")
+  expect reading(tab) == ["Tue 5 Jan, 09:13", "-3 jobs", "unknown"]
+
+  // The chart is shaded from the last good mark to the next, which is 09:12 to 09:17.
+  (chart, zone) = (tab.bounding_box("Caliper"), tab.bounding_box(css("#curves .negative")))
+  expect ((zone.x - chart.x) / chart.width * 20.0).round() == 12.0
+  expect (zone.width / chart.width * 20.0).round() == 5.0
+}
+
+test "the warning offers the least starting backlog that clears it" {
+  tab = open_with(short, starting_backlog: 14)
+  expect tab.count(css("#inconsistency")) == 1
+  tab.click("Start with 15 jobs")
+  expect tab.value("Starting backlog") == "15"
+  expect tab.count(css("#inconsistency")) == 0 and tab.count(css(".negative")) == 0
+}
+
+test "mending a sample leaves the person's own counts alone" {
+  tab = open_with(short, starting_backlog: 20)
+  tab.click("Samples")
+  tab.click("Sample that doesn't add up")
+  tab.click(css("#inconsistency button:last-child"))
+  tab.reload()
+  expect tab.value("Starting backlog") == "20"
+}
