@@ -8,6 +8,7 @@ import ./views/balance { Balance, Inconsistency }
 import ./views/chart { Chart }
 import ./views/diagnosis { Diagnosis }
 import ./views/paste_dialog { PasteDialog }
+import ./views/pileup_table { PileupTable }
 import ./views/readout { Readout }
 import ./views/toolbar { Toolbar }
 
@@ -25,6 +26,7 @@ view Page() {
         <Diagnosis/>
       </div>
     </div>
+    <PileupTable/>
     <Balance/>
     <toasts.ToastList/>
     <tooltips.Tooltips/>

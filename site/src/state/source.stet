@@ -57,6 +57,8 @@ pub fn set_starting_backlog(starting_backlog: Backlog) {
   if @opened.sample is none { keep(Pasted { ..@pasted, starting_backlog }) }
 }
 
+pub fn set_patience(minutes: Patience) { @patience = minutes }
+
 fn keep(given: Pasted) {
   @pasted = given
   @saved.set(given)

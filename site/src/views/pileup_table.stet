@@ -1,0 +1,94 @@
+import fields
+import extra/data_table { column }
+import ../queue/causes { Finding }
+import ../queue/totals { tally }
+import ../state/lens
+import ../state/source
+import ./verdicts { Badge, verdict_for }
+import ./words
+
+const patience_choices = [5, 15, 30, 60]
+
+// A pileup's figures, in the form that the table sorts them by.
+pub data Row {
+  index: Int,
+  began: Text,
+  cause: Text,
+  minutes: Int,
+  backlog: Int,
+  wait: Int,
+  discarded: Int,
+}
+
+pub Row is fields.Fields
+
+fn row_for(index: Size, finding: Finding) -> Row {
+  pileup = finding.pileup
+  Row {
+    index,
+    began: pileup.start().zero_pad(6),
+    cause: verdict_for(finding.cause()).label,
+    minutes: pileup.end() - pileup.start(),
+    backlog: source.totals.backlog(pileup.peak),
+    wait: pileup.longest_wait.seconds(),
+    discarded: tally(source.totals.minutes[pileup.start()..pileup.end()]).discarded,
+  }
+}
+
+pub view PileupTable() {
+  live columns = [
+    column("began", "Began"),
+    column("cause", "Cause"),
+    column("minutes", "Lasted"),
+    column("backlog", "Peak backlog"),
+    column("wait", "Longest wait"),
+    column("discarded", "Discarded"),
+  ]
+  live rows = List.filled_by(source.findings.size, index => row_for(index, source.findings[index]))
+  live table = data_table.table(@rows, row => "{row.index}", @columns, default_sort: "began")
+
+  <section class="panel" id="pileups" aria-label="Pileups">
+    <header class="row">
+      <h2>{source.findings.size.with_noun("pileup", "pileups")}</h2>
+      <label class="end">
+        "Count waits of at least"
+        <select
+          aria-label="Count waits of at least"
+          value={source.patience}
+          on.change={source.set_patience(value)}
+        >
+          for minutes in patience_choices { <option value="{minutes}">"{minutes} minutes"</option> }
+        </select>
+      </label>
+    </header>
+    <data_table.Table table={@table} label="Pileups" empty="These counts show no wait that long.">
+      view cell(row, field) { <Cell row={row} field={field}/> }
+    </data_table.Table>
+    if source.findings.size > 10 { <data_table.Footer table={@table}/> }
+  </section>
+}
+
+view Cell(row: Row, field: Str) {
+  finding = source.findings.get(row.index) else return
+
+  match field {
+    "began" => <button
+      class="link"
+      aria-current={lens.finding_index == row.index}
+      on.click={go_to(finding)}
+    >
+      {source.timeline.moment(finding.pileup.start())}
+    </button>
+    "cause" => <Badge verdict={verdict_for(finding.cause())}/>
+    "minutes" => "{words.duration(row.minutes * 60)}{if finding.pileup.is_open { " so far" } else { "" }}"
+    "backlog" => "{words.jobs(row.backlog)}"
+    "wait" => "{words.wait(finding.pileup.longest_wait)}"
+    else => "{row.discarded.with_commas()}"
+  }
+}
+
+fn go_to(finding: Finding) {
+  lens.show_pileup(finding.pileup)
+  Window.scroll_into_view("title")
+  Window.focus("curves")
+}
