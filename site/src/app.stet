@@ -6,14 +6,16 @@ import ./state/session
 import ./state/source { Sample }
 import ./views/balance { Balance, Inconsistency }
 import ./views/chart { Chart }
+import ./views/commands
 import ./views/diagnosis { Diagnosis }
+import ./views/guide { Guide }
 import ./views/paste_dialog { PasteDialog }
 import ./views/pileup_table { PileupTable }
 import ./views/readout { Readout }
 import ./views/toolbar { Toolbar }
 
 view Page() {
-  <main>
+  <main on.keydown={commands.press(event)}>
     <Masthead/>
     <Inconsistency/>
     <div class="bench">
@@ -28,6 +30,7 @@ view Page() {
     </div>
     <PileupTable/>
     <Balance/>
+    <Guide/>
     <toasts.ToastList/>
     <tooltips.Tooltips/>
   </main>

@@ -1,0 +1,41 @@
+import ./commands { CommandList }
+
+pub view Guide() {
+  <section id="guide" aria-label="How to read this">
+    <div>
+      <h2>"Two curves, two gaps"</h2>
+      <p>
+        "The upper curve counts every job that has joined the queue, and the lower one every job "
+        "that has left. The height between them is the backlog, exactly."
+      </p>
+      <p>
+        "The width between them is the wait. That's an estimate, which assumes that jobs leave "
+        "oldest first. Retries and priorities will make some posts faster and others slower."
+      </p>
+    </div>
+    <div>
+      <h2>"Why tilt?"</h2>
+      <p>
+        "Over a week the curves climb so far that an hour's lag is thinner than the line. Tilting "
+        "takes the average arrival rate on show away from both. Try Show all, and then tilt."
+      </p>
+      <p>"The gridlines tilt too, and the caliper's wait follows them. No reading changes."</p>
+    </div>
+    <div>
+      <h2>"Surge or slowdown?"</h2>
+      <p>
+        "In a surge the upper curve steepens, and more workers may help. In a slowdown the lower "
+        "one flattens, so look for a restart, a backup or a struggling database."
+      </p>
+      <p>
+        "Each is named if its rate was worse than usual by a factor of 1.5, or if it made up at "
+        "least a third of the two changes together."
+      </p>
+    </div>
+    <div>
+      <h2>"Keys"</h2>
+      <CommandList/>
+      <p>"On the chart, the arrow keys move the caliper. Pinch, or Ctrl and scroll, to zoom."</p>
+    </div>
+  </section>
+}
