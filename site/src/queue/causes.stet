@@ -27,7 +27,7 @@ pub fn Evidence.cause(self) -> Cause {
   // Traffic isn't blamed unless it rose, and workers that kept their pace aren't blamed for a
   // surge.
   claim if @arrivals <= @usual.arrivals { result == :slowdown }
-  claim if @arrivals > @usual.arrivals and @work >= @usual.work { result == :surge }
+  claim if @arrivals > @usual.arrivals and @work >= @usual.work and @work > 0 { result == :surge }
 
   // However large one cause is, it never hides the other.
   claim if @arrivals > @usual.arrivals and @arrivals * 2 >= @usual.arrivals * 3 {
@@ -36,10 +36,13 @@ pub fn Evidence.cause(self) -> Cause {
 
   claim if @work < @usual.work and @work * 3 <= @usual.work * 2 { result != :surge }
 
+  // Workers that did nothing while jobs waited are never let off, however quiet it usually is.
+  claim if @work == 0 { result != :surge }
+
   extra = @arrivals - @usual.arrivals
   lost = @usual.work - @work
   is_surge = extra > 0 and (extra * 2 >= @usual.arrivals or extra * 2 >= lost)
-  is_slowdown = lost > 0 and (lost * 3 >= @usual.work or lost * 2 >= extra)
+  is_slowdown = @work == 0 or (lost > 0 and (lost * 3 >= @usual.work or lost * 2 >= extra))
 
   // With no surge, a queue can only have grown because too few jobs left it.
   if not is_surge { return :slowdown }

@@ -51,6 +51,11 @@ test "a queue that's never calm is compared with what it got through" {
   expect evidence.usual.basis == :whole_record and evidence.cause() == :surge
 }
 
+test "stopped workers are blamed, even with no usual work to compare with" {
+  expect causes_of(steady(60, 100, 0)) == [:slowdown]
+  expect causes_of(steady(60, 0, 0) + steady(60, 100, 0)) == [:both]
+}
+
 test "no cause is guessed for a pileup from before the counts" {
   expect causes_of(steady(100, 100, 150), starting_backlog: 5000) == [none]
 }

@@ -1,7 +1,7 @@
 // How fast jobs came and went, and how fast they usually do. Rates are in jobs an hour, so that
 // whole numbers are fine enough even for a quiet server.
 import ./spans { Span }
-import ./totals { Minute, Totals }
+import ./totals { Minute, Totals, tally }
 
 pub const minutes_a_day = 1440
 const enough_minutes = 60
@@ -11,10 +11,11 @@ pub data Rates { queued: Int, finished: Int, discarded: Int }
 pub fn average(minutes: [Minute]) -> Rates {
   require not minutes.is_empty()
 
+  sum = tally(minutes)
   Rates {
-    queued: minutes.sum(minute => minute.queued) * 60 / minutes.size,
-    finished: minutes.sum(minute => minute.finished) * 60 / minutes.size,
-    discarded: minutes.sum(minute => minute.discarded) * 60 / minutes.size,
+    queued: sum.queued * 60 / minutes.size,
+    finished: sum.finished * 60 / minutes.size,
+    discarded: sum.discarded * 60 / minutes.size,
   }
 }
 
@@ -35,9 +36,14 @@ pub fn usual(totals: Totals, calm: [Size], span: Span) -> Usual {
     (Basis.whole_record, copy totals.minutes)
   }
 
+  // If the counts show nothing but an outage, the arrivals are the only sign of what's usual.
+  rates = average(minutes)
+  if basis == :whole_record and rates.finished == 0 {
+    return Usual { arrivals: rates.queued, work: rates.queued, basis }
+  }
+
   // When it's calm, as many jobs leave as arrive. Going by those that leave means that a load which
   // was always a little too much still counts as more than usual.
-  rates = average(minutes)
   Usual { arrivals: rates.finished + rates.discarded, work: rates.finished, basis }
 }
 

@@ -12,7 +12,7 @@ import ./words
 table basis_note(basis: Basis) -> Str {
   :other_days   => "“Usual” is the same hours on other days."
   :nearby       => "“Usual” is the calm minutes nearby."
-  :whole_record => "It was never calm, so “usual” is what the workers averaged, and the cause is a guess."
+  :whole_record => "It was never calm, so “usual” is only an average, and the cause is a guess."
 }
 
 pub view Diagnosis() {
