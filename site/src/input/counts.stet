@@ -29,7 +29,7 @@ pub fn parse(text: Str) -> Counts fails Problem {
   first = entries.first()?.stamp else fail Problem { line: top.line, fault: :no_counts }
   minutes = fill_gaps(entries)
   Counts {
-    notes: notes_on(layout, body, minutes.size - entries.size),
+    notes: notes_on(layout, body, minutes.size - entries.size) + doubts_about(minutes),
     timeline: Timeline { first: first.minute + first.offset, is_dated: first.form == :dated },
     minutes,
   }
@@ -143,4 +143,11 @@ fn notes_on(layout: Columns, rows: [Row], missing: Int) -> List<Text> {
   }
 
   notes
+}
+
+// Many dashboards export counters that only ever rise, and those would be added up twice over.
+fn doubts_about(minutes: [Minute]) -> List<Text> {
+  rises = List.filled_by(minutes.size - 1, at => minutes[at + 1].queued - minutes[at].queued)
+  if rises.any(rise => rise < 0) or rises.count(rise => rise > 0) < 10 { return [] }
+  ["The queued counts never fall. If they're running totals, paste each minute's increase instead."]
 }

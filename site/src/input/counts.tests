@@ -80,3 +80,8 @@ test "no text makes the reader panic" (text: Text) {
 test "the largest count isn't taken for a Unix time" {
   expect parse("1000000000,2,3").minutes == steady(1, 1_000_000_000, 2, discarded: 3)
 }
+
+test "running totals are questioned, but steady counts aren't" {
+  expect parse(List.filled_by(20, at => "{at},{at * 9},{at * 8},0").join("\n")).notes.size == 1
+  expect parse(List.filled_by(20, at => "{at},9,8,0").join("\n")).notes.is_empty()
+}
