@@ -45,7 +45,9 @@ test "mending a sample leaves the person's own counts alone" {
   tab = open_with(short, starting_backlog: 20)
   tab.click("Samples")
   tab.click("Sample that doesn't add up")
+  expect not tab.is_visible("Copy a summary to post")
   tab.click(css("#inconsistency button:last-child"))
+  expect tab.is_visible("Copy a summary to post")
   tab.reload()
   expect tab.value("Starting backlog") == "20"
 }

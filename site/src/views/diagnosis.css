@@ -1,9 +1,17 @@
-#diagnosis { display: flex; flex-direction: column; gap: 0.85rem }
-#diagnosis > button { margin-top: auto }
+#diagnosis { display: flex; flex-direction: column; gap: 0.6rem }
 #diagnosis :global(.badge) { align-self: start; font-size: 1rem; padding: 0.25rem 0.7rem }
 header { --gap: 0.25rem }
 h2 { flex: 1 }
 p { margin: 0 }
+
+blockquote {
+  margin: auto 0 0;
+  padding: 0 0 0 0.7rem;
+  border-inline-start: 3px solid var(--rule);
+  color: var(--foreground);
+  font-size: 0.78rem;
+  line-height: 1.4;
+}
 
 .arrivals { --bar: var(--queued) }
 .work { --bar: var(--finished) }

@@ -63,9 +63,14 @@ view Explanation(finding: Finding) {
   } else {
     <p class="muted">"It had built up before the counts began, so they can't show its cause."</p>
   }
-  <button class="small" on.click={copy_summary(finding)}>
-    <Icon name={icons.clipboard_copy}/>"Copy a summary to post"
-  </button>
+
+  // Nobody should be helped to publish figures that are known to be wrong.
+  if source.inconsistent_marks.is_empty() {
+    <blockquote>{summary(finding)}</blockquote>
+    <button class="small" on.click={copy_summary(finding)}>
+      <Icon name={icons.clipboard_copy}/>"Copy a summary to post"
+    </button>
+  }
 }
 
 view Comparison(evidence: Evidence) {
@@ -125,7 +130,7 @@ fn summary(finding: Finding) -> Text {
     source.timeline.between(pileup.start(), pileup.end())
   }
 
-  "Deliveries lagged from {period}, because {verdict_for(finding.cause()).reason}. "
+  "Deliveries lagged from {period}, probably because {verdict_for(finding.cause()).reason}. "
     + "The backlog reached {words.jobs(source.totals.backlog(pileup.peak))}, "
     + "and the longest wait was {words.wait(pileup.longest_wait)}."
 }

@@ -21,7 +21,7 @@ test "a summary gives the pileup's times, cause, peak and wait" {
   tab = open_with(morning)
   tab.click("Copy a summary to post")
   expect tab.copied()
-    == "Deliveries lagged from Tue 5 Jan, 12:30 onward, because the workers slowed down. "
+    == "Deliveries lagged from Tue 5 Jan, 12:30 onward, probably because the workers slowed down. "
       + "The backlog reached 2,400 jobs, and the longest wait was at least 24 min."
 }
 
