@@ -36,3 +36,20 @@ test "random use never breaks the page" {
   set_time_limit(120s)
   open_tab("/").run_random_steps(60)
 }
+
+test "the longest counts that are allowed can be opened and tilted" {
+  set_time_limit(3m)
+
+  // For 62 days, the workers stop for the first ten minutes of every hour.
+  lines = List.filled_by(89_280, at => "{at},100,{if at % 60 < 10 { 0 } else { 120 }},0")
+  tab = open_tab("/")
+  tab.set_reduced_motion(true)
+  tab.click("Paste counts")
+  tab.add_file("long.csv", "text/csv", lines.join("\n").bytes)
+  tab.drop_files(css(".drop-zone"), ["long.csv"])
+  tab.click("Draw the curves")
+  tab.click("Show all")
+  tab.click("Tilt away the average rate")
+  expect tab.texts(css("#pileups h2")) == ["1,488 pileups"]
+  expect tab.texts(css("#tilt-caption")) == ["Tilted by 100 a minute. Gaps are 8928.0× as tall."]
+}
