@@ -33,6 +33,9 @@ test "each pileup is labeled above the chart, and a click on its label goes to i
     == ["Slowdown", "Surge", "Slowdown", "Surge + slowdown", "Surge"]
   tab.click(css("#flags g:nth-of-type(3) text"))
   expect tab.is_visible("Pileup 3 of 5")
+  tab.click("Show all")
+  tab.press_in(css("#flags g:first-of-type"), "enter")
+  expect tab.is_visible("Pileup 1 of 5")
 }
 
 test "a pileup from before the counts is given no cause" {

@@ -34,9 +34,9 @@ fn lay_out(findings: [Finding], axis: Axis) -> List<Flag> {
 }
 
 pub view Flags(axis: Axis) {
-  <svg id="flags" viewBox="0 0 {axis.width} 24" role="img" aria-label="The pileups on show">
+  <svg id="flags" viewBox="0 0 {axis.width} 24" role="group" aria-label="The pileups on show">
     for flag in lay_out(source.findings, axis) key flag.pileup.peak {
-      <g class="cause-{flag.verdict.name}" on.click={lens.show_pileup(flag.pileup)}>
+      <g class="cause-{flag.verdict.name}" role="button" tabindex={if flag.label_x is none { -1 } else { 0 }} aria-label="{flag.verdict.label}, from {source.timeline.moment(flag.pileup.start())}" on.click={lens.show_pileup(flag.pileup)} on.keydown.enter={lens.show_pileup(flag.pileup)} on.keydown.space.prevent={lens.show_pileup(flag.pileup)}>
         <rect x={flag.left} y="18" width={flag.width} height="4" rx="2"/>
         if flag.label_x is some(x) { <text x={x} y="13">{flag.verdict.label}</text> }
       </g>
