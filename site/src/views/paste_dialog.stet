@@ -63,9 +63,11 @@ pub view PasteDialog(on.close) {
         "The header and the times are optional. Nothing leaves this browser."
       </p>
       <uploads.DropZone on.files={open_files(value)}>
+        // Tab leaves this field only after Escape, so Escape mustn't close the dialog from here.
         <code_view.CodeField
           aria-label="Counts"
           autofocus
+          on.keydown.escape={event.prevent_default()}
           placeholder={example}
           value={edit @text}
           marks={marks_for(@reading, @text)}
@@ -102,7 +104,9 @@ pub view PasteDialog(on.close) {
 view Preview(reading: Reading) {
   <div class="preview" role="status">
     match reading {
-      :blank => <p class="muted">"Commas, tabs, semicolons and spaces all work."</p>
+      :blank => <p class="muted">
+        "Commas, tabs, semicolons and spaces all work. Escape and then Tab leaves the field."
+      </p>
       :bad(problem) => <p class="danger">{problem.message()}</p>
       :good(found) => {
         <p class="success">{summary(found)}</p>

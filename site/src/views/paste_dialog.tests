@@ -59,3 +59,14 @@ test "a dropped file is read, unless it isn't text" {
   expect tab.is_visible("That file isn't UTF-8 text.")
   expect tab.value("Counts") == "3,2,1"
 }
+
+test "the keyboard can leave the field without losing the counts" {
+  tab = open_tab("/")
+  tab.click("Paste counts")
+  tab.paste("Counts", "3,2,1")
+  tab.press("escape")
+  tab.press("tab")
+  expect tab.is_focused("Open a CSV file") and tab.value("Counts") == "3,2,1"
+  tab.press("escape")
+  expect tab.is_focused("Paste counts")
+}
