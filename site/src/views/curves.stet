@@ -21,10 +21,11 @@ pub view Curves(plot: Plot) {
 }
 
 // Returns the runs of steps, from one of `marks` to the next, that discard more than they finish.
+// The odd discard while the workers are stopped is too little to count.
 fn purges(marks: [Size]) -> List<Span> {
   minutes = source.totals.minutes
   steps = List.filled_by(marks.size - 1, at => tally(minutes[marks[at]..marks[at + 1]]))
-  spans.runs(steps.map(step => step.discarded > step.finished))
+  spans.runs(steps.map(step => step.discarded > max(step.finished, step.queued / 10)))
 }
 
 // Shades the times when the backlog is negative. It's one path, since there may be thousands.

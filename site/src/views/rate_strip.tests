@@ -1,4 +1,5 @@
 import test_tabs { css }
+import ../queue/helpers as queue_helpers { steady }
 import ./helpers { morning, move_caliper, open_with, points_of }
 
 with test_tabs
@@ -20,4 +21,8 @@ test "a purge is picked out on the lower curve" {
   tab = open_with(morning)
   tab.click("Show all")
   expect points_of(tab, ".curve.purged") == points_of(tab, ".curve.departed")[90..92]
+}
+
+test "a few discards during a stall aren't drawn as a purge" {
+  expect points_of(open_with(steady(20, 100, 0, discarded: 1)), ".curve.purged").is_empty()
 }
