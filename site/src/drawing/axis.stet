@@ -5,7 +5,7 @@ import ../queue/spans { Span }
 import ./viewport { Viewport }
 
 const tick_steps = [1, 2, 5, 10, 15, 30, 60, 120, 180, 360, 720, 1440, 2880, 10_080, 20_160]
-const label_room = 76.0
+const label_room = 72.0
 
 pub data Axis { viewport: Viewport, width: F64 }
 pub data Tick { key mark: Int, x: F64, label: Text, is_midnight: Bool }

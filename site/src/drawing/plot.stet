@@ -75,7 +75,8 @@ pub data Gridline { key total: Int, start: Point, end: Point }
 pub fn Plot.gridlines(self) -> List<Gridline> {
   (from, to) = (F64(@axis.viewport.from), F64(@axis.viewport.to))
   top = @high + @slope * (to - from)
-  step = round_number_below((top - @low) / 4.0)
+  fewest_lines = (@axis.width / 180.0).clamp(2.0, 4.0)
+  step = round_number_below((top - @low) / fewest_lines)
   var found = List<Gridline>()
   var total = (@low / F64(step)).ceil().to_int_clamped(0, Int.max_value()) * step
   while F64(total) < top {

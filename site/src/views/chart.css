@@ -1,5 +1,9 @@
 /* A finger that goes up or down still scrolls the page. */
 #curves { background: var(--paper); border-radius: 8px; cursor: ew-resize; touch-action: pan-y }
-#hint { margin-inline-start: auto; font-style: italic }
+#hint { font-style: italic }
+
+@media (width >= 50rem) {
+  #hint { margin-inline-start: auto }
+}
 
 #tilt-caption { fill: var(--foreground); font-size: 12px; font-weight: 600 }

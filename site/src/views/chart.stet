@@ -47,7 +47,7 @@ view Legend() {
 }
 
 view MainChart(axis: Axis) {
-  live height = (axis.width * 0.44).clamp(300.0, 420.0).round()
+  live height = (axis.width * 0.41).clamp(300.0, 420.0).round()
   live plot = Plot(source.totals, axis, @height, tilt.amount)
 
   <div

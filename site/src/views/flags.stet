@@ -7,7 +7,7 @@ import ../state/source
 import ./verdicts { Verdict, verdict_for }
 
 // `label_x` is none if the label would run into the one before it.
-data Flag { pileup: Pileup, verdict: Verdict, left: F64, width: F64, label_x: F64? }
+data Flag { pileup: Pileup, verdict: Verdict, label: Text, left: F64, width: F64, label_x: F64? }
 
 fn lay_out(findings: [Finding], axis: Axis) -> List<Flag> {
   var flags = List<Flag>()
@@ -17,13 +17,15 @@ fn lay_out(findings: [Finding], axis: Axis) -> List<Flag> {
     right = axis.x(axis.viewport.nearest(finding.pileup.end()))
     if left == right { continue }
     verdict = verdict_for(finding.cause())
-    half_label = F64(verdict.label.size) * 3.5 + 3.0
+    label: Text = if verdict == :both and axis.width < 500.0 { "Both" } else { verdict.label }
+    half_label = F64(label.size) * 3.5 + 3.0
     middle = max(min((left + right) / 2.0, axis.width - half_label), half_label)
     label_x: F64? = if middle - half_label >= taken { middle } else { none }
     if label_x is not none { taken = middle + half_label }
     flags.push(Flag {
       pileup: finding.pileup,
       verdict,
+      label,
       left,
       width: max(right - left, 3.0),
       label_x,
@@ -36,9 +38,17 @@ fn lay_out(findings: [Finding], axis: Axis) -> List<Flag> {
 pub view Flags(axis: Axis) {
   <svg id="flags" viewBox="0 0 {axis.width} 24" role="group" aria-label="The pileups on show">
     for flag in lay_out(source.findings, axis) key flag.pileup.peak {
-      <g class="cause-{flag.verdict.name}" role="button" tabindex={if flag.label_x is none { -1 } else { 0 }} aria-label="{flag.verdict.label}, from {source.timeline.moment(flag.pileup.start())}" on.click={lens.show_pileup(flag.pileup)} on.keydown.enter={lens.show_pileup(flag.pileup)} on.keydown.space.prevent={lens.show_pileup(flag.pileup)}>
+      <g
+        class="cause-{flag.verdict.name}"
+        role="button"
+        tabindex={if flag.label_x is none { -1 } else { 0 }}
+        aria-label="{flag.verdict.label}, from {source.timeline.moment(flag.pileup.start())}"
+        on.click={lens.show_pileup(flag.pileup)}
+        on.keydown.enter={lens.show_pileup(flag.pileup)}
+        on.keydown.space.prevent={lens.show_pileup(flag.pileup)}
+      >
         <rect x={flag.left} y="18" width={flag.width} height="4" rx="2"/>
-        if flag.label_x is some(x) { <text x={x} y="13">{flag.verdict.label}</text> }
+        if flag.label_x is some(x) { <text x={x} y="13">{flag.label}</text> }
       </g>
     }
   </svg>

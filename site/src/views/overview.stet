@@ -35,7 +35,7 @@ pub view Overview(width: F64) {
   }
 
   <div class="row">
-    <p class="legend" id="peak">"Backlog from start to end, up to {words.jobs(@peak)}"</p>
+    <p class="legend" id="peak">"Whole backlog, up to {words.jobs(@peak)}"</p>
     <ZoomButtons/>
   </div>
   <svg

@@ -18,7 +18,7 @@ fn open_zoomed() -> BrowserTab {
 
 test "the overview draws the whole backlog to scale" {
   tab = open_with(morning)
-  expect tab.texts(css("#peak")) == ["Backlog from start to end, up to 3,000 jobs"]
+  expect tab.texts(css("#peak")) == ["Whole backlog, up to 3,000 jobs"]
   skyline = points_of(tab, ".skyline")
   expect [60, 65, 70, 240].map(mark => skyline[mark].y) == [52.0, 29.0, 6.0, 15.2]
 }

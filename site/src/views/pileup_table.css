@@ -1,6 +1,6 @@
-#pileups { --background: var(--card) }
 header { align-items: center; margin-bottom: 0.6rem }
 label { display: flex; gap: 0.5rem; align-items: center; font-weight: normal; white-space: nowrap }
 select { width: auto }
 
+#pileups :global(tr) { --row-background: var(--card) }
 #pileups :global(tr:has([aria-current="true"])) { --row-background: var(--muted) }

@@ -8,7 +8,7 @@ pub view Toolbar() {
     <span id="period" class="muted">
       {source.timeline.between(lens.viewport.from, lens.viewport.to)}
     </span>
-    <label class="end">
+    <label>
       <input type="checkbox" role="switch" checked={tilt.is_on} on.change={tilt.toggle()}/>
       "Tilt away the average rate"
     </label>

@@ -1,0 +1,2 @@
+header { gap: 0.25rem 0.75rem }
+#period { margin-inline-end: auto }
