@@ -51,6 +51,15 @@ pub fn find(totals: Totals, patience: Patience) -> List<Pileup> {
 
   claim every pileup in result { pileup.longest_wait.seconds() >= patience * 60 }
 
+  // A pileup that has a job still waiting is never given a final figure for its longest wait.
+  claim every pileup in result {
+    every mark in 0..=totals.last_mark() {
+      if pileup.marks.has(mark) and wait_at(totals, mark) is :at_least(_) {
+        pileup.longest_wait is :at_least(_)
+      }
+    }
+  }
+
   behind = List.filled_by(totals.last_mark() + 1, mark => is_behind(totals, mark, patience))
   candidates = spans.runs(behind).map(marks => measure(totals, marks))
   candidates.filter(pileup => pileup.longest_wait.seconds() >= patience * 60)
