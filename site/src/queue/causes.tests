@@ -56,6 +56,14 @@ test "stopped workers are blamed, even with no usual work to compare with" {
   expect causes_of(steady(60, 0, 0) + steady(60, 100, 0)) == [:both]
 }
 
+test "inconsistent minutes don't count toward what's usual" {
+  miscounted = steady(10, 100, 1000) + steady(1, 9000, 0)
+  findings = explain(Totals(0, calm_hour + miscounted + steady(60, 200, 100)), 5)
+
+  // That leaves 59 calm minutes, and the idle one that puts the backlog right.
+  expect findings[0].evidence?.usual.work == 5900
+}
+
 test "no cause is guessed for a pileup from before the counts" {
   expect causes_of(steady(100, 100, 150), starting_backlog: 5000) == [none]
 }

@@ -1,6 +1,6 @@
 import test_tabs { css }
 import ../queue/helpers as queue_helpers { steady }
-import ./helpers { morning, open_with, reading }
+import ./helpers { extent, morning, open_with, reading }
 
 with test_tabs
 
@@ -26,11 +26,10 @@ test "counts that make the backlog negative are flagged, there and in a warning"
     == ["The backlog is negative by Tue 5 Jan, 09:13, and falls as low as -9 jobs."]
   tab.click("Show where")
   expect reading(tab) == ["Tue 5 Jan, 09:13", "-3 jobs", "unknown"]
+  expect tab.texts(css(".sum dd")) == ["6", "108", "111", "6"]
 
   // The chart is shaded from the last good mark to the next, which is 09:12 to 09:17.
-  (chart, zone) = (tab.bounding_box("Caliper"), tab.bounding_box(css("#curves .negative")))
-  expect ((zone.x - chart.x) / chart.width * 20.0).round() == 12.0
-  expect (zone.width / chart.width * 20.0).round() == 5.0
+  expect extent(tab, "#curves .negative", 20.0) == [12.0, 17.0]
 }
 
 test "the warning offers the least starting backlog that clears it" {

@@ -1,6 +1,6 @@
 import test_tabs { css, open_tab }
 import ../queue/helpers as queue_helpers { steady }
-import ./helpers { morning, open_with, reading }
+import ./helpers { extent, morning, open_with, reading }
 
 with test_tabs
 
@@ -15,6 +15,14 @@ test "the arrows step through the pileups, and each shows the rates behind its l
   expect tab.texts(css(".gauge strong")) == ["500 a minute", "190 a minute"]
   expect tab.attribute(css(".work .bar"), "style") == "width: 38%;"
   expect reading(tab) == ["Tue 5 Jan, 10:10", "3,000 jobs", "about 15 min"]
+  tab.click("Show all")
+  expect extent(tab, "#flags .cause-surge rect", 240.0) == [60.0, 91.0]
+}
+
+test "arrivals and work are each compared with their own usual rate" {
+  tab = open_with(steady(60, 100, 80, discarded: 20) + steady(20, 300, 40))
+  expect tab.texts(css(".gauge small"))
+    == ["3.0× the usual 100 a minute", "0.5× the usual 80 a minute"]
 }
 
 test "a summary gives the pileup's times, cause, peak and wait" {

@@ -71,3 +71,9 @@ pub fn points_of(tab: BrowserTab, selector: Str) -> List<Point> {
     .map(word => word.to_float() else panic("that isn't a number"))
   List.filled_by(numbers.size / 2, at => Point { x: numbers[2 * at], y: numbers[2 * at + 1] })
 }
+
+// Returns the marks that a shape runs between, on a chart that shows this many minutes from mark 0.
+pub fn extent(tab: BrowserTab, selector: Str, minutes: F64) -> List<F64> {
+  (chart, shape) = (tab.bounding_box("Caliper"), tab.bounding_box(css(selector)))
+  [shape.x, shape.x + shape.width].map(x => ((x - chart.x) / chart.width * minutes).round())
+}

@@ -1,6 +1,6 @@
 import test_tabs { BrowserTab, css, open_blank_tab }
 import ./helpers {
-  morning, move_caliper, open_with, paste_counts, point_across, points_of, reading,
+  extent, morning, move_caliper, open_with, paste_counts, point_across, points_of, reading,
 }
 
 with test_tabs
@@ -27,6 +27,7 @@ test "the buttons zoom around the caliper, and the slider both follows and leads
   tab = open_zoomed()
   expect period(tab) == "10:00 to 12:00"
   expect tab.value("Last minute on show") == "180"
+  expect extent(tab, ".frame", 240.0) == [60.0, 180.0]
   tab.type("Last minute on show", "100")
   expect period(tab) == "10:00 to 10:40"
   expect reading(tab)[0] == "Tue 5 Jan, 10:40"
