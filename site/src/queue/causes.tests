@@ -40,6 +40,12 @@ test "discarding jobs isn't work" {
     == [:both]
 }
 
+test "workers that kept their pace aren't blamed when the discards stop" {
+  [cause] = causes_of(steady(60, 100, 50, discarded: 50) + steady(60, 90, 50))
+    else panic("there's one pileup")
+  expect cause != :slowdown and cause != :both
+}
+
 test "the morning's ordinary rise isn't taken for a surge" {
   night = steady(720, 40, 40)
   minutes = night + steady(720, 100, 100) + night + steady(90, 100, 10) + steady(81, 100, 200)
