@@ -29,6 +29,9 @@ pub fn Evidence.cause(self) -> Cause {
   claim if @arrivals <= @usual.arrivals { result == :slowdown }
   claim if @arrivals > @usual.arrivals and @work >= @usual.work and @work > 0 { result == :surge }
 
+  // Workers are blamed only if they stopped, or finished fewer jobs than usual.
+  claim if result is :slowdown | :both { @work == 0 or @work < @usual.work }
+
   // However large one cause is, it never hides the other.
   claim if @arrivals > @usual.arrivals and @arrivals * 2 >= @usual.arrivals * 3 {
     result != :slowdown
