@@ -60,8 +60,11 @@ and the drawings, and compare them with answers that were worked out by hand.
   two changes. Workers that stopped altogether are always named.
 - **Usual** means the same hours on other days, or else the calm minutes nearby. If it was never
   calm, the page goes by the average and calls the cause a guess.
-- **"Began earlier"** is a fourth label, for a pileup that was there at the start and grew by no
+- **"Began earlier"** is the label for a pileup that was there at the start and grew by no
   more than a tenth. The counts can't show what caused it.
+- **"Cause unclear"** is for any other pileup whose cause the counts can't settle: its arrivals were
+  no higher than usual, and its work was no lower. Its summary names no cause, and the page suggests
+  counts that begin before the trouble, or a longer limit if the queue always has some wait.
 - **Inconsistent counts** are still drawn, with the negative backlog as it is, under a warning.
 
 ## The code

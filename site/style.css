@@ -68,5 +68,5 @@ main {
 .cause-surge { color: var(--queued) }
 .cause-slowdown { color: var(--finished) }
 .cause-both { color: light-dark(#6b3fc4, #bda2ff) }
-.cause-earlier { color: var(--muted-foreground) }
+.cause-unclear, .cause-earlier { color: var(--muted-foreground) }
 .badge { background: color-mix(in srgb, currentColor 9%, transparent); font-weight: 600 }

@@ -4,7 +4,7 @@ import ./rates { Usual }
 import ./spans { Span }
 import ./totals { Totals }
 
-pub type Cause = surge | slowdown | both
+pub type Cause = surge | slowdown | both | unclear
 
 // A pileup's rates, and the usual ones that they're judged by.
 pub data Evidence {
@@ -26,30 +26,36 @@ pub fn Finding.cause(self) -> Cause? { @evidence.map(evidence => evidence.cause(
 pub fn Evidence.cause(self) -> Cause {
   // Traffic isn't blamed unless it rose, and workers that kept their pace aren't blamed for a
   // surge.
-  claim if @arrivals <= @usual.arrivals { result == :slowdown }
+  claim if @arrivals <= @usual.arrivals { result is :slowdown | :unclear }
   claim if @arrivals > @usual.arrivals and @work >= @usual.work and @work > 0 { result == :surge }
 
   // Workers are blamed only if they stopped, or finished fewer jobs than usual.
   claim if result is :slowdown | :both { @work == 0 or @work < @usual.work }
 
+  // The cause is left open exactly when neither side was worse than usual.
+  claim (result == :unclear)
+    == (@arrivals <= @usual.arrivals and @work >= @usual.work and @work != 0)
+
   // However large one cause is, it never hides the other.
   claim if @arrivals > @usual.arrivals and @arrivals * 2 >= @usual.arrivals * 3 {
-    result != :slowdown
+    result is :surge | :both
   }
 
-  claim if @work < @usual.work and @work * 3 <= @usual.work * 2 { result != :surge }
+  claim if @work < @usual.work and @work * 3 <= @usual.work * 2 { result is :slowdown | :both }
 
   // Workers that did nothing while jobs waited are never let off, however quiet it usually is.
-  claim if @work == 0 { result != :surge }
+  claim if @work == 0 { result is :slowdown | :both }
 
   extra = @arrivals - @usual.arrivals
   lost = @usual.work - @work
   is_surge = extra > 0 and (extra * 2 >= @usual.arrivals or extra * 2 >= lost)
   is_slowdown = @work == 0 or (lost > 0 and (lost * 3 >= @usual.work or lost * 2 >= extra))
-
-  // With no surge, a queue can only have grown because too few jobs left it.
-  if not is_surge { return :slowdown }
-  if is_slowdown { :both } else { :surge }
+  match (is_surge, is_slowdown) {
+    (true, true) => :both
+    (true, false) => :surge
+    (false, true) => :slowdown
+    (false, false) => :unclear
+  }
 }
 
 pub fn explain(totals: Totals, patience: Patience) -> List<Finding> {

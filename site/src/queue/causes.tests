@@ -41,9 +41,7 @@ test "discarding jobs isn't work" {
 }
 
 test "workers that kept their pace aren't blamed when the discards stop" {
-  [cause] = causes_of(steady(60, 100, 50, discarded: 50) + steady(60, 90, 50))
-    else panic("there's one pileup")
-  expect cause != :slowdown and cause != :both
+  expect causes_of(steady(60, 100, 50, discarded: 50) + steady(60, 90, 50)) == [:unclear]
 }
 
 test "the morning's ordinary rise isn't taken for a surge" {

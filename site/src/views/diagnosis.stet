@@ -64,6 +64,13 @@ view Explanation(finding: Finding) {
     <p class="muted">"It had built up before the counts began, so they can't show its cause."</p>
   }
 
+  if finding.cause() == :unclear {
+    <p class="advice">
+      "These counts can't settle the cause. Try counts that begin before the trouble, or a longer "
+      "limit under “Count waits of at least” if the queue always has some wait."
+    </p>
+  }
+
   // Nobody should be helped to publish figures that are known to be wrong.
   if source.inconsistent_marks.is_empty() {
     <blockquote>{summary(finding)}</blockquote>
@@ -130,7 +137,8 @@ fn summary(finding: Finding) -> Text {
     source.timeline.between(pileup.start(), pileup.end())
   }
 
-  "Deliveries lagged from {period}, probably because {verdict_for(finding.cause()).reason}. "
+  because = verdict_for(finding.cause()).reason.map(reason => ", probably because {reason}") else ""
+  "Deliveries lagged from {period}{because}. "
     + "The backlog reached {words.jobs(source.totals.backlog(pileup.peak))}, "
     + "and the longest wait was {words.wait(pileup.longest_wait)}."
 }

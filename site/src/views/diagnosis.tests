@@ -9,7 +9,7 @@ test "the arrows step through the pileups, and each shows the rates behind its l
   expect tab.texts(css("#diagnosis :is(h2, .badge)")) == ["Pileup 2 of 2", "Slowdown"]
   expect tab.texts(css(".work :is(strong, small)"))
     == ["20 a minute", "0.2× the usual 100 a minute"]
-  expect tab.is_disabled("Next pileup")
+  expect tab.is_disabled("Next pileup") and tab.count(css(".advice")) == 0
   tab.click("Previous pileup")
   expect tab.texts(css("#diagnosis :is(h2, .badge)")) == ["Pileup 1 of 2", "Surge"]
   expect tab.texts(css(".gauge strong")) == ["500 a minute", "190 a minute"]
@@ -44,6 +44,21 @@ test "each pileup is labeled above the chart, and a click on its label goes to i
   tab.click("Show all")
   tab.press_in(css("#flags g:first-of-type"), "enter")
   expect tab.is_visible("Pileup 1 of 5")
+}
+
+test "an unclear pileup keeps its place, says what would help, and has no cause in its summary" {
+  tab = open_with(
+    steady(60, 100, 50, discarded: 50) + steady(20, 90, 50) + steady(16, 0, 50) + steady(9, 50, 50)
+  )
+  for place in ["#diagnosis .badge", "#flags text", "tbody .badge"] {
+    expect tab.texts(css(place)) == ["Cause unclear"]
+  }
+
+  expect tab.has_text(css(".advice"), "counts that begin before the trouble, or a longer limit")
+  tab.click("Copy a summary to post")
+  expect tab.copied()
+    == "Deliveries lagged from Tue 5 Jan, 10:01 to 10:36. "
+      + "The backlog reached 800 jobs, and the longest wait was about 16 min."
 }
 
 test "a pileup from before the counts is given no cause" {
