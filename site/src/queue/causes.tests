@@ -44,6 +44,21 @@ test "workers that kept their pace aren't blamed when the discards stop" {
   expect causes_of(steady(60, 100, 50, discarded: 50) + steady(60, 90, 50)) == [:unclear]
 }
 
+test "arrivals that fell aren't a surge" {
+  [cause] = causes_of(steady(20, 100, 80) + steady(40, 70, 20), starting_backlog: 500)
+    else panic("there's one pileup")
+  expect cause != :surge and cause != :both
+}
+
+test "a load that was always a little too much isn't a surge" {
+  expect causes_of(steady(60, 120, 100)) == [:unclear]
+}
+
+test "the same bad hour is a slowdown or a surge, by what came before it" {
+  expect causes_of(calm_hour + steady(60, 100, 25)) == [:slowdown]
+  expect causes_of(steady(60, 25, 25) + steady(60, 100, 25)) == [:surge]
+}
+
 test "the morning's ordinary rise isn't taken for a surge" {
   night = steady(720, 40, 40)
   minutes = night + steady(720, 100, 100) + night + steady(90, 100, 10) + steady(81, 100, 200)

@@ -1,6 +1,6 @@
 import test_tabs { css, open_tab }
 import ../queue/helpers as queue_helpers { steady }
-import ./helpers { extent, morning, open_with, reading }
+import ./helpers { extent, morning, open_with, paste_counts, reading }
 
 with test_tabs
 
@@ -23,6 +23,23 @@ test "arrivals and work are each compared with their own usual rate" {
   tab = open_with(steady(60, 100, 80, discarded: 20) + steady(20, 300, 40))
   expect tab.texts(css(".gauge small"))
     == ["3.0× the usual 100 a minute", "0.5× the usual 80 a minute"]
+}
+
+test "the usual arrivals are the jobs that were queued, however many left" {
+  tab = open_with(steady(20, 100, 80) + steady(40, 100, 20))
+  shown = css("#diagnosis :is(.badge, .arrivals small)")
+  expect tab.texts(shown) == ["Slowdown", "1.0× the usual 100 a minute"]
+  paste_counts(tab, steady(60, 25, 25) + steady(60, 100, 25))
+  expect tab.texts(shown) == ["Surge", "4.0× the usual 25 a minute"]
+}
+
+test "a steady overload shows that both rates were as usual" {
+  tab = open_with(steady(60, 120, 100))
+  expect tab.texts(css("#diagnosis :is(.badge, .gauge small)"))
+    == ["Cause unclear", "1.0× the usual 120 a minute", "1.0× the usual 100 a minute"]
+  expect tab.texts(css("blockquote"))[0]
+    == "Deliveries lagged from Tue 5 Jan, 09:05 onward. "
+      + "The backlog reached 1,200 jobs, and the longest wait was at least 10 min."
 }
 
 test "a summary gives the pileup's times, cause, peak and wait" {
