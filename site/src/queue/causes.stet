@@ -59,6 +59,11 @@ pub fn Evidence.cause(self) -> Cause {
 }
 
 pub fn explain(totals: Totals, patience: Patience) -> List<Finding> {
+  // If the same number of jobs is queued every minute, no pileup is called a surge.
+  claim if every minute in totals.minutes { minute.queued == totals.minutes[0].queued } {
+    every finding in result { finding.cause() != :surge and finding.cause() != :both }
+  }
+
   found = pileups.find(totals, patience)
   calm = calm_minutes(totals, found)
   found.map(pileup => Finding { pileup, evidence: evidence_for(totals, calm, pileup) })

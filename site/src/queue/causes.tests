@@ -102,3 +102,18 @@ test "any counts give pileups that are in order and apart" (
     last_end = pileup.end()
   }
 }
+
+test "level arrivals are always the usual ones, whatever leaves the queue" (
+  start: u8,
+  queued: u8,
+  parts: List<(Length, u8, u8)>,
+) {
+  minutes = parts.flat_map(
+    ((length, finished, discarded)) => steady(length, queued, finished, discarded: discarded)
+  )
+  for finding in explain(Totals(start, minutes), 5) {
+    expect finding.cause() != :surge and finding.cause() != :both
+    usual = finding.evidence?.usual else continue
+    expect usual.arrivals == Int(queued) * 60
+  }
+}
