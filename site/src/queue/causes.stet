@@ -1,6 +1,6 @@
 // Says why each pileup happened.
 import ./pileups { Patience, Pileup }
-import ./rates { Usual }
+import ./rates { Usual, is_level }
 import ./spans { Span }
 import ./totals { Totals }
 
@@ -60,7 +60,7 @@ pub fn Evidence.cause(self) -> Cause {
 
 pub fn explain(totals: Totals, patience: Patience) -> List<Finding> {
   // If the same number of jobs is queued every minute, no pileup is called a surge.
-  claim if every minute in totals.minutes { minute.queued == totals.minutes[0].queued } {
+  claim if is_level(totals.minutes) {
     every finding in result { finding.cause() != :surge and finding.cause() != :both }
   }
 
@@ -84,6 +84,10 @@ fn calm_minutes(totals: Totals, found: [Pileup]) -> List<Size> {
 }
 
 fn evidence_for(totals: Totals, calm: [Size], pileup: Pileup) -> Evidence? {
+  claim if is_level(totals.minutes) and result is some(evidence) {
+    evidence.arrivals == evidence.usual.arrivals
+  }
+
   if is_inherited(totals, pileup) { return none }
   build_up = Span { from: pileup.start(), to: pileup.peak }
   whole = Span { from: pileup.start(), to: pileup.end() }

@@ -65,9 +65,9 @@ test "the morning's ordinary rise isn't taken for a surge" {
   expect causes_of(minutes) == [:slowdown]
 }
 
-test "a queue that's never calm is compared with what it got through" {
+test "a queue that's never calm isn't blamed on its level arrivals" {
   evidence = explain(Totals(500, steady(60, 200, 100)), 5)[0].evidence else panic("it built up")
-  expect evidence.usual.basis == :whole_record and evidence.cause() == :surge
+  expect evidence.usual.basis == :whole_record and evidence.cause() == :unclear
 }
 
 test "stopped workers are blamed, even with no usual work to compare with" {

@@ -8,8 +8,18 @@ const enough_minutes = 60
 
 pub data Rates { queued: Int, finished: Int, discarded: Int }
 
+// Whether the same number of jobs was queued every minute.
+pub spec fn is_level(minutes: [Minute]) -> Bool {
+  every minute in minutes { minute.queued == minutes[0].queued }
+}
+
 pub fn average(minutes: [Minute]) -> Rates {
   require not minutes.is_empty()
+  claim if is_level(minutes) { result.queued == minutes[0].queued * 60 }
+
+  proof if is_level(minutes) {
+    sum_bounds(minutes, minute => minute.queued, minutes[0].queued, minutes[0].queued)
+  }
 
   sum = tally(minutes)
   Rates {
@@ -27,6 +37,8 @@ pub data Usual { arrivals: Int, work: Int, basis: Basis }
 // Returns what `span` would have been like on an ordinary day. `calm` has the indexes of the
 // minutes that are fit to compare with, in order.
 pub fn usual(totals: Totals, calm: [Size], span: Span) -> Usual {
+  claim if is_level(totals.minutes) { result.arrivals == totals.minutes[0].queued * 60 }
+
   same_hours = on_other_days(calm, span)
   (basis, minutes) = if same_hours.size >= max(enough_minutes, span.length()) {
     (Basis.other_days, same_hours.map(at => totals.minutes[at]))
@@ -36,15 +48,8 @@ pub fn usual(totals: Totals, calm: [Size], span: Span) -> Usual {
     (Basis.whole_record, copy totals.minutes)
   }
 
-  // If the counts show nothing but an outage, the arrivals are the only sign of what's usual.
   rates = average(minutes)
-  if basis == :whole_record and rates.finished == 0 {
-    return Usual { arrivals: rates.queued, work: rates.queued, basis }
-  }
-
-  // When it's calm, as many jobs leave as arrive. Going by those that leave means that a load which
-  // was always a little too much still counts as more than usual.
-  Usual { arrivals: rates.finished + rates.discarded, work: rates.finished, basis }
+  Usual { arrivals: rates.queued, work: rates.finished, basis }
 }
 
 // Traffic follows the sun, so the fairest comparison is with the same hours of the days around.

@@ -82,7 +82,7 @@ view Explanation(finding: Finding) {
 
 view Comparison(evidence: Evidence) {
   live usual = evidence.usual
-  live most = [evidence.arrivals, evidence.work, @usual.arrivals, 1].max() else 1
+  live most = [evidence.arrivals, evidence.work, @usual.arrivals, @usual.work, 1].max() else 1
 
   <Gauge
     class="arrivals"

@@ -33,6 +33,12 @@ test "the usual arrivals are the jobs that were queued, however many left" {
   expect tab.texts(shown) == ["Surge", "4.0× the usual 25 a minute"]
 }
 
+test "the notch stays on its gauge when the usual work is the highest rate" {
+  tab = open_with(steady(1, 20, 100) + steady(30, 50, 10), starting_backlog: 80)
+  expect tab.attribute(css(".work .notch"), "style") == "left: 100%;"
+  expect tab.attribute(css(".arrivals .bar"), "style") == "width: 50%;"
+}
+
 test "a steady overload shows that both rates were as usual" {
   tab = open_with(steady(60, 120, 100))
   expect tab.texts(css("#diagnosis :is(.badge, .gauge small)"))
