@@ -2,7 +2,8 @@
 
 When a popular post swamps a small social server, deliveries lag for hours. This page draws the
 running totals of jobs joining and leaving the queue. The gap upward is the backlog, the gap
-sideways is how long a post waited, and each pileup is labeled as a surge, a slowdown or both.
+sideways is how long a post waited, and each pileup is labeled as a surge, a slowdown or both,
+where the counts can show which.
 
 It's written in Stet, whose pages are experimental, and has been tried only in Chromium. There's no
 server. Pasted counts are kept in the browser until others replace them.
@@ -40,9 +41,13 @@ These are **proved** for all counts, in site/src/queue:
   A pileup that has such a job gets only a minimum for its longest wait.
 - Any other wait ends at the second when the departures catch up with that job's place.
 - Every wait that reaches the chosen limit is inside a pileup.
-- Given a pileup's rates and the usual ones, arrivals aren't blamed unless they rose, workers that
-  kept their pace aren't blamed for a surge, and a cause that's off by a factor of 1.5 is always
-  named. Measuring those rates is only tested.
+- If the same number of jobs is queued every minute, no pileup is called a surge, alone or with a
+  slowdown.
+- Given a pileup's rates and the usual ones, arrivals aren't blamed unless they rose, and workers
+  aren't unless they stopped or finished fewer jobs than usual. Stopped workers, and a cause that's
+  off by a factor of 1.5, are always named, and the cause is unclear only if neither rate was worse.
+  Given no usual rates, only stopped workers are named. Measuring the rates, and finding the calm
+  minutes, are only tested.
 
 These are **only tested**: reading pasted text, where a pileup starts and ends, the label when both
 causes are mild, the age of the oldest waiting job, the tilt, and all that the page draws and says.
@@ -57,14 +62,18 @@ and the drawings, and compare them with answers that were worked out by hand.
   are over a fifth of that.
 - **Its cause** compares the arrivals up to its peak, and the work in its slowest 5 to 15 minutes,
   with the usual rates. Each is named if it's worse by a factor of 1.5, or makes up a third of the
-  two changes. Workers that stopped altogether are always named.
-- **Usual** means the same hours on other days, or else the calm minutes nearby. If it was never
-  calm, the page goes by the average and calls the cause a guess.
+  two changes. Workers that stopped altogether, finishing nothing in that slowest stretch, are
+  always named.
+- **Usual** is the average of the jobs queued, and of those finished, in the calm minutes of the
+  same hours on other days, or else in those nearby. A minute is calm if it's in no pileup and
+  doesn't end with a negative backlog. If it was never calm, no usual figures are shown.
 - **"Began earlier"** is the label for a pileup that was there at the start and grew by no
   more than a tenth. The counts can't show what caused it.
-- **"Cause unclear"** is for any other pileup whose cause the counts can't settle: its arrivals were
-  no higher than usual, and its work was no lower. Its summary names no cause, and the page suggests
-  counts that begin before the trouble, or a longer limit if the queue always has some wait.
+- **"Cause unclear"** is for any other pileup whose cause the counts can't settle: either its
+  arrivals were no higher than usual and its work was no lower, or it was never calm. In both cases,
+  workers that stopped altogether make it a "Slowdown" instead. An unclear pileup's summary names no
+  cause, and the page suggests counts that begin before the trouble, or a longer limit if the queue
+  always has some wait.
 - **Inconsistent counts** are still drawn, with the negative backlog as it is, under a warning.
 
 ## The code

@@ -14,7 +14,8 @@ pub data Evidence {
   // Jobs finished an hour, in its slowest stretch.
   work: Int,
   slowest: Span,
-  usual: Usual,
+  // This is none if it was never calm.
+  usual: Usual?,
 }
 
 // A pileup has no evidence if it had already built up when the counts began.
@@ -22,34 +23,47 @@ pub data Finding { pileup: Pileup, evidence: Evidence? }
 
 pub fn Finding.cause(self) -> Cause? { @evidence.map(evidence => evidence.cause()) }
 
-// A side is blamed if it's off by a factor of 1.5, or makes up a third of the two sides' gap.
 pub fn Evidence.cause(self) -> Cause {
-  // Traffic isn't blamed unless it rose, and workers that kept their pace aren't blamed for a
-  // surge.
-  claim if @arrivals <= @usual.arrivals { result is :slowdown | :unclear }
-  claim if @arrivals > @usual.arrivals and @work >= @usual.work and @work > 0 { result == :surge }
-
   // Workers are blamed only if they stopped, or finished fewer jobs than usual.
-  claim if result is :slowdown | :both { @work == 0 or @work < @usual.work }
-
-  // The cause is left open exactly when neither side was worse than usual.
-  claim (result == :unclear)
-    == (@arrivals <= @usual.arrivals and @work >= @usual.work and @work != 0)
-
-  // However large one cause is, it never hides the other.
-  claim if @arrivals > @usual.arrivals and @arrivals * 2 >= @usual.arrivals * 3 {
-    result is :surge | :both
+  claim if result is :slowdown | :both {
+    @work == 0 or (@usual is some(usual) and @work < usual.work)
   }
-
-  claim if @work < @usual.work and @work * 3 <= @usual.work * 2 { result is :slowdown | :both }
 
   // Workers that did nothing while jobs waited are never let off, however quiet it usually is.
   claim if @work == 0 { result is :slowdown | :both }
 
-  extra = @arrivals - @usual.arrivals
-  lost = @usual.work - @work
-  is_surge = extra > 0 and (extra * 2 >= @usual.arrivals or extra * 2 >= lost)
-  is_slowdown = @work == 0 or (lost > 0 and (lost * 3 >= @usual.work or lost * 2 >= extra))
+  // If it was never calm, nothing else is named. Otherwise all that `compare` claims holds here
+  // too.
+  claim if @usual is none { result is :slowdown | :unclear }
+  claim if @usual is some(usual) { result == compare(@arrivals, @work, usual) }
+
+  match @usual {
+    some(usual) => compare(@arrivals, @work, usual)
+    none => if @work == 0 { :slowdown } else { :unclear }
+  }
+}
+
+// A side is blamed if it's off by a factor of 1.5, or makes up a third of the two sides' gap.
+fn compare(arrivals: Int, work: Int, usual: Usual) -> Cause {
+  // Traffic isn't blamed unless it rose, and workers that kept their pace aren't blamed for a
+  // surge.
+  claim if arrivals <= usual.arrivals { result is :slowdown | :unclear }
+  claim if arrivals > usual.arrivals and work >= usual.work and work > 0 { result == :surge }
+
+  // The cause is left open exactly when neither side was worse than usual.
+  claim (result == :unclear) == (arrivals <= usual.arrivals and work >= usual.work and work != 0)
+
+  // However large one cause is, it never hides the other.
+  claim if arrivals > usual.arrivals and arrivals * 2 >= usual.arrivals * 3 {
+    result is :surge | :both
+  }
+
+  claim if work < usual.work and work * 3 <= usual.work * 2 { result is :slowdown | :both }
+
+  extra = arrivals - usual.arrivals
+  lost = usual.work - work
+  is_surge = extra > 0 and (extra * 2 >= usual.arrivals or extra * 2 >= lost)
+  is_slowdown = work == 0 or (lost > 0 and (lost * 3 >= usual.work or lost * 2 >= extra))
   match (is_surge, is_slowdown) {
     (true, true) => :both
     (true, false) => :surge
@@ -84,8 +98,8 @@ fn calm_minutes(totals: Totals, found: [Pileup]) -> List<Size> {
 }
 
 fn evidence_for(totals: Totals, calm: [Size], pileup: Pileup) -> Evidence? {
-  claim if is_level(totals.minutes) and result is some(evidence) {
-    evidence.arrivals == evidence.usual.arrivals
+  claim if is_level(totals.minutes) and result is some(evidence) and evidence.usual is some(usual) {
+    evidence.arrivals == usual.arrivals
   }
 
   if is_inherited(totals, pileup) { return none }

@@ -45,9 +45,7 @@ test "workers that kept their pace aren't blamed when the discards stop" {
 }
 
 test "arrivals that fell aren't a surge" {
-  [cause] = causes_of(steady(20, 100, 80) + steady(40, 70, 20), starting_backlog: 500)
-    else panic("there's one pileup")
-  expect cause != :surge and cause != :both
+  expect causes_of(steady(20, 100, 80) + steady(40, 70, 20), starting_backlog: 500) == [:unclear]
 }
 
 test "a load that was always a little too much isn't a surge" {
@@ -65,9 +63,15 @@ test "the morning's ordinary rise isn't taken for a surge" {
   expect causes_of(minutes) == [:slowdown]
 }
 
-test "a queue that's never calm isn't blamed on its level arrivals" {
+test "a queue that's never calm has no usual rates, and its cause isn't guessed" {
   evidence = explain(Totals(500, steady(60, 200, 100)), 5)[0].evidence else panic("it built up")
-  expect evidence.usual.basis == :whole_record and evidence.cause() == :unclear
+  expect evidence.usual is none and evidence.cause() == :unclear
+}
+
+test "if it was never calm, a stop has to fill the slowest stretch to be named" {
+  behind = steady(25, 100, 80)
+  expect causes_of(behind + steady(15, 100, 0) + behind, starting_backlog: 500) == [:slowdown]
+  expect causes_of(behind + steady(14, 100, 0) + behind, starting_backlog: 500) == [:unclear]
 }
 
 test "stopped workers are blamed, even with no usual work to compare with" {
@@ -80,11 +84,12 @@ test "inconsistent minutes don't count toward what's usual" {
   findings = explain(Totals(0, calm_hour + miscounted + steady(60, 200, 100)), 5)
 
   // That leaves 59 calm minutes, and the idle one that puts the backlog right.
-  expect findings[0].evidence?.usual.work == 5900
+  expect findings[0].evidence?.usual?.work == 5900
 }
 
 test "no cause is guessed for a pileup from before the counts" {
   expect causes_of(steady(100, 100, 150), starting_backlog: 5000) == [none]
+  expect causes_of(steady(100, 1, 0), starting_backlog: 5000) == [none]
 }
 
 type Length = Int where 1 <= it <= 12

@@ -30,22 +30,24 @@ pub fn average(minutes: [Minute]) -> Rates {
 }
 
 // Where the usual rates were taken from, best first.
-pub type Basis = other_days | nearby | whole_record
+pub type Basis = other_days | nearby
 
 pub data Usual { arrivals: Int, work: Int, basis: Basis }
 
 // Returns what `span` would have been like on an ordinary day. `calm` has the indexes of the
 // minutes that are fit to compare with, in order.
-pub fn usual(totals: Totals, calm: [Size], span: Span) -> Usual {
-  claim if is_level(totals.minutes) { result.arrivals == totals.minutes[0].queued * 60 }
+pub fn usual(totals: Totals, calm: [Size], span: Span) -> Usual? {
+  claim (result is none) == calm.is_empty()
+  claim if is_level(totals.minutes) and result is some(found) {
+    found.arrivals == totals.minutes[0].queued * 60
+  }
 
+  if calm.is_empty() { return none }
   same_hours = on_other_days(calm, span)
   (basis, minutes) = if same_hours.size >= max(enough_minutes, span.length()) {
     (Basis.other_days, same_hours.map(at => totals.minutes[at]))
-  } else if not calm.is_empty() {
-    (Basis.nearby, hour_before(calm, span.from).map(at => totals.minutes[at]))
   } else {
-    (Basis.whole_record, copy totals.minutes)
+    (Basis.nearby, hour_before(calm, span.from).map(at => totals.minutes[at]))
   }
 
   rates = average(minutes)

@@ -9,10 +9,10 @@ import ../state/source
 import ./verdicts { Badge, verdict_for }
 import ./words
 
-table basis_note(basis: Basis) -> Str {
-  :other_days   => "“Usual” is the same hours on other days."
-  :nearby       => "“Usual” is the calm minutes nearby."
-  :whole_record => "It was never calm, so “usual” is only an average, and the cause is a guess."
+table basis_note(basis: Basis?) -> Str {
+  some(:other_days) => "“Usual” is the same hours on other days."
+  some(:nearby)     => "“Usual” is the calm minutes nearby."
+  none              => "It was never calm, so there's nothing to compare these with."
 }
 
 pub view Diagnosis() {
@@ -82,41 +82,41 @@ view Explanation(finding: Finding) {
 
 view Comparison(evidence: Evidence) {
   live usual = evidence.usual
-  live most = [evidence.arrivals, evidence.work, @usual.arrivals, @usual.work, 1].max() else 1
+  live most =
+    [evidence.arrivals, evidence.work, @usual?.arrivals else 0, @usual?.work else 0, 1].max() else 1
 
   <Gauge
     class="arrivals"
     label="Arrivals as it built up"
     rate={evidence.arrivals}
-    usual={@usual.arrivals}
+    usual={@usual?.arrivals}
     most={@most}
   />
   <Gauge
     class="work"
     label="Work at its slowest"
     rate={evidence.work}
-    usual={@usual.work}
+    usual={@usual?.work}
     most={@most}
   />
-  <small class="muted">{basis_note(@usual.basis)}</small>
+  <small class="muted">{basis_note(@usual?.basis)}</small>
 }
 
-// A bar for the rate, with a notch at the usual one.
-view Gauge(label: Str, rate: Int, usual: Int, most: Int, ...div) {
+// A bar for the rate, with a notch at the usual one if that's known.
+view Gauge(label: Str, rate: Int, usual: Int?, most: Int, ...div) {
   <div class="gauge" ...>
     <p><span>{label}</span><strong>{words.rate(F64(rate) / 60.0)}</strong></p>
     <div class="track">
       <div class="bar" style.width="{rate * 100 / most}%"></div>
-      <div class="notch" style.left="{usual * 100 / most}%"></div>
+      if usual is some(known) { <div class="notch" style.left="{known * 100 / most}%"></div> }
     </div>
-    <small class="muted">
-      if usual == 0 {
-        "usually none"
-      } else {
-        "{(F64(rate) / F64(usual)).to_fixed(1)}× the usual {words.rate(F64(usual) / 60.0)}"
-      }
-    </small>
+    if usual is some(known) { <small class="muted">{times_usual(rate, known)}</small> }
   </div>
+}
+
+fn times_usual(rate: Int, usual: Int) -> Text {
+  if usual == 0 { return "usually none" }
+  "{(F64(rate) / F64(usual)).to_fixed(1)}× the usual {words.rate(F64(usual) / 60.0)}"
 }
 
 action copy_summary(finding: Finding) {

@@ -84,6 +84,34 @@ test "an unclear pileup keeps its place, says what would help, and has no cause 
       + "The backlog reached 800 jobs, and the longest wait was about 16 min."
 }
 
+test "an hour from the middle of an outage has no cause, and no usual figures" {
+  tab = open_with(steady(20, 100, 80) + steady(40, 70, 20), starting_backlog: 500)
+  expect tab.texts(css("#diagnosis :is(.badge, .gauge strong)"))
+    == ["Cause unclear", "80 a minute", "20 a minute"]
+  expect not tab.has_text(css("#diagnosis"), "usual") and tab.count(css(".notch")) == 0
+  expect tab.is_visible(css(".advice"))
+  expect tab.texts(css("blockquote"))[0]
+    == "Deliveries lagged from Tue 5 Jan, 09:00 onward. "
+      + "The backlog reached 2,900 jobs, and the longest wait was at least 41 min."
+}
+
+test "if it was never calm, stopped workers are named but slow ones aren't" {
+  tab = open_with(steady(60, 100, 25))
+  expect tab.texts(css("tbody :is(td, th)"))
+    == ["Tue 5 Jan, 09:00", "Cause unclear", "1 h so far", "4,500 jobs", "at least 45 min", "0"]
+  paste_counts(tab, steady(60, 100, 0))
+  expect tab.texts(css("tbody :is(td, th)"))
+    == ["Tue 5 Jan, 09:00", "Slowdown", "1 h so far", "6,000 jobs", "at least 59 min", "0"]
+  expect not tab.has_text(css("#diagnosis"), "usual") and tab.count(css(".notch, .advice")) == 0
+}
+
+test "a longer limit finds the cause in a queue that always has some wait" {
+  tab = open_with(steady(30, 100, 100) + steady(60, 100, 25), starting_backlog: 200)
+  expect tab.texts(css("#diagnosis .badge, tbody .badge")) == ["Cause unclear", "Cause unclear"]
+  tab.type("Count waits of at least", "15 minutes")
+  expect tab.texts(css("#diagnosis .badge, tbody .badge")) == ["Slowdown", "Slowdown"]
+}
+
 test "a pileup from before the counts is given no cause" {
   tab = open_with(steady(60, 100, 200), starting_backlog: 6000)
   expect tab.texts(css("#diagnosis .badge")) == ["Began earlier"]

@@ -29,7 +29,8 @@ pub view Guide() {
       </p>
       <p>
         "Each is named if its rate was worse than usual by a factor of 1.5, or if it made up at "
-        "least a third of the two changes together. If neither was worse, the cause is unclear."
+        "least a third of the two changes together. If neither was worse, or it was never calm, "
+        "the cause is unclear, unless the workers stopped altogether."
       </p>
     </div>
     <div>
