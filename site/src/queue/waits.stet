@@ -62,6 +62,8 @@ fn seconds_to_clear(jobs: Int, per_minute: Int) -> Int {
 
 // How long the job is known to have waited.
 pub fn Wait.seconds(self) -> Int {
+  claim if self is :about(seconds) | :at_least(seconds) { result == seconds } else { result == 0 }
+
   match self {
     :about(seconds) | :at_least(seconds) => seconds
     :unknown => 0
@@ -72,6 +74,21 @@ pub fn Wait.seconds(self) -> Int {
 pub fn oldest_waiting(totals: Totals) -> Wait? {
   claim (result is none) == (totals.backlog(totals.last_mark()) <= 0)
   claim if result is some(wait) { wait is :at_least(_) }
+
+  // Its age runs to the end, from the first mark by which a job that never left had arrived.
+  spec all_departed = totals.departed[totals.last_mark()]
+  claim every mark, arrived in totals.arrived {
+    if arrived > all_departed and (mark == 0 or totals.arrived[mark - 1] <= all_departed) {
+      result is some(:at_least(age)) and age == (totals.last_mark() - mark) * 60
+    }
+  }
+
+  // The caliper never finds a job that's still waiting and is older.
+  claim every mark in 0..=totals.last_mark() {
+    if wait_at(totals, mark) is :at_least(seconds) {
+      result is some(:at_least(age)) and seconds <= age
+    }
+  }
 
   gone = totals.departed[totals.last_mark()]
   wait_at(totals, try totals.arrived.find_where(count => count > gone))

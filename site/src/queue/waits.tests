@@ -21,6 +21,15 @@ test "a job that leaves at the last moment gets a full wait, and the one behind 
   expect oldest_waiting(totals) == :at_least(120)
 }
 
+test "the oldest job is timed from the start, if some of the starting backlog is left" {
+  expect oldest_waiting(Totals(7, steady(3, 5, 2))) == :at_least(180)
+  expect oldest_waiting(Totals(6, steady(3, 5, 2))) == :at_least(120)
+}
+
+test "jobs that were counted out before they came aren't still waiting" {
+  expect oldest_waiting(Totals(0, steady(1, 0, 10) + steady(4, 5, 0))) == :at_least(60)
+}
+
 test "there's no wait where the counts are inconsistent" {
   expect wait_at(Totals(0, steady(1, 1, 2)), 1) == :unknown
 }
