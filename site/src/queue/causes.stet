@@ -1,8 +1,9 @@
 // Says why each pileup happened.
-import ./pileups { Patience, Pileup }
+import ./pileups { Patience, Pileup, comes_before, has_true_figures, is_whole_pileup }
 import ./rates { Usual, is_level }
 import ./spans { Span }
 import ./totals { Totals }
+import ./waits { wait_at }
 
 pub type Cause = surge | slowdown | both | unclear
 
@@ -72,7 +73,22 @@ fn compare(arrivals: Int, work: Int, usual: Usual) -> Cause {
   }
 }
 
+// Returns the list that the page shows.
 pub fn explain(totals: Totals, patience: Patience) -> List<Finding> {
+  // Every wait that reaches the limit is in a pileup, and every pileup has such a wait.
+  claim every mark in 0..=totals.last_mark() {
+    if wait_at(totals, mark).seconds() >= patience * 60 {
+      result.any(it => it.pileup.marks.has(mark))
+    }
+  }
+
+  claim every finding in result { finding.pileup.longest_wait.seconds() >= patience * 60 }
+  claim every finding in result { has_true_figures(totals, finding.pileup) }
+  claim every finding in result { is_whole_pileup(totals, finding.pileup.marks, patience) }
+  claim every later in 0..result.size {
+    every earlier in 0..later { comes_before(result[earlier].pileup, result[later].pileup) }
+  }
+
   // If the same number of jobs is queued every minute, no pileup is called a surge.
   claim if is_level(totals.minutes) {
     every finding in result { finding.cause() != :surge and finding.cause() != :both }

@@ -20,7 +20,11 @@ pub data Pileup {
 
 // A pileup is timed from the last calm mark before it, so that it includes the minute that began
 // it.
-pub fn Pileup.start(self) -> Size { max(@marks.from - 1, 0) }
+pub fn Pileup.start(self) -> Size {
+  claim result == if @marks.from == 0 { 0 } else { @marks.from - 1 }
+
+  max(@marks.from - 1, 0)
+}
 
 pub fn Pileup.end(self) -> Size {
   if @is_open { @marks.to - 1 } else { @marks.to }
@@ -28,6 +32,8 @@ pub fn Pileup.end(self) -> Size {
 
 // A job that was held up a minute ago is still in the queue, so the queue is still behind.
 fn is_behind(totals: Totals, mark: Size, patience: Patience) -> Bool {
+  claim result == (is_late(totals, mark, patience) or is_late(totals, mark - 1, patience))
+
   is_held_up(totals, mark, patience) or (mark > 0 and is_held_up(totals, mark - 1, patience))
 }
 
@@ -43,7 +49,52 @@ fn is_held_up(totals: Totals, mark: Size, patience: Patience) -> Bool {
   }
 }
 
+// Whether the job at `mark` waited over a fifth of the limit, or was still waiting at the end.
+spec fn is_late(totals: Totals, mark: Int, patience: Patience) -> Bool {
+  if mark < 0 or mark > totals.last_mark() { return false }
+  wait = wait_at(totals, mark)
+  wait is :at_least(_) or wait.seconds() > patience * 12
+}
+
+// Whether `marks` run from a late job to a minute after the last one, with no break, and couldn't
+// be extended.
+pub spec fn is_whole_pileup(totals: Totals, marks: Span, patience: Patience) -> Bool {
+  opaque
+  every mark in max(marks.from - 1, 0)..=min(marks.to, totals.last_mark()) {
+    marks.has(mark) == (is_late(totals, mark, patience) or is_late(totals, mark - 1, patience))
+  }
+}
+
+// Whether the pileup's figures are the ones that its marks have.
+pub spec fn has_true_figures(totals: Totals, pileup: Pileup) -> Bool {
+  opaque
+  marks = pileup.marks
+  marks.to <= totals.last_mark() + 1
+    and pileup.is_open == (marks.to > totals.last_mark())
+    and pileup.end() == min(marks.to, totals.last_mark())
+    and marks.from <= pileup.peak < marks.to
+    and marks.from <= pileup.worst < marks.to
+    and pileup.longest_wait.seconds() == wait_at(totals, pileup.worst).seconds()
+    and (every mark in marks.from..marks.to {
+      totals.backlog(mark) <= totals.backlog(pileup.peak)
+        and wait_at(totals, mark).seconds() <= pileup.longest_wait.seconds()
+    })
+    and (pileup.longest_wait is :at_least(_))
+      == (any mark in marks.from..marks.to { wait_at(totals, mark) is :at_least(_) })
+}
+
+// Whether one pileup is over before the other begins, so that they share no mark and no minute.
+pub spec fn comes_before(earlier: Pileup, later: Pileup) -> Bool {
+  earlier.marks.to < later.marks.from and earlier.end() <= later.start()
+}
+
 pub fn find(totals: Totals, patience: Patience) -> List<Pileup> {
+  claim every pileup in result { has_true_figures(totals, pileup) }
+  claim every pileup in result { is_whole_pileup(totals, pileup.marks, patience) }
+  claim every later in 0..result.size {
+    every earlier in 0..later { comes_before(result[earlier], result[later]) }
+  }
+
   // No long wait is left out, and no pileup is reported without one.
   claim every mark in 0..=totals.last_mark() {
     if wait_at(totals, mark).seconds() >= patience * 60 { result.any(it => it.marks.has(mark)) }
@@ -60,13 +111,27 @@ pub fn find(totals: Totals, patience: Patience) -> List<Pileup> {
     }
   }
 
-  behind = List.filled_by(totals.last_mark() + 1, mark => is_behind(totals, mark, patience))
-  candidates = spans.runs(behind).map(marks => measure(totals, marks))
+  candidates = stretches_behind(totals, patience).map(marks => measure(totals, marks))
   candidates.filter(pileup => pileup.longest_wait.seconds() >= patience * 60)
+}
+
+fn stretches_behind(totals: Totals, patience: Patience) -> List<Span> {
+  claim every marks in result { marks.to <= totals.last_mark() + 1 }
+  claim every marks in result { is_whole_pileup(totals, marks, patience) }
+  claim every later in 0..result.size {
+    every earlier in 0..later { result[earlier].to < result[later].from }
+  }
+
+  claim every mark in 0..=totals.last_mark() {
+    if wait_at(totals, mark).seconds() >= patience * 60 { result.any(marks => marks.has(mark)) }
+  }
+
+  spans.runs(List.filled_by(totals.last_mark() + 1, mark => is_behind(totals, mark, patience)))
 }
 
 fn measure(totals: Totals, marks: Span) -> Pileup {
   require marks.to <= totals.last_mark() + 1
+  claim has_true_figures(totals, result)
   claim result.marks == marks and marks.has(result.peak) and marks.has(result.worst)
   claim result.longest_wait.seconds() == wait_at(totals, result.worst).seconds()
   claim every mark in marks.from..marks.to {

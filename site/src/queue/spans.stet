@@ -10,6 +10,18 @@ pub fn runs(flags: [Bool]) -> List<Span> {
   claim every run in result { run.to <= flags.size }
   claim every at in 0..flags.size { flags[at] == result.any(run => run.has(at)) }
   claim every i in 1..result.size { result[i - 1].to < result[i].from }
+  claim every later in 0..result.size {
+    every earlier in 0..later { result[earlier].to < result[later].from }
+  }
+
+  // A run has no break in it, and couldn't be longer.
+  claim every run in result {
+    every at in run.from..run.to { flags[at] }
+  }
+
+  claim every run in result {
+    (run.from == 0 or not flags[run.from - 1]) and (run.to == flags.size or not flags[run.to])
+  }
 
   var found = List<Span>()
   var from: Size = 0
