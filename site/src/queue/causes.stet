@@ -1,6 +1,6 @@
 // Says why each pileup happened.
 import ./pileups { Patience, Pileup, comes_before, has_true_figures, is_whole_pileup }
-import ./rates { Usual, is_level }
+import ./rates { Usual, is_hourly_rate, is_level, is_slowest, jobs_finished, jobs_queued }
 import ./spans { Span }
 import ./totals { Totals }
 import ./waits { wait_at }
@@ -73,6 +73,29 @@ fn compare(arrivals: Int, work: Int, usual: Usual) -> Cause {
   }
 }
 
+// Whether the pileup was there from the start, and grew by no more than a tenth.
+pub spec fn began_earlier(totals: Totals, pileup: Pileup) -> Bool {
+  pileup.marks.from == 0
+    and pileup.peak <= totals.last_mark()
+    and (totals.backlog(pileup.peak) - totals.starting_backlog) * 10 <= totals.starting_backlog
+}
+
+// Whether the evidence has the arrivals up to the pileup's peak, and the work in its slowest
+// stretch. That's as long as the build-up, but from 5 to 15 minutes, and no longer than the pileup.
+pub spec fn has_true_rates(totals: Totals, pileup: Pileup, evidence: Evidence) -> Bool {
+  opaque
+  if not (pileup.start() < pileup.peak <= pileup.end() <= totals.last_mark()) { return false }
+  if evidence.slowest.to > totals.last_mark() { return false }
+  whole = Span { from: pileup.start(), to: pileup.end() }
+  build_up = totals.minutes[pileup.start()..pileup.peak]
+  slowest = totals.minutes[evidence.slowest.from..evidence.slowest.to]
+  evidence.build_up == Span { from: pileup.start(), to: pileup.peak }
+    and is_hourly_rate(evidence.arrivals, jobs_queued(build_up), build_up.size)
+    and is_hourly_rate(evidence.work, jobs_finished(slowest), slowest.size)
+    and is_slowest(totals.minutes, whole, evidence.slowest)
+    and slowest.size == min(min(max(build_up.size, 5), 15), whole.to - whole.from)
+}
+
 // Returns the list that the page shows.
 pub fn explain(totals: Totals, patience: Patience) -> List<Finding> {
   // Every wait that reaches the limit is in a pileup, and every pileup has such a wait.
@@ -87,6 +110,15 @@ pub fn explain(totals: Totals, patience: Patience) -> List<Finding> {
   claim every finding in result { is_whole_pileup(totals, finding.pileup.marks, patience) }
   claim every later in 0..result.size {
     every earlier in 0..later { comes_before(result[earlier].pileup, result[later].pileup) }
+  }
+
+  // Only a pileup that began earlier goes without evidence.
+  claim every finding in result {
+    (finding.evidence is none) == began_earlier(totals, finding.pileup)
+  }
+
+  claim every finding in result {
+    if finding.evidence is some(evidence) { has_true_rates(totals, finding.pileup, evidence) }
   }
 
   // If the same number of jobs is queued every minute, no pileup is called a surge.
@@ -114,6 +146,9 @@ fn calm_minutes(totals: Totals, found: [Pileup]) -> List<Size> {
 }
 
 fn evidence_for(totals: Totals, calm: [Size], pileup: Pileup) -> Evidence? {
+  proved require has_true_figures(totals, pileup)
+  claim (result is none) == began_earlier(totals, pileup)
+  claim if result is some(evidence) { has_true_rates(totals, pileup, evidence) }
   claim if is_level(totals.minutes) and result is some(evidence) and evidence.usual is some(usual) {
     evidence.arrivals == usual.arrivals
   }

@@ -92,6 +92,17 @@ test "no cause is guessed for a pileup from before the counts" {
   expect causes_of(steady(100, 1, 0), starting_backlog: 5000) == [none]
 }
 
+test "a pileup from before the counts is explained once it grows by over a tenth" {
+  expect causes_of(steady(100, 5, 0), starting_backlog: 5000) == [none]
+  expect causes_of(steady(100, 5, 0), starting_backlog: 4999) == [:slowdown]
+}
+
+test "the slowest stretch is as long as the build-up, but from 5 to 15 minutes" {
+  (build_up, expected) = each((1, 5), (5, 5), (9, 9), (15, 15), (16, 15))
+  minutes = calm_hour + steady(build_up, 2000, 100) + steady(30, 0, 100)
+  expect explain(Totals(0, minutes), 5)[0].evidence?.slowest.length() == expected
+}
+
 type Length = Int where 1 <= it <= 12
 
 test "any counts give pileups that are in order and apart" (

@@ -13,8 +13,20 @@ pub spec fn is_level(minutes: [Minute]) -> Bool {
   every minute in minutes { minute.queued == minutes[0].queued }
 }
 
+// Whether `rate` is the jobs an hour, rounded down, that make `jobs` in so many minutes.
+pub spec fn is_hourly_rate(rate: Int, jobs: Int, minutes: Int) -> Bool {
+  rate * minutes <= jobs * 60 < (rate + 1) * minutes
+}
+
+pub spec fn jobs_queued(minutes: [Minute]) -> Int { minutes.sum(minute => minute.queued) }
+
+pub spec fn jobs_finished(minutes: [Minute]) -> Int { minutes.sum(minute => minute.finished) }
+
 pub fn average(minutes: [Minute]) -> Rates {
   require not minutes.is_empty()
+  claim is_hourly_rate(result.queued, jobs_queued(minutes), minutes.size)
+  claim is_hourly_rate(result.finished, jobs_finished(minutes), minutes.size)
+  claim is_hourly_rate(result.discarded, minutes.sum(minute => minute.discarded), minutes.size)
   claim if is_level(minutes) { result.queued == minutes[0].queued * 60 }
 
   proof if is_level(minutes) {
@@ -72,13 +84,37 @@ fn hour_before(calm: [Size], mark: Size) -> [Size] {
   calm[from..min(from + enough_minutes, calm.size)]
 }
 
+// Whether `stretch` is inside `span`, and no stretch of its length there finished fewer jobs.
+pub spec fn is_slowest(minutes: [Minute], span: Span, stretch: Span) -> Bool {
+  opaque
+  length = stretch.to - stretch.from
+  span.from <= stretch.from
+    and stretch.to <= span.to <= minutes.size
+    and every from in span.from..=span.to - length {
+      jobs_finished(minutes[stretch.from..stretch.to])
+        <= jobs_finished(minutes[from..from + length])
+    }
+}
+
 // Returns the `length` minutes in a row, within `span`, in which the fewest jobs were finished.
 pub fn slowest(totals: Totals, span: Span, length: Size) -> Span {
-  require 0 < length <= span.length()
+  require 0 < length <= span.length() and span.to <= totals.last_mark()
+  claim result.to - result.from == length and is_slowest(totals.minutes, span, result)
 
   var best = Span { from: span.from, to: span.from + length }
   var fewest = Int.max_value()
-  for from in span.from..=span.to - length {
+  for from in span.from..span.to - length + 1 {
+    invariant span.from <= best.from and best.to <= span.to and best.to - best.from == length
+    invariant if from == span.from {
+      best.from == from and fewest == Int.max_value()
+    } else {
+      fewest == jobs_finished(totals.minutes[best.from..best.to])
+    }
+
+    invariant every tried in span.from..from {
+      fewest <= jobs_finished(totals.minutes[tried..tried + length])
+    }
+
     finished = totals.minutes[from..from + length].sum(minute => minute.finished)
     if finished < fewest {
       (best, fewest) = (Span { from, to: from + length }, finished)
