@@ -1,8 +1,10 @@
 // Says why each pileup happened.
 import ./pileups { Patience, Pileup, comes_before, has_true_figures, is_whole_pileup }
-import ./rates { Usual, is_hourly_rate, is_level, is_slowest, jobs_finished, jobs_queued }
+import ./rates {
+  Usual, is_hourly_rate, is_level, is_rising, is_slowest, is_usual_for, jobs_finished, jobs_queued,
+}
 import ./spans { Span }
-import ./totals { Totals }
+import ./totals { Minute, Totals }
 import ./waits { wait_at }
 
 pub type Cause = surge | slowdown | both | unclear
@@ -96,6 +98,30 @@ pub spec fn has_true_rates(totals: Totals, pileup: Pileup, evidence: Evidence) -
     and slowest.size == min(min(max(build_up.size, 5), 15), whole.to - whole.from)
 }
 
+// A minute is calm if it's in no pileup, and doesn't end with a negative backlog.
+spec fn is_calm(totals: Totals, found: [Pileup], at: Size) -> Bool {
+  at < totals.last_mark()
+    and totals.backlog(at + 1) >= 0
+    and every pileup in found { at < pileup.start() or at >= pileup.end() }
+}
+
+spec fn indexes_of(minutes: [Minute]) -> [Size] {
+  claim result.size == minutes.size and every at, index in result { index == at }
+
+  List.filled_by(minutes.size, at => at)
+}
+
+pub spec fn calm_among(totals: Totals, found: [Pileup]) -> [Size] {
+  opaque
+  indexes_of(totals.minutes).filter(at => is_calm(totals, found, at))
+}
+
+// Whether the evidence has the usual rates for its build-up, which it lacks only if nothing's calm.
+pub spec fn has_true_usual(totals: Totals, calm: [Size], evidence: Evidence) -> Bool {
+  usual = evidence.usual else return calm.is_empty()
+  is_usual_for(totals, calm, evidence.build_up, usual)
+}
+
 // Returns the list that the page shows.
 pub fn explain(totals: Totals, patience: Patience) -> List<Finding> {
   // Every wait that reaches the limit is in a pileup, and every pileup has such a wait.
@@ -121,6 +147,11 @@ pub fn explain(totals: Totals, patience: Patience) -> List<Finding> {
     if finding.evidence is some(evidence) { has_true_rates(totals, finding.pileup, evidence) }
   }
 
+  spec truly_calm = calm_among(totals, result.map(finding => finding.pileup))
+  claim every finding in result {
+    if finding.evidence is some(evidence) { has_true_usual(totals, truly_calm, evidence) }
+  }
+
   // If the same number of jobs is queued every minute, no pileup is called a surge.
   claim if is_level(totals.minutes) {
     every finding in result { finding.cause() != :surge and finding.cause() != :both }
@@ -132,13 +163,19 @@ pub fn explain(totals: Totals, patience: Patience) -> List<Finding> {
 }
 
 fn calm_minutes(totals: Totals, found: [Pileup]) -> List<Size> {
+  claim result == calm_among(totals, found)
+  claim is_rising(result) and every at in result { at < totals.last_mark() }
+
   var is_troubled = List.filled_by(totals.minutes.size, at => totals.backlog(at + 1) < 0)
   for pileup in found {
     for at in pileup.start()..pileup.end() { is_troubled[at] = true }
   }
 
+  prove every at, troubled in is_troubled { troubled != is_calm(totals, found, at) }
   var calm = List<Size>()
   for at, troubled in is_troubled {
+    invariant calm == indexes_of(totals.minutes)[..at].filter(it => is_calm(totals, found, it))
+
     if not troubled { calm.push(at) }
   }
 
@@ -147,7 +184,9 @@ fn calm_minutes(totals: Totals, found: [Pileup]) -> List<Size> {
 
 fn evidence_for(totals: Totals, calm: [Size], pileup: Pileup) -> Evidence? {
   proved require has_true_figures(totals, pileup)
+  proved require is_rising(calm) and every at in calm { at < totals.last_mark() }
   claim (result is none) == began_earlier(totals, pileup)
+  claim if result is some(evidence) { has_true_usual(totals, calm, evidence) }
   claim if result is some(evidence) { has_true_rates(totals, pileup, evidence) }
   claim if is_level(totals.minutes) and result is some(evidence) and evidence.usual is some(usual) {
     evidence.arrivals == usual.arrivals

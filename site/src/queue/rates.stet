@@ -46,10 +46,51 @@ pub type Basis = other_days | nearby
 
 pub data Usual { arrivals: Int, work: Int, basis: Basis }
 
+pub spec fn is_rising(indexes: [Size]) -> Bool {
+  every later in 0..indexes.size {
+    every earlier in 0..later { indexes[earlier] < indexes[later] }
+  }
+}
+
+// The calm minutes that are exactly `day` days after one of `span`'s.
+spec fn on_day(calm: [Size], span: Span, day: Int) -> [Size] {
+  calm.filter(at => span.from + day * 1440 <= at < span.to + day * 1440)
+}
+
+spec fn same_hours_of(calm: [Size], span: Span) -> [Size] {
+  range_list(-7, 8).flat_map(day => on_day(calm, span, day))
+}
+
+// The last 60 calm minutes before `mark`, or the first 60 of all if there weren't that many.
+spec fn nearest_to(calm: [Size], mark: Size) -> [Size] {
+  earlier = calm.count(at => at < mark)
+  if earlier >= 60 { calm[earlier - 60..earlier] } else { calm[..min(calm.size, 60)] }
+}
+
+// Whether `found` is the average of the minutes that have these indexes.
+spec fn is_average_of(totals: Totals, indexes: [Size], found: Usual) -> Bool {
+  minutes = indexes.map(at => totals.minutes.get(at) else Minute {})
+  is_hourly_rate(found.arrivals, jobs_queued(minutes), minutes.size)
+    and is_hourly_rate(found.work, jobs_finished(minutes), minutes.size)
+}
+
+// Other days are used if they have an hour of calm minutes, and as many as `span` has.
+pub spec fn is_usual_for(totals: Totals, calm: [Size], span: Span, found: Usual) -> Bool {
+  opaque
+  same_hours = same_hours_of(calm, span)
+  if same_hours.size >= 60 and same_hours.size >= span.to - span.from {
+    found.basis == :other_days and is_average_of(totals, same_hours, found)
+  } else {
+    found.basis == :nearby and is_average_of(totals, nearest_to(calm, span.from), found)
+  }
+}
+
 // Returns what `span` would have been like on an ordinary day. `calm` has the indexes of the
 // minutes that are fit to compare with, in order.
 pub fn usual(totals: Totals, calm: [Size], span: Span) -> Usual? {
+  proved require is_rising(calm) and every at in calm { at < totals.last_mark() }
   claim (result is none) == calm.is_empty()
+  claim if result is some(found) { is_usual_for(totals, calm, span, found) }
   claim if is_level(totals.minutes) and result is some(found) {
     found.arrivals == totals.minutes[0].queued * 60
   }
@@ -68,18 +109,41 @@ pub fn usual(totals: Totals, calm: [Size], span: Span) -> Usual? {
 
 // Traffic follows the sun, so the fairest comparison is with the same hours of the days around.
 fn on_other_days(calm: [Size], span: Span) -> List<Size> {
+  proved require is_rising(calm)
+  claim result == same_hours_of(calm, span)
+
   var found = List<Size>()
   for day in -7..=7 {
+    invariant found == range_list(-7, day).flat_map(done => on_day(calm, span, done))
+
     from = calm.partition_point(at => at < span.from + day * minutes_a_day)
     to = calm.partition_point(at => at < span.to + day * minutes_a_day)
+    prove calm[from..to] == on_day(calm, span, day) by {
+      filter_keeps_slice(calm, from, to, at => span.from + day * 1440 <= at < span.to + day * 1440)
+    }
+
     found.extend(calm[from..to])
   }
 
   found
 }
 
+proof fn filter_keeps_slice(items: [Size], from: Int, to: Int, keep: fn(Size) -> Bool) {
+  require 0 <= from <= to <= items.size
+  require every at, item in items { keep(item) == (from <= at < to) }
+  claim items.filter(keep) == items[from..to]
+
+  filter_none(items[..from], keep)
+  filter_all(items[from..to], keep)
+  filter_none(items[to..], keep)
+  prove items == items[..from] + items[from..to] + items[to..]
+}
+
 // If there wasn't a calm hour before `mark`, later minutes make up the rest.
 fn hour_before(calm: [Size], mark: Size) -> [Size] {
+  proved require is_rising(calm)
+  claim result == nearest_to(calm, mark)
+
   from = max(calm.partition_point(at => at < mark) - enough_minutes, 0)
   calm[from..min(from + enough_minutes, calm.size)]
 }
