@@ -63,7 +63,8 @@ and the drawings, and compare them with answers that were worked out by hand.
 - **Its cause** compares the arrivals up to its peak, and the work in its slowest 5 to 15 minutes,
   with the usual rates. Each is named if it's worse by a factor of 1.5, or makes up a third of the
   two changes. Workers that stopped altogether, finishing nothing in that slowest stretch, are
-  always named.
+  always named. That stretch leaves out the minute in which the pileup ended, when the workers may
+  just have run out of jobs.
 - **Usual** is the average of the jobs queued, and of those finished, in the calm minutes of the
   same hours on other days, or else in those nearby. A minute is calm if it's in no pileup and
   doesn't end with a negative backlog. If it was never calm, no usual figures are shown.

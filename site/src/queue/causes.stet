@@ -1,5 +1,7 @@
 // Says why each pileup happened.
-import ./pileups { Patience, Pileup, comes_before, has_true_figures, is_whole_pileup }
+import ./pileups {
+  Patience, Pileup, comes_before, has_jobs_waiting, has_true_figures, is_whole_pileup,
+}
 import ./rates {
   Usual, is_hourly_rate, is_level, is_rising, is_slowest, is_usual_for, jobs_finished, jobs_queued,
 }
@@ -83,19 +85,27 @@ pub spec fn began_earlier(totals: Totals, pileup: Pileup) -> Bool {
 }
 
 // Whether the evidence has the arrivals up to the pileup's peak, and the work in its slowest
-// stretch. That's as long as the build-up, but from 5 to 15 minutes, and no longer than the pileup.
+// stretch. That's as long as the build-up, but from 5 to 15 minutes if they fit. It leaves out the
+// minute in which the pileup ended.
 pub spec fn has_true_rates(totals: Totals, pileup: Pileup, evidence: Evidence) -> Bool {
   opaque
-  if not (pileup.start() < pileup.peak <= pileup.end() <= totals.last_mark()) { return false }
+  busy_until = if pileup.is_open { pileup.end() } else { pileup.end() - 1 }
+  if not (pileup.start() < pileup.peak <= busy_until <= totals.last_mark()) { return false }
   if evidence.slowest.to > totals.last_mark() { return false }
-  whole = Span { from: pileup.start(), to: pileup.end() }
+  busy = Span { from: pileup.start(), to: busy_until }
   build_up = totals.minutes[pileup.start()..pileup.peak]
   slowest = totals.minutes[evidence.slowest.from..evidence.slowest.to]
   evidence.build_up == Span { from: pileup.start(), to: pileup.peak }
     and is_hourly_rate(evidence.arrivals, jobs_queued(build_up), build_up.size)
     and is_hourly_rate(evidence.work, jobs_finished(slowest), slowest.size)
-    and is_slowest(totals.minutes, whole, evidence.slowest)
-    and slowest.size == min(min(max(build_up.size, 5), 15), whole.to - whole.from)
+    and is_slowest(totals.minutes, busy, evidence.slowest)
+    and slowest.size == min(min(max(build_up.size, 5), 15), busy.to - busy.from)
+}
+
+pub spec fn never_ran_dry(totals: Totals, minutes: Span) -> Bool {
+  opaque
+  minutes.to <= totals.last_mark()
+    and every at in minutes.from..minutes.to { totals.backlog(at + 1) > 0 }
 }
 
 // A minute is calm if it's in no pileup, and doesn't end with a negative backlog.
@@ -147,6 +157,11 @@ pub fn explain(totals: Totals, patience: Patience) -> List<Finding> {
     if finding.evidence is some(evidence) { has_true_rates(totals, finding.pileup, evidence) }
   }
 
+  // Workers are judged only by minutes that ended with jobs still waiting for them.
+  claim every finding in result {
+    if finding.evidence is some(evidence) { never_ran_dry(totals, evidence.slowest) }
+  }
+
   spec truly_calm = calm_among(totals, result.map(finding => finding.pileup))
   claim every finding in result {
     if finding.evidence is some(evidence) { has_true_usual(totals, truly_calm, evidence) }
@@ -183,22 +198,23 @@ fn calm_minutes(totals: Totals, found: [Pileup]) -> List<Size> {
 }
 
 fn evidence_for(totals: Totals, calm: [Size], pileup: Pileup) -> Evidence? {
-  proved require has_true_figures(totals, pileup)
+  proved require has_true_figures(totals, pileup) and has_jobs_waiting(totals, pileup.marks)
   proved require is_rising(calm) and every at in calm { at < totals.last_mark() }
   claim (result is none) == began_earlier(totals, pileup)
   claim if result is some(evidence) { has_true_usual(totals, calm, evidence) }
   claim if result is some(evidence) { has_true_rates(totals, pileup, evidence) }
+  claim if result is some(evidence) { never_ran_dry(totals, evidence.slowest) }
   claim if is_level(totals.minutes) and result is some(evidence) and evidence.usual is some(usual) {
     evidence.arrivals == usual.arrivals
   }
 
   if is_inherited(totals, pileup) { return none }
   build_up = Span { from: pileup.start(), to: pileup.peak }
-  whole = Span { from: pileup.start(), to: pileup.end() }
 
-  // Workers have jobs waiting all through a pileup, so any slow stretch of it is real. An average
-  // would let an hour of running flat out hide a stall.
-  slowest = rates.slowest(totals, whole, min(build_up.length().clamp(5, 15), whole.length()))
+  // Workers can run out of jobs in the minute that ends a pileup, but any slow stretch before that
+  // is real. An average would let an hour of running flat out hide a stall.
+  busy = Span { from: pileup.start(), to: pileup.marks.to - 1 }
+  slowest = rates.slowest(totals, busy, min(build_up.length().clamp(5, 15), busy.length()))
   Evidence {
     arrivals: rates.average(totals.minutes[build_up.from..build_up.to]).queued,
     build_up,

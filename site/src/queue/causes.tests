@@ -44,6 +44,12 @@ test "workers that kept their pace aren't blamed when the discards stop" {
   expect causes_of(steady(60, 100, 50, discarded: 50) + steady(60, 90, 50)) == [:unclear]
 }
 
+test "workers aren't blamed for running out of jobs" {
+  // They finish 100 jobs a minute throughout, until only 10 are left.
+  drained = steady(61, 110, 100) + steady(6, 0, 100) + steady(1, 0, 10)
+  expect causes_of(calm_hour + drained + calm_hour) == [:surge]
+}
+
 test "arrivals that fell aren't a surge" {
   expect causes_of(steady(20, 100, 80) + steady(40, 70, 20), starting_backlog: 500) == [:unclear]
 }

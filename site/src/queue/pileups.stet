@@ -32,7 +32,9 @@ pub fn Pileup.end(self) -> Size {
 
 // A job that was held up a minute ago is still in the queue, so the queue is still behind.
 fn is_behind(totals: Totals, mark: Size, patience: Patience) -> Bool {
+  require mark <= totals.last_mark()
   claim result == (is_late(totals, mark, patience) or is_late(totals, mark - 1, patience))
+  claim if result { totals.backlog(mark) > 0 }
 
   is_held_up(totals, mark, patience) or (mark > 0 and is_held_up(totals, mark - 1, patience))
 }
@@ -83,6 +85,12 @@ pub spec fn has_true_figures(totals: Totals, pileup: Pileup) -> Bool {
       == (any mark in marks.from..marks.to { wait_at(totals, mark) is :at_least(_) })
 }
 
+pub spec fn has_jobs_waiting(totals: Totals, marks: Span) -> Bool {
+  opaque
+  marks.to <= totals.last_mark() + 1
+    and every mark in marks.from..marks.to { totals.backlog(mark) > 0 }
+}
+
 // Whether one pileup is over before the other begins, so that they share no mark and no minute.
 pub spec fn comes_before(earlier: Pileup, later: Pileup) -> Bool {
   earlier.marks.to < later.marks.from and earlier.end() <= later.start()
@@ -90,6 +98,7 @@ pub spec fn comes_before(earlier: Pileup, later: Pileup) -> Bool {
 
 pub fn find(totals: Totals, patience: Patience) -> List<Pileup> {
   claim every pileup in result { has_true_figures(totals, pileup) }
+  claim every pileup in result { has_jobs_waiting(totals, pileup.marks) }
   claim every pileup in result { is_whole_pileup(totals, pileup.marks, patience) }
   claim every later in 0..result.size {
     every earlier in 0..later { comes_before(result[earlier], result[later]) }
@@ -117,6 +126,7 @@ pub fn find(totals: Totals, patience: Patience) -> List<Pileup> {
 
 fn stretches_behind(totals: Totals, patience: Patience) -> List<Span> {
   claim every marks in result { marks.to <= totals.last_mark() + 1 }
+  claim every marks in result { has_jobs_waiting(totals, marks) }
   claim every marks in result { is_whole_pileup(totals, marks, patience) }
   claim every later in 0..result.size {
     every earlier in 0..later { result[earlier].to < result[later].from }

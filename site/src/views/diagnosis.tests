@@ -12,8 +12,8 @@ test "the arrows step through the pileups, and each shows the rates behind its l
   expect tab.is_disabled("Next pileup") and tab.count(css(".advice")) == 0
   tab.click("Previous pileup")
   expect tab.texts(css("#diagnosis :is(h2, .badge)")) == ["Pileup 1 of 2", "Surge"]
-  expect tab.texts(css(".gauge strong")) == ["500 a minute", "190 a minute"]
-  expect tab.attribute(css(".work .bar"), "style") == "width: 38%;"
+  expect tab.texts(css(".gauge strong")) == ["500 a minute", "200 a minute"]
+  expect tab.attribute(css(".work .bar"), "style") == "width: 40%;"
   expect reading(tab) == ["Tue 5 Jan, 10:10", "3,000 jobs", "about 15 min"]
   tab.click("Show all")
   expect extent(tab, "#flags .cause-surge rect", 240.0) == [60.0, 91.0]
