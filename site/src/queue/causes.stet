@@ -6,7 +6,7 @@ import ./rates {
   Usual, is_hourly_rate, is_level, is_rising, is_slowest, is_usual_for, jobs_finished, jobs_queued,
 }
 import ./spans { Span }
-import ./totals { Minute, Totals }
+import ./totals { Count, Minute, Totals }
 import ./waits { wait_at }
 
 pub type Cause = surge | slowdown | both | unclear
@@ -26,7 +26,11 @@ pub data Evidence {
 // A pileup has no evidence if it had already built up when the counts began.
 pub data Finding { pileup: Pileup, evidence: Evidence? }
 
-pub fn Finding.cause(self) -> Cause? { @evidence.map(evidence => evidence.cause()) }
+pub fn Finding.cause(self) -> Cause? {
+  claim if @evidence is some(given) { result == given.cause() } else { result is none }
+
+  @evidence.map(evidence => evidence.cause())
+}
 
 pub fn Evidence.cause(self) -> Cause {
   // Workers are blamed only if they stopped, or finished fewer jobs than usual.
@@ -108,6 +112,14 @@ pub spec fn never_ran_dry(totals: Totals, minutes: Span) -> Bool {
     and every at in minutes.from..minutes.to { totals.backlog(at + 1) > 0 }
 }
 
+// Whether `pace` jobs or more were finished in each minute of the pileup that left some waiting.
+pub spec fn kept_pace(totals: Totals, pileup: Pileup, pace: Count) -> Bool {
+  opaque
+  pace > 0 and every at in pileup.start()..min(pileup.end(), totals.last_mark()) {
+    totals.backlog(at + 1) <= 0 or totals.minutes[at].finished >= pace
+  }
+}
+
 // A minute is calm if it's in no pileup, and doesn't end with a negative backlog.
 spec fn is_calm(totals: Totals, found: [Pileup], at: Size) -> Bool {
   at < totals.last_mark()
@@ -167,6 +179,15 @@ pub fn explain(totals: Totals, patience: Patience) -> List<Finding> {
     if finding.evidence is some(evidence) { has_true_usual(totals, truly_calm, evidence) }
   }
 
+  // Workers aren't blamed if, while there were jobs to do, they matched their best calm minute.
+  claim every finding in result {
+    every pace: Count {
+      if kept_pace(totals, finding.pileup, pace) and rates.never_faster(totals, truly_calm, pace) {
+        finding.cause() != :slowdown and finding.cause() != :both
+      }
+    }
+  }
+
   // If the same number of jobs is queued every minute, no pileup is called a surge.
   claim if is_level(totals.minutes) {
     every finding in result { finding.cause() != :surge and finding.cause() != :both }
@@ -204,6 +225,20 @@ fn evidence_for(totals: Totals, calm: [Size], pileup: Pileup) -> Evidence? {
   claim if result is some(evidence) { has_true_usual(totals, calm, evidence) }
   claim if result is some(evidence) { has_true_rates(totals, pileup, evidence) }
   claim if result is some(evidence) { never_ran_dry(totals, evidence.slowest) }
+  claim every pace: Count {
+    if kept_pace(totals, pileup, pace) and result is some(evidence) {
+      evidence.work >= pace * 60 > 0
+    }
+  }
+
+  claim every pace: Count {
+    if rates.never_faster(totals, calm, pace)
+        and result is some(evidence)
+        and evidence.usual is some(usual) {
+      usual.work <= pace * 60
+    }
+  }
+
   claim if is_level(totals.minutes) and result is some(evidence) and evidence.usual is some(usual) {
     evidence.arrivals == usual.arrivals
   }

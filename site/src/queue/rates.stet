@@ -1,7 +1,7 @@
 // How fast jobs came and went, and how fast they usually do. Rates are in jobs an hour, so that
 // whole numbers are fine enough even for a quiet server.
 import ./spans { Span }
-import ./totals { Minute, Totals, tally }
+import ./totals { Count, Minute, Totals, max_count, tally }
 
 pub const minutes_a_day = 1440
 const enough_minutes = 60
@@ -28,6 +28,17 @@ pub fn average(minutes: [Minute]) -> Rates {
   claim is_hourly_rate(result.finished, jobs_finished(minutes), minutes.size)
   claim is_hourly_rate(result.discarded, minutes.sum(minute => minute.discarded), minutes.size)
   claim if is_level(minutes) { result.queued == minutes[0].queued * 60 }
+  claim every pace: Count {
+    if minutes.all(minute => minute.finished >= pace) { result.finished >= pace * 60 }
+  } by {
+    sum_bounds(minutes, minute => minute.finished, pace, max_count)
+  }
+
+  claim every pace: Count {
+    if minutes.all(minute => minute.finished <= pace) { result.finished <= pace * 60 }
+  } by {
+    sum_bounds(minutes, minute => minute.finished, 0, pace)
+  }
 
   proof if is_level(minutes) {
     sum_bounds(minutes, minute => minute.queued, minutes[0].queued, minutes[0].queued)
@@ -85,12 +96,23 @@ pub spec fn is_usual_for(totals: Totals, calm: [Size], span: Span, found: Usual)
   }
 }
 
+// Whether none of the minutes that have these indexes finished more than `pace` jobs.
+pub spec fn never_faster(totals: Totals, indexes: [Size], pace: Count) -> Bool {
+  every at in indexes {
+    at < totals.last_mark() and totals.minutes[at].finished <= pace
+  }
+}
+
 // Returns what `span` would have been like on an ordinary day. `calm` has the indexes of the
 // minutes that are fit to compare with, in order.
 pub fn usual(totals: Totals, calm: [Size], span: Span) -> Usual? {
   proved require is_rising(calm) and every at in calm { at < totals.last_mark() }
   claim (result is none) == calm.is_empty()
   claim if result is some(found) { is_usual_for(totals, calm, span, found) }
+  claim every pace: Count {
+    if never_faster(totals, calm, pace) and result is some(found) { found.work <= pace * 60 }
+  }
+
   claim if is_level(totals.minutes) and result is some(found) {
     found.arrivals == totals.minutes[0].queued * 60
   }
