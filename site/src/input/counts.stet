@@ -15,7 +15,7 @@ type Row { line: Size, cells: List<Text> }
 type Entry { line: Size, stamp: Stamp, minute: Minute }
 
 pub fn parse(text: Str) -> Counts fails Problem {
-  rows = split_rows(text)
+  rows = without_margins(split_rows(text))
   top = rows.first() else fail Problem { line: 1, fault: :no_counts }
   has_header = columns.is_header(top.cells)
   layout = if has_header {
@@ -24,7 +24,7 @@ pub fn parse(text: Str) -> Counts fails Problem {
     columns.from_first_row(top.cells, top.line)
   }
 
-  body = rows[if has_header { 1 } else { 0 }..]
+  body = rows[if has_header { 1 } else { 0 }..].filter(row => row.is_minute(layout))
   entries = read_entries(body, layout)
   first = entries.first()?.stamp else fail Problem { line: top.line, fault: :no_counts }
   minutes = fill_gaps(entries)
@@ -37,7 +37,9 @@ pub fn parse(text: Str) -> Counts fails Problem {
 
 fn split_rows(text: Str) -> List<Row> fails Problem {
   separator = csv.guess_separator(text)
-  table: Text = if text.has(separator) {
+
+  // A bare carriage return would pass for a space, so it's left for the reader to refuse.
+  table: Text = if text.has(separator) or text.lines().any(line => line.trim().has('\r')) {
     text
   } else {
     text.lines().map(line => line.words().list().join(",")).join("\n")
@@ -48,9 +50,22 @@ fn split_rows(text: Str) -> List<Row> fails Problem {
   loop {
     has_row = reader.next() catch error { fail Problem { line: error.line, fault: :bad_quotes } }
     if not has_row { return rows }
-    cells = reader.row.map(cell => Text(cell.trim()))
-    if cells.any(cell => not cell.is_empty()) { rows.push(Row { line: reader.line, cells }) }
+    rows.push(Row { line: reader.line, cells: reader.row.map(cell => Text(cell.trim())) })
   }
+}
+
+fn Row.is_blank(self) -> Bool { @cells.all(cell => cell.is_empty()) }
+
+// A selection from a spreadsheet often has blank rows above and below it.
+fn without_margins(rows: [Row]) -> [Row] {
+  first = rows.find_where(row => not row.is_blank()) else return []
+  last = rows.find_last_where(row => not row.is_blank()) else first
+  rows[first..last + 1]
+}
+
+// With no times, leaving out a row of blank cells would move every later count a minute earlier.
+fn Row.is_minute(self, layout: Columns) -> Bool {
+  not @is_blank() or (layout.time is none and @cells.size == layout.width)
 }
 
 fn read_entries(rows: [Row], layout: Columns) -> List<Entry> {

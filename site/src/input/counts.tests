@@ -34,6 +34,20 @@ test "everything that's assumed gets a note" {
   ]
 }
 
+test "with no times, a line of blank cells keeps its minute" {
+  counts = parse(each("9,1\n,\n3,4", "\t\nqueued\tdone\n9\t1\n \n\t\n3\t4\n\t\n"))
+  expect counts.minutes == steady(1, 9, 1) + steady(1, 0, 0) + steady(1, 3, 4)
+  expect counts.notes.last() == "Counted 2 blank cells as 0."
+}
+
+test "with times, a line of blank cells is only a spacer" {
+  expect parse("9:00,9,1\n,,\n9:01,3,4").minutes == steady(1, 9, 1) + steady(1, 3, 4)
+}
+
+test "lines that end in a bare carriage return aren't run together" {
+  expect parse(each("1 2\r4 5", "1,2\r4,5")) fails Problem { line: 1, fault: :bad_quotes }
+}
+
 test "a mistake is reported with its line" {
   expect complaint("1,2,3\n\n4,-5,6") == "Line 3: “-5” isn't a whole number from 0 to a billion."
   expect complaint("1,2,3\n4,5") == "Line 2: expected 3 columns, but found 2."
