@@ -9,14 +9,20 @@ table Role  | synonyms: Str {
   time      | "time timestamp datetime minute"
 }
 
-pub data Columns {
-  width: Size,
-  time: Size? = none,
-  queued: Size,
-  finished: Size,
-  discarded: Size? = none,
-  ignored: List<Text> = [],
+pub type Columns {
+  pub readonly width: Size,
+  pub readonly time: Size? = none,
+  pub readonly queued: Size,
+  pub readonly finished: Size,
+  pub readonly discarded: Size? = none,
+  pub readonly ignored: List<Text> = [],
 }
+  // Every column is in the table, and none is read as two things.
+  claim @queued < @width and @finished < @width and @queued != @finished
+  claim if @discarded is some(at) { at < @width and at != @queued and at != @finished }
+  claim if @time is some(at) {
+    at < @width and at != @queued and at != @finished and @discarded != at
+  }
 
 // The counts are tried first, so that "queued per minute" isn't taken for the time.
 fn role_of(heading: Str) -> Role? {
@@ -31,11 +37,29 @@ pub fn is_header(row: [Text]) -> Bool {
 }
 
 pub fn from_header(row: [Text], line: Size) -> Columns {
+  // A column is read as just what its heading means, so none that has a meaning is left out.
+  claim if succeeds { result.width == row.size }
+  claim if succeeds {
+    every at, heading in row {
+      (result.queued == at) == (role_of(heading) == :queued)
+        and (result.finished == at) == (role_of(heading) == :finished)
+        and (result.discarded == at) == (role_of(heading) == :discarded)
+        and (result.time == at) == (role_of(heading) == :time)
+    }
+  }
+
   roles = row.map(heading => role_of(heading))
   for role in Role.all {
     if roles.count(other => other == role) > 1 {
       fail Problem { line, fault: :repeated_column(role.name) }
     }
+  }
+
+  prove every role: Role { roles.count(other => other == role) <= 1 }
+  prove every at, role in roles {
+    if role is some(known) { roles.find(known) == at }
+  } by {
+    if role is some(known) { only_one_is_found(roles, known, at) }
   }
 
   Columns {
@@ -48,8 +72,25 @@ pub fn from_header(row: [Text], line: Size) -> Columns {
   }
 }
 
+proof fn only_one_is_found(roles: [Role?], role: Role, at: Size) {
+  require at < roles.size and roles[at] == role and roles.count(other => other == role) <= 1
+  claim roles.find(role) == at
+}
+
 // With no header, the order is time, queued, finished and discarded, and either end is optional.
 pub fn from_first_row(row: [Text], line: Size) -> Columns {
+  claim if row.size is 3 | 4 { succeeds }
+  claim if succeeds {
+    result.width == row.size
+      and (if result.time is some(at) {
+        at == 0 and result.queued == 1
+      } else {
+        result.queued == 0
+      })
+      and result.finished == result.queued + 1
+      and row.size == result.finished + (if result.discarded is none { 1 } else { 2 })
+  }
+
   width = row.size
   starts_with_time = row[0].has(':') or stamps.parse(row[0])?.form == :dated
   match width {

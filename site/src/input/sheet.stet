@@ -17,19 +17,46 @@ pub fn split_rows(text: Str) -> List<Row> fails Problem {
     text.lines().map(line => line.words().list().join(",")).join("\n")
   }
 
+  read_csv(table, separator)
+}
+
+spec fn is_trimmed(row: Row, cells: [List<u8>]) -> Bool {
+  row.cells.size == cells.size and every at, cell in row.cells { cell.bytes == cells[at].trim() }
+}
+
+fn read_csv(table: Str, separator: csv.Separator) -> List<Row> fails Problem {
+  // No row or cell is lost, added or moved.
+  spec records = csv.table_of(csv.without_bom(table, true), separator)
+  claim if succeeds {
+    result.size == records.size and every at, row in result { is_trimmed(row, records[at]) }
+  }
+
   var reader = csv.reader(table, separator)
   var rows = List<Row>()
   loop {
+    invariant reader.separator_byte() == separator and not reader.is_exact()
+    invariant rows.size <= records.size
+      and csv.table_of(reader.remaining(), separator) == records[rows.size..]
+    invariant every at, row in rows { is_trimmed(row, records[at]) }
+
     has_row = reader.next() catch error { fail Problem { line: error.line, fault: :bad_quotes } }
     if not has_row { return rows }
     rows.push(Row { line: reader.line, cells: reader.row.map(cell => Text(cell.trim())) })
   }
 }
 
-pub fn Row.is_blank(self) -> Bool { @cells.all(cell => cell.is_empty()) }
+pub fn Row.is_blank(self) -> Bool {
+  claim result == every cell in @cells { cell == "" }
+
+  @cells.all(cell => cell.is_empty())
+}
 
 // A selection from a spreadsheet often has blank rows above and below it.
 pub fn without_margins(rows: [Row]) -> [Row] {
+  spec above = rows.find_where(row => not row.is_blank()) else rows.size
+  claim above + result.size <= rows.size and result == rows[above..above + result.size]
+  claim every at, row in rows { above <= at < above + result.size or row.is_blank() }
+
   first = rows.find_where(row => not row.is_blank()) else return []
   last = rows.find_last_where(row => not row.is_blank()) else first
   rows[first..last + 1]
@@ -47,11 +74,32 @@ pub fn Row.stamp(self, column: Size, first: Stamp?) -> Stamp {
   fail Problem { line: @line, fault: :bad_time(cell) }
 }
 
+// The number that a cell's digits spell, which is 0 if it's blank.
+pub spec fn number_in(cell: [u8]) -> Int { value_of_digits(cell.filter(byte => byte != ','), 10) }
+
 // A comma is accepted only between thousands, so that a European 1,5 isn't read as 15.
 pub fn Row.count(self, column: Size) -> Count {
+  require column < @cells.size
+  spec written = @cells[column]
+  claim if succeeds { result == number_in(written) }
+  claim if succeeds {
+    written == decimal_with_commas(result) or every byte in written.bytes { '0' <= byte <= '9' }
+  }
+
+  claim if written == "" { succeeds and result == 0 }
+  claim every count: Count {
+    if written == "{count}" { succeeds and result == count }
+  }
+
+  claim every count: Count {
+    if written == decimal_with_commas(count) { succeeds and result == count }
+  } by {
+    decimal_without_commas(count)
+  }
+
   cell = @cells[column]
   if cell.is_empty() { return 0 }
-  number = cell.replace(",", "").parse_digits(10) else -1
+  number = cell.bytes.filter(byte => byte != ',').parse_digits(10) else -1
   if Count.of(number) is some(count) and (not cell.has(',') or count.with_commas() == cell) {
     return count
   }
