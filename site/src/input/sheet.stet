@@ -69,6 +69,10 @@ pub fn Row.is_minute(self, layout: Columns) -> Bool {
 
 // Every time has to be written in the same form as the first.
 pub fn Row.stamp(self, column: Size, first: Stamp?) -> Stamp {
+  require column < @cells.size
+  claim if succeeds { stamps.parse(@cells[column]) == result }
+  claim if succeeds and first is some(model) { result.form == model.form }
+
   cell = @cells[column]
   if stamps.parse(cell) is some(stamp) and stamp.form == (first else stamp).form { return stamp }
   fail Problem { line: @line, fault: :bad_time(cell) }

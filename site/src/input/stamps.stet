@@ -52,7 +52,14 @@ fn parse_offset(text: Str) -> Int? {
 }
 
 // A time of day that goes back by more than 12 hours has passed midnight.
+pub spec fn minutes_between(earlier: Stamp, later: Stamp) -> Int {
+  is_next_day = later.form == :time_of_day and earlier.minute - later.minute > 12 * 60
+  later.minute + (if is_next_day { 24 * 60 } else { 0 }) - earlier.minute
+}
+
 pub fn Stamp.minutes_since(self, earlier: Stamp) -> Int {
+  claim result == minutes_between(earlier, self)
+
   step = @minute - earlier.minute
   if @form == :time_of_day and step < -minutes_a_day / 2 { step + minutes_a_day } else { step }
 }
