@@ -1,9 +1,9 @@
 // Reads a pasted table into one count for each minute.
 import ../queue/totals { Minute }
 import ./columns { Columns }
-import ./placing { fill_gaps, read_entries }
+import ./placing { fill_gaps, is_laid_out, read_entries }
 import ./problems { Problem }
-import ./sheet { Row, split_rows, without_margins }
+import ./sheet { Row, Sheet, number_in }
 import ./timeline { Timeline }
 
 // `notes` tell the person each thing that had to be assumed.
@@ -11,21 +11,42 @@ pub data Counts { minutes: List<Minute>, timeline: Timeline, notes: List<Text> =
   where not minutes.is_empty()
 
 pub fn parse(text: Str) -> Counts fails Problem {
-  rows = without_margins(split_rows(text))
-  top = rows.first() else fail Problem { line: 1, fault: :no_counts }
-  has_header = columns.is_header(top.cells)
-  layout = if has_header {
-    columns.from_header(top.cells, top.line)
-  } else {
-    columns.from_first_row(top.cells, top.line)
-  }
+  claim if succeeds { has_every_job(result, sheet.read(text)) }
+  claim if succeeds { has_rows_in_place(result, sheet.read(text)) }
 
-  body = rows[if has_header { 1 } else { 0 }..].filter(row => row.is_minute(layout))
-  entries = read_entries(body, layout)
-  first = entries.first()?.stamp else fail Problem { line: top.line, fault: :no_counts }
+  from_sheet(sheet.read(text))
+}
+
+// Whether the counts add up to the same totals as the sheet's columns.
+pub spec fn has_every_job(counts: Counts, pasted: Sheet) -> Bool {
+  counts.minutes.sum(it => it.queued) == column_total(pasted.body, pasted.layout.queued)
+    and counts.minutes.sum(it => it.finished) == column_total(pasted.body, pasted.layout.finished)
+    and counts.minutes.sum(it => it.discarded) == column_total(pasted.body, pasted.layout.discarded)
+}
+
+spec fn column_total(rows: [Row], column: Size?) -> Int { rows.sum(row => number_at(row, column)) }
+
+spec fn number_at(row: Row, column: Size?) -> Int {
+  if column is some(at) and at < row.cells.size { number_in(row.cells[at]) } else { 0 }
+}
+
+// Whether each row has its own minute, and the clock begins at the first row's time.
+pub spec fn has_rows_in_place(counts: Counts, pasted: Sheet) -> Bool {
+  read_entries(pasted.body, pasted.layout) returns entries
+    and is_laid_out(counts.minutes, entries, entries.size)
+    and counts.timeline.first == entries[0].stamp.minute + entries[0].stamp.offset
+}
+
+fn from_sheet(pasted: Sheet) -> Counts fails Problem {
+  claim if succeeds { has_every_job(result, pasted) }
+  claim if succeeds { has_rows_in_place(result, pasted) }
+
+  entries = read_entries(pasted.body, pasted.layout)
+  first = entries[0].stamp
   minutes = fill_gaps(entries)
   Counts {
-    notes: notes_on(layout, body, minutes.size - entries.size) + doubts_about(minutes),
+    notes: notes_on(pasted.layout, pasted.body, minutes.size - entries.size)
+      + doubts_about(minutes),
     timeline: Timeline { first: first.minute + first.offset, is_dated: first.form == :dated },
     minutes,
   }

@@ -1,3 +1,4 @@
+import random
 import ../queue/helpers { steady }
 
 fn complaint(text: Str) -> Text {
@@ -83,6 +84,64 @@ test "any counts read back as they were written" (first: Minute, rest: List<Minu
   separator = each(",", "\t", ";", " ")
   lines = minutes.map(it => "{it.queued}{separator}{it.finished}{separator}{it.discarded}")
   expect parse(lines.join("\n")).minutes == minutes
+}
+
+type Gap = Int where 0 <= it <= 3
+
+// Writes the time that's `at` minutes after 23:58, in one of four forms.
+fn written_time(form: Int, at: Int) -> Text {
+  minute = 23 * 60 + 58 + at
+  of_day = "{minute / 60 % 24}:{(minute % 60).zero_pad(2)}"
+  match form {
+    0 => of_day
+    1 => "2027-01-{(5 + minute / 1440).zero_pad(2)} {of_day}"
+    2 => "{1_799_107_200 + minute * 60}"
+    else => "{minute}"
+  }
+}
+
+fn written_count(count: Int) -> Text {
+  if count == 0 { "" } else { "\"{count.with_commas()}\"" }
+}
+
+test "a table with times, gaps, blanks and shuffled columns reads back" (
+  first: Minute,
+  second: Minute,
+  rest: List<(Gap, Minute)>,
+  seed: u16,
+) {
+  var rng = random.new(seed)
+  var order: List<Size> = [0, 1, 2, 3, 4]
+  rng.shuffle(edit order)
+  separator = [",", "\t", ";", "|"][rng.below(4)]
+  form = rng.below(4)
+
+  var rows: List<List<Text>> = [["time", "queued", "finished", "discarded", "retries"]]
+  var expected = List<Minute>()
+  for (gap, minute) in [(Gap(0), first), (Gap(0), second)] + rest {
+    expected.extend(steady(gap, 0, 0))
+    counts = [minute.queued, minute.finished, minute.discarded, 7].map(it => written_count(it))
+    rows.push([written_time(form, expected.size)] + counts)
+    expected.push(minute)
+  }
+
+  found = parse(rows.map(row => order.map(at => row[at]).join(separator)).join("\n"))
+  expect found.minutes == expected
+  expect found.timeline.moment(2) == if form is 1 | 2 { "Wed 6 Jan, 00:00" } else { "Day 2, 00:00" }
+}
+
+test "each heading means what it says" {
+  queued = each("queued", "Enqueued", "arrived", "arrivals", "added")
+  finished = each("finished", "processed", "completed", "DONE", "delivered")
+  discarded = each("discarded", "dropped", "dead", "deleted", "purged")
+  expect parse("{discarded},{queued},{finished}\n3,1,2").minutes == steady(1, 1, 2, discarded: 3)
+}
+
+test "a table that could be read two ways gets a note on how it was read" {
+  expect parse("0,10,9\n1,10,9").notes
+    == ["There's no time column, so the first line is called 00:00."]
+  expect parse("0:00,1,1,0\n0:01,1,1,0\n23:59,1,1,0").notes
+    == ["Counted 1,437 missing minutes as idle."]
 }
 
 test "no text makes the reader panic" (text: Text) {

@@ -7,7 +7,38 @@ import ./stamps { Stamp }
 
 pub data Row { line: Size, cells: List<Text> }
 
-pub fn split_rows(text: Str) -> List<Row> fails Problem {
+// `body` has the rows that give a minute's counts.
+pub data Sheet { layout: Columns, body: List<Row> } where not body.is_empty()
+
+pub fn read(text: Str) -> Sheet fails Problem { from_rows(without_margins(split_rows(text))) }
+
+fn from_rows(rows: [Row]) -> Sheet fails Problem {
+  // Only a header is taken off the top, and the columns are the ones that the top row gives.
+  claim if succeeds {
+    rows.size > 0
+      and if columns.is_header(rows[0].cells) {
+        result.layout == columns.from_header(rows[0].cells, rows[0].line)
+          and result.body == rows[1..].filter(row => row.is_minute(result.layout))
+      } else {
+        result.layout == columns.from_first_row(rows[0].cells, rows[0].line)
+          and result.body == rows.filter(row => row.is_minute(result.layout))
+      }
+  }
+
+  top = rows.first() else fail Problem { line: 1, fault: :no_counts }
+  has_header = columns.is_header(top.cells)
+  layout = if has_header {
+    columns.from_header(top.cells, top.line)
+  } else {
+    columns.from_first_row(top.cells, top.line)
+  }
+
+  body = rows[if has_header { 1 } else { 0 }..].filter(row => row.is_minute(layout))
+  if body.is_empty() { fail Problem { line: top.line, fault: :no_counts } }
+  Sheet { layout, body }
+}
+
+fn split_rows(text: Str) -> List<Row> fails Problem {
   separator = csv.guess_separator(text)
 
   // A bare carriage return would pass for a space, so it's left for the reader to refuse.
@@ -45,14 +76,14 @@ fn read_csv(table: Str, separator: csv.Separator) -> List<Row> fails Problem {
   }
 }
 
-pub fn Row.is_blank(self) -> Bool {
+fn Row.is_blank(self) -> Bool {
   claim result == every cell in @cells { cell == "" }
 
   @cells.all(cell => cell.is_empty())
 }
 
 // A selection from a spreadsheet often has blank rows above and below it.
-pub fn without_margins(rows: [Row]) -> [Row] {
+fn without_margins(rows: [Row]) -> [Row] {
   spec above = rows.find_where(row => not row.is_blank()) else rows.size
   claim above + result.size <= rows.size and result == rows[above..above + result.size]
   claim every at, row in rows { above <= at < above + result.size or row.is_blank() }
@@ -63,7 +94,10 @@ pub fn without_margins(rows: [Row]) -> [Row] {
 }
 
 // With no times, leaving out a row of blank cells would move every later count a minute earlier.
-pub fn Row.is_minute(self, layout: Columns) -> Bool {
+fn Row.is_minute(self, layout: Columns) -> Bool {
+  claim result or @is_blank()
+  claim if @is_blank() and @cells.size == layout.width { result == (layout.time is none) }
+
   not @is_blank() or (layout.time is none and @cells.size == layout.width)
 }
 
