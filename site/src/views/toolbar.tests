@@ -25,6 +25,7 @@ test "tilting enlarges the gap, and the caliper still reads the same and ends on
   expect reading(tab) == ["Tue 5 Jan, 09:22", "200 jobs", "about 1 min"]
   (arrived, departed) = (points_of(tab, ".curve.arrived"), points_of(tab, ".curve.departed"))
   expect arrived.all(point => point.y == arrived[0].y)
+  expect points_of(tab, "#backlog-arm") == [departed[22], arrived[22]]
   expect points_of(tab, "#wait-arm") == [arrived[22], departed[23]]
 }
 
