@@ -69,6 +69,17 @@ fn compare(arrivals: Int, work: Int, usual: Usual) -> Cause {
 
   claim if work < usual.work and work * 3 <= usual.work * 2 { result is :slowdown | :both }
 
+  // A milder cause is named exactly when it makes up a third of the two changes.
+  spec rise = max(arrivals - usual.arrivals, 0)
+  spec fall = max(usual.work - work, 0)
+  claim if rise > 0 and arrivals * 2 < usual.arrivals * 3 {
+    (result is :surge | :both) == (rise * 3 >= rise + fall)
+  }
+
+  claim if fall > 0 and work * 3 > usual.work * 2 {
+    (result is :slowdown | :both) == (fall * 3 >= rise + fall)
+  }
+
   extra = arrivals - usual.arrivals
   lost = usual.work - work
   is_surge = extra > 0 and (extra * 2 >= usual.arrivals or extra * 2 >= lost)
