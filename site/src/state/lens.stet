@@ -9,6 +9,9 @@ pub var viewport = opening_view()
 // The caliper's mark, which is always inside the viewport.
 pub var mark = opening_mark()
 
+tested claim @viewport.from <= @mark <= @viewport.to
+tested claim @viewport.last_mark == source.totals.last_mark()
+
 pub live backlog = source.totals.backlog(@mark)
 pub live wait = wait_at(source.totals, @mark)
 

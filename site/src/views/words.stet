@@ -40,3 +40,19 @@ expect [0.0, 0.42, 1234.6].map(rate) == ["0 a minute", "0.4 a minute", "1,235 a 
 expect [59, 60, 599, 659, 3599].map(duration) == ["59 s", "1 min", "9 min 59 s", "10 min", "59 min"]
 expect [3600, 172_799, 176_400].map(duration) == ["1 h", "47 h 59 min", "2 days 1 h"]
 expect [1, -1200].map(jobs) == ["1 job", "-1,200 jobs"]
+
+test "a written wait is never too long, or short by a tenth" (seconds: u32) {
+  var written = 0
+  for pair in duration(seconds).words().list().chunks(2) {
+    unit = match pair[1] {
+      "days" => 86_400
+      "h" => 3600
+      "min" => 60
+      else => 1
+    }
+
+    written += unit * (pair[0].to_int() else panic("a number comes before each unit"))
+  }
+
+  expect Int(seconds) * 9 <= written * 10 and written <= seconds
+}
