@@ -143,7 +143,6 @@ proof fn rounding_is_small(plot: Plot, mark: Size, arrived: Int, departed: Int) 
   claim shows_gap(plot, mark, arrived, departed)
 
   from = plot.axis.viewport.from
-  climb_is_bounded(plot.slope, mark - from, plot.axis.viewport.length())
   prove 0.0 <= plot.slope * (F64(mark) - F64(from)) <= 3e12
 }
 

@@ -65,10 +65,10 @@ fn read_csv(table: Str, separator: csv.Separator) -> List<Row> fails Problem {
   var reader = csv.reader(table, separator)
   var rows = List<Row>()
   loop {
-    invariant reader.separator_byte() == separator and not reader.is_exact()
+    // The rows so far are the first records, and the reader has the rest.
     invariant rows.size <= records.size
       and csv.table_of(reader.remaining(), separator) == records[rows.size..]
-    invariant every at, row in rows { is_trimmed(row, records[at]) }
+      and every at, row in rows { is_trimmed(row, records[at]) }
 
     has_row = reader.next() catch error { fail Problem { line: error.line, fault: :bad_quotes } }
     if not has_row { return rows }

@@ -221,8 +221,6 @@ fn calm_minutes(totals: Totals, found: [Pileup]) -> List<Size> {
   prove every at, troubled in is_troubled { troubled != is_calm(totals, found, at) }
   var calm = List<Size>()
   for at, troubled in is_troubled {
-    invariant calm == indexes_of(totals.minutes)[..at].filter(it => is_calm(totals, found, it))
-
     if not troubled { calm.push(at) }
   }
 

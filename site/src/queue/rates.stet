@@ -30,18 +30,10 @@ pub fn average(minutes: [Minute]) -> Rates {
   claim if is_level(minutes) { result.queued == minutes[0].queued * 60 }
   claim every pace: Count {
     if minutes.all(minute => minute.finished >= pace) { result.finished >= pace * 60 }
-  } by {
-    sum_bounds(minutes, minute => minute.finished, pace, max_count)
   }
 
   claim every pace: Count {
     if minutes.all(minute => minute.finished <= pace) { result.finished <= pace * 60 }
-  } by {
-    sum_bounds(minutes, minute => minute.finished, 0, pace)
-  }
-
-  proof if is_level(minutes) {
-    sum_bounds(minutes, minute => minute.queued, minutes[0].queued, minutes[0].queued)
   }
 
   sum = tally(minutes)
@@ -157,8 +149,7 @@ proof fn filter_keeps_slice(items: [Size], from: Int, to: Int, keep: fn(Size) ->
 
   filter_none(items[..from], keep)
   filter_all(items[from..to], keep)
-  filter_none(items[to..], keep)
-  prove items == items[..from] + items[from..to] + items[to..]
+  filter_none(items[to..], keep)  // Nothing after the slice is kept either.
 }
 
 // If there wasn't a calm hour before `mark`, later minutes make up the rest.
