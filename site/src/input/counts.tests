@@ -10,6 +10,7 @@ test "the usual ways of writing a table all read the same" {
   text = each(
     "1200,2,3\n4,5,6",
     "  1200   2 3\n\n4 5 6\n",
+    "1200 2 3\r\r\n4 5 6\r",
     "1,200\t2\t3\r\n4\t5\t6\r\n\t\t\r\n",
     "23:59;1200;2;3\n00:00;4;5;6",
     "\u{feff}Dead,Jobs processed,enqueued_per_minute\n3,2,\"1,200\"\n6,5,4",
@@ -135,6 +136,19 @@ test "each heading means what it says" {
   finished = each("finished", "processed", "completed", "DONE", "delivered")
   discarded = each("discarded", "dropped", "dead", "deleted", "purged")
   expect parse("{discarded},{queued},{finished}\n3,1,2").minutes == steady(1, 1, 2, discarded: 3)
+}
+
+test "a column of times is found by any of its headings" {
+  heading = each("time", "Timestamp", "datetime", "minute")
+  expect parse("{heading},queued,finished\n7,1,2").timeline.first == 7
+}
+
+test "a Unix time isn't taken for a count, even with no header and no discards" {
+  expect parse("1799157900,1,2\n1799157960,3,4").minutes == steady(1, 1, 2) + steady(1, 3, 4)
+}
+
+test "a first line with a blank cell isn't taken for a header" {
+  expect parse("5,,1\n3,4,0").minutes == steady(1, 5, 0, discarded: 1) + steady(1, 3, 4)
 }
 
 test "a table that could be read two ways gets a note on how it was read" {

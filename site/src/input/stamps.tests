@@ -7,6 +7,7 @@ test "each way of writing a moment gives the same minute" {
     "2027-01-05T10:35-03:30",
     "2027-01-05 19:50:00 +0545",
     "1799157900",
+    "1799157959",
     "1799157900000",
   )
   expect parse(text)?.minute == 1_799_157_900 / 60
