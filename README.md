@@ -32,42 +32,98 @@ counts that aren't by the minute, and more than 62 days, which take several seco
 
 ## Its rules
 
-These are **proved** for all counts, in site/src/queue:
+### Proved
+
+**The backlog and the waits,** for all counts (queue/totals.stet and waits.stet):
 
 - The backlog always equals the starting backlog plus arrivals, minus finished and discarded jobs.
 - A moment is flagged as inconsistent exactly when that's negative, and it's given no wait. The
   number of jobs found missing from the starting backlog is the least that would mend it.
 - A job that's still waiting at the end gets only a minimum wait, which is the time until the end.
-  A pileup that has such a job gets only a minimum for its longest wait.
 - Any other wait ends at the second when the departures catch up with that job's place.
-- Every wait that reaches the chosen limit is inside a pileup.
+- The oldest waiting job's age runs from the end of the minute in which it came, or from the start
+  if it was already there. The caliper never finds an older one that's still waiting.
+
+**The pileups,** in the list that the page gets (`explain` in queue/causes.stet):
+
+- Every wait that reaches the chosen limit is inside a pileup, and every pileup has such a wait.
+- They're in order, share no minute, and start and end as described below.
+- Each one's peak is its largest backlog, and its longest wait is its longest. That wait is only a
+  minimum exactly when one of its jobs is still waiting at the end.
+
+**Their causes,** from the counts through to the label (queue/causes.stet and rates.stet):
+
+- The arrivals and the work are the averages of their minutes' counts, and no stretch of the same
+  length is slower than the slowest. Rates are compared as whole jobs an hour, rounded down.
+- The calm minutes, the usual rates and "Began earlier" are just as described below.
+- Arrivals aren't blamed unless they rose, and workers aren't unless they stopped or finished fewer
+  jobs than usual. Stopped workers, and a cause that's off by a factor of 1.5, are always named. A
+  milder one is named exactly when it makes up a third of the two changes. The cause is unclear only
+  if neither rate was worse, or if it was never calm, when only stopped workers are named.
 - If the same number of jobs is queued every minute, no pileup is called a surge, alone or with a
   slowdown.
-- Given a pileup's rates and the usual ones, arrivals aren't blamed unless they rose, and workers
-  aren't unless they stopped or finished fewer jobs than usual. Stopped workers, and a cause that's
-  off by a factor of 1.5, are always named, and the cause is unclear only if neither rate was worse.
-  Given no usual rates, only stopped workers are named. Measuring the rates, and finding the calm
-  minutes, are only tested.
+- Workers are judged only by minutes that ended with jobs still waiting. They aren't blamed if, in
+  each such minute of the pileup, they finished some jobs, and as many as in their best calm minute.
 
-These are **only tested**: reading pasted text, where a pileup starts and ends, the label when both
-causes are mild, the age of the oldest waiting job, the tilt, and all that the page draws and says.
-Waits are also compared with a queue that's run a job at a time. Page tests read back the figures
-and the drawings, and compare them with answers that were worked out by hand.
+**Reading pasted text,** whenever it's accepted (input/):
+
+- Given the separator, the rows and cells are those of the CSV. Only a header and blank rows are
+  left out.
+- Given what each heading means, each column is read as that, and none as two things.
+- A count is the number that its digits spell, and a blank is 0. Any count up to a billion is
+  accepted, with or without commas between its thousands.
+- Given each row's time, its counts go in that minute, and the minutes between are idle. For times
+  of day, that's the same time on the clock, on the day described below.
+- The jobs queued, finished and discarded add up to the totals of their columns.
+- Times that have been read are accepted exactly when they're in order, fit in 62 days, and either
+  have a step of one minute or are a single row.
+
+**The tilt** (drawing/plot.stet):
+
+- At any tilt, the two curves' points for a minute are one above the other, and their gap is the
+  backlog, to a tenth of a job, on one scale for the whole chart. The rate that it uses is the chosen
+  share of the average arrivals on show. Both are proved for running totals of up to a trillion
+  jobs, and before a path is rounded to a tenth of a pixel.
+
+### Only tested
+
+- **In pasted text:** choosing the separator, splitting at spaces, handing the split rows on to the
+  next stage, telling whether there's a header or a time column, what a heading or a time means, the
+  notes and messages, and that a good table is accepted as a whole. Generated tables are read back,
+  with shuffled columns, gaps, blanks and four forms of time.
+- **On the chart:** that the tilt enlarges small gaps and keeps them for larger totals, that the
+  curves fit and fill the chart, that the caliper's sideways arm ends on the lower curve, and that a
+  narrow chart keeps its highest and lowest backlogs.
+- **All that the page draws and says.** Page tests read back the figures and the drawings, and
+  compare them with answers that were worked out by hand. After each event, they check that the
+  caliper is on show, and that the view belongs to the open counts.
+
+Waits are also compared with a queue that's run a job at a time.
+
+### Checked as it runs
+
+The proofs are about calls that return. An index or a sum that isn't proved safe is checked as the
+page runs, and stops that action if it fails. That no input causes this is only tested.
 
 ## Choices that the brief left open
 
 - **Waits are estimates.** They assume that jobs leave oldest first, evenly through each minute.
   Discards count as leaving, so the lower curve is finished plus discarded.
 - **A pileup** has a wait of at least 5 minutes, or the limit that you choose. It lasts while waits
-  are over a fifth of that.
-- **Its cause** compares the arrivals up to its peak, and the work in its slowest 5 to 15 minutes,
-  with the usual rates. Each is named if it's worse by a factor of 1.5, or makes up a third of the
-  two changes. Workers that stopped altogether, finishing nothing in that slowest stretch, are
-  always named. That stretch leaves out the minute in which the pileup ended, when the workers may
-  just have run out of jobs.
+  are over a fifth of that, or are still going when the counts end, and for one minute more. Its
+  times run from the last moment before that to the first one after.
+- **Its cause** compares the arrivals up to its peak, and the work in its slowest stretch, with the
+  usual rates. Each is named if it's worse by a factor of 1.5, or makes up a third of the two
+  changes. Workers that stopped altogether, finishing nothing in that stretch, are always named.
+- **The slowest stretch** is as long as the build-up to the peak, but from 5 to 15 minutes if they
+  fit. It leaves out the minute in which the pileup ended, when the workers may just have run out of
+  jobs.
 - **Usual** is the average of the jobs queued, and of those finished, in the calm minutes of the
-  same hours on other days, or else in those nearby. A minute is calm if it's in no pileup and
-  doesn't end with a negative backlog. If it was never calm, no usual figures are shown.
+  build-up's hours on other days, up to a week away. Hours that a long build-up has twice count
+  twice. If those come to less than an hour, or less than the build-up, it takes the last 60 calm
+  minutes before the pileup, and makes up any shortfall with later ones. A minute is calm if it's in
+  no pileup and doesn't end with a negative backlog. If it was never calm, no usual figures are
+  shown.
 - **"Began earlier"** is the label for a pileup that was there at the start and grew by no
   more than a tenth. The counts can't show what caused it.
 - **"Cause unclear"** is for any other pileup whose cause the counts can't settle: either its
@@ -76,6 +132,12 @@ and the drawings, and compare them with answers that were worked out by hand.
   cause, and the page suggests counts that begin before the trouble, or a longer limit if the queue
   always has some wait.
 - **Inconsistent counts** are still drawn, with the negative backlog as it is, under a warning.
+- **A row of blank cells** is an idle minute if the table has no times, unless it's above or below
+  the table. An empty line is skipped.
+- **A time of day** that goes back by over 12 hours is on the next day. One that goes forward is on
+  the same day, so 23:59 after 00:01 is a long gap, with a note, and isn't refused as out of order.
+- **Three plain numbers** with no header are queued, finished and discarded. So minute numbers need
+  a header or a column of discards.
 
 ## The code
 
