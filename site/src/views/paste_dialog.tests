@@ -1,5 +1,6 @@
 import test_tabs { css, open_tab }
-import ./helpers { as_table, morning, open_with }
+import ../queue/helpers as queue_helpers { steady }
+import ./helpers { as_table, morning, open_with, paste_counts }
 
 with test_tabs
 
@@ -40,6 +41,17 @@ test "pasted counts outlast a look at a sample, and a reload" {
   tab.click("Clear")
   expect tab.value("Counts") == ""
     and tab.value("Jobs already waiting before the first line") == "0"
+}
+
+test "a starting backlog that's changed in an older tab doesn't replace newer counts" {
+  older = open_with(morning)
+  newer = open_tab("/")
+  paste_counts(newer, steady(5, 7, 6), starting_backlog: 3)
+  older.type("Starting backlog", "50")
+  older.press("enter")
+  expect older.texts(css(".term strong")) == ["28,000", "24,600", "1,000", "2,450"]
+  newer.reload()
+  expect newer.texts(css(".term strong")) == ["35", "30", "0", "8"]
 }
 
 test "saved counts that can't be read give way to the sample" {
