@@ -49,17 +49,18 @@ pub fn load_sample(sample: Sample) { @opened = from_sample(sample) }
 
 pub fn load_pasted(given: Pasted) {
   @opened = from_pasted(given) else panic("the dialog only submits counts that it has read")
-  keep(given)
+  @pasted = given
+  @saved.set(given)
 }
 
 pub fn set_starting_backlog(starting_backlog: Backlog) {
   @opened.starting_backlog = starting_backlog
-  if @opened.sample is none { keep(Pasted { ..@pasted, starting_backlog }) }
+  if @opened.sample is not none { return }
+  @pasted.starting_backlog = starting_backlog
+
+  // Another tab may have saved newer counts since, and this isn't their starting backlog.
+  text = @pasted.text
+  @saved.change(it => if it.text == text { it.starting_backlog = starting_backlog })
 }
 
 pub fn set_patience(minutes: Patience) { @patience = minutes }
-
-fn keep(given: Pasted) {
-  @pasted = given
-  @saved.set(given)
-}
