@@ -50,6 +50,13 @@ test "workers aren't blamed for running out of jobs" {
   expect causes_of(calm_hour + drained + calm_hour) == [:surge]
 }
 
+test "workers aren't blamed for running out of jobs just as the counts end" {
+  // The last 10 are finished, and one more has only just come.
+  drained = steady(61, 110, 100) + steady(6, 0, 100) + steady(1, 1, 10)
+  expect causes_of(calm_hour + drained + steady(1, 1, 1)) == [:surge]
+  expect causes_of(calm_hour + drained) == [:surge]
+}
+
 test "arrivals that fell aren't a surge" {
   expect causes_of(steady(20, 100, 80) + steady(40, 70, 20), starting_backlog: 500) == [:unclear]
 }
