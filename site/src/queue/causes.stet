@@ -123,11 +123,19 @@ pub spec fn never_ran_dry(totals: Totals, minutes: Span) -> Bool {
     and every at in minutes.from..minutes.to { totals.backlog(at + 1) > 0 }
 }
 
-// Whether `pace` jobs or more were finished in each minute of the pileup that left some waiting.
+// Whether all the jobs that began this minute in the queue left it, and under `pace` new ones
+// stayed.
+spec fn caught_up(totals: Totals, at: Size, pace: Count) -> Bool {
+  require at < totals.last_mark()
+
+  totals.departed[at + 1] >= totals.arrived[at] and totals.backlog(at + 1) < pace
+}
+
+// Whether, in each minute of the pileup, the workers either finished `pace` jobs or caught up.
 pub spec fn kept_pace(totals: Totals, pileup: Pileup, pace: Count) -> Bool {
   opaque
   pace > 0 and every at in pileup.start()..min(pileup.end(), totals.last_mark()) {
-    totals.backlog(at + 1) <= 0 or totals.minutes[at].finished >= pace
+    caught_up(totals, at, pace) or totals.minutes[at].finished >= pace
   }
 }
 
@@ -190,7 +198,7 @@ pub fn explain(totals: Totals, patience: Patience) -> List<Finding> {
     if finding.evidence is some(evidence) { has_true_usual(totals, truly_calm, evidence) }
   }
 
-  // Workers aren't blamed if, while there were jobs to do, they matched their best calm minute.
+  // Workers aren't blamed if they matched their best calm minute whenever they didn't catch up.
   claim every finding in result {
     every pace: Count {
       if kept_pace(totals, finding.pileup, pace) and rates.never_faster(totals, truly_calm, pace) {
