@@ -63,7 +63,9 @@ counts that aren't by the minute, and more than 62 days, which take several seco
 - If the same number of jobs is queued every minute, no pileup is called a surge, alone or with a
   slowdown.
 - Workers are judged only by minutes that ended with jobs still waiting. They aren't blamed if, in
-  each such minute of the pileup, they finished some jobs, and as many as in their best calm minute.
+  each minute of the pileup, they either kept up the pace of their best calm minute, finishing at
+  least one job, or caught up. To catch up is to clear every job that was waiting as the minute
+  began, and leave fewer new ones than that pace.
 
 **Reading pasted text,** whenever it's accepted (input/):
 
@@ -116,8 +118,8 @@ page runs, and stops that action if it fails. That no input causes this is only 
   usual rates. Each is named if it's worse by a factor of 1.5, or makes up a third of the two
   changes. Workers that stopped altogether, finishing nothing in that stretch, are always named.
 - **The slowest stretch** is as long as the build-up to the peak, but from 5 to 15 minutes if they
-  fit. It leaves out the minute in which the pileup ended, when the workers may just have run out of
-  jobs.
+  fit. It leaves out the pileup's last minute, when the workers may just have run out of jobs,
+  unless the counts end with a job that has waited right through that minute.
 - **Usual** is the average of the jobs queued, and of those finished, in the calm minutes of the
   build-up's hours on other days, up to a week away. Hours that a long build-up has twice count
   twice. If those come to less than an hour, or less than the build-up, it takes the last 60 calm

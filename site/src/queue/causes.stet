@@ -101,12 +101,13 @@ pub spec fn began_earlier(totals: Totals, pileup: Pileup) -> Bool {
 
 // Whether the evidence has the arrivals up to the pileup's peak, and the work in its slowest
 // stretch. That's as long as the build-up, but from 5 to 15 minutes if they fit. It leaves out the
-// minute in which the pileup ended.
+// pileup's last minute, unless the counts ended with a job that had waited right through it.
 pub spec fn has_true_rates(totals: Totals, pileup: Pileup, evidence: Evidence) -> Bool {
   opaque
-  busy_until = if pileup.is_open { pileup.end() } else { pileup.end() - 1 }
-  if not (pileup.start() < pileup.peak <= busy_until <= totals.last_mark()) { return false }
-  if evidence.slowest.to > totals.last_mark() { return false }
+  if not (pileup.start() < pileup.peak <= pileup.end() <= totals.last_mark()) { return false }
+  is_still_busy = pileup.is_open and wait_at(totals, pileup.end() - 1) is :at_least(_)
+  busy_until = if is_still_busy { pileup.end() } else { pileup.end() - 1 }
+  if busy_until <= pileup.start() or evidence.slowest.to > totals.last_mark() { return false }
   busy = Span { from: pileup.start(), to: busy_until }
   build_up = totals.minutes[pileup.start()..pileup.peak]
   slowest = totals.minutes[evidence.slowest.from..evidence.slowest.to]
@@ -263,9 +264,8 @@ fn evidence_for(totals: Totals, calm: [Size], pileup: Pileup) -> Evidence? {
   if is_inherited(totals, pileup) { return none }
   build_up = Span { from: pileup.start(), to: pileup.peak }
 
-  // Workers can run out of jobs in the minute that ends a pileup, but any slow stretch before that
-  // is real. An average would let an hour of running flat out hide a stall.
-  busy = Span { from: pileup.start(), to: pileup.marks.to - 1 }
+  // An average would let an hour of running flat out hide a stall.
+  busy = busy_minutes(totals, pileup)
   slowest = rates.slowest(totals, busy, min(build_up.length().clamp(5, 15), busy.length()))
   Evidence {
     arrivals: rates.average(totals.minutes[build_up.from..build_up.to]).queued,
@@ -274,6 +274,21 @@ fn evidence_for(totals: Totals, calm: [Size], pileup: Pileup) -> Evidence? {
     slowest,
     usual: rates.usual(totals, calm, build_up),
   }
+}
+
+// Workers can run out of jobs in a pileup's last minute, even if one that has just come keeps it
+// open. Any slow stretch before that is real.
+fn busy_minutes(totals: Totals, pileup: Pileup) -> Span {
+  proved require has_true_figures(totals, pileup) and has_jobs_waiting(totals, pileup.marks)
+  claim every pace: Count {
+    if kept_pace(totals, pileup, pace) {
+      every at in result.from..result.to { totals.minutes[at].finished >= pace }
+    }
+  }
+
+  last = pileup.end() - 1
+  is_still_busy = pileup.is_open and wait_at(totals, last) is :at_least(_)
+  Span { from: pileup.start(), to: if is_still_busy { last + 1 } else { last } }
 }
 
 // Whether the pileup was there at the first mark, and never grew by more than a tenth.

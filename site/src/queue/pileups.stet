@@ -35,6 +35,9 @@ fn is_behind(totals: Totals, mark: Size, patience: Patience) -> Bool {
   require mark <= totals.last_mark()
   claim result == (is_late(totals, mark, patience) or is_late(totals, mark - 1, patience))
   claim if result { totals.backlog(mark) > 0 }
+  claim if result {
+    stays_a_minute(totals, mark) or stays_a_minute(totals, mark - 1)
+  }
 
   is_held_up(totals, mark, patience) or (mark > 0 and is_held_up(totals, mark - 1, patience))
 }
@@ -85,10 +88,17 @@ pub spec fn has_true_figures(totals: Totals, pileup: Pileup) -> Bool {
       == (any mark in marks.from..marks.to { wait_at(totals, mark) is :at_least(_) })
 }
 
+// Whether a job that's in the queue at `mark` is still there a minute later, or the counts end.
+spec fn stays_a_minute(totals: Totals, mark: Int) -> Bool {
+  mark >= 0 and (mark >= totals.last_mark() or totals.departed[mark + 1] < totals.arrived[mark])
+}
+
+// Whether there's a backlog at each mark, and the workers never caught up twice running.
 pub spec fn has_jobs_waiting(totals: Totals, marks: Span) -> Bool {
   opaque
-  marks.to <= totals.last_mark() + 1
-    and every mark in marks.from..marks.to { totals.backlog(mark) > 0 }
+  marks.to <= totals.last_mark() + 1 and every mark in marks.from..marks.to {
+    totals.backlog(mark) > 0 and (stays_a_minute(totals, mark) or stays_a_minute(totals, mark - 1))
+  }
 }
 
 // Whether one pileup is over before the other begins, so that they share no mark and no minute.
