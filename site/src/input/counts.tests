@@ -143,6 +143,14 @@ test "a column of times is found by any of its headings" {
   expect parse("{heading},queued,finished\n7,1,2").timeline.first == 7
 }
 
+test "times aren't ignored because their heading is unknown or blank" {
+  top = "{each("date", "")},queued,finished\n2027-01-05 14:00,1,2\n"
+  expect parse("{top}2027-01-05 13:59,3,4") fails Problem { line: 3, fault: :out_of_order }
+  expect parse("{top}2027-01-05 15:00,3,4") fails Problem { fault: :not_every_minute(60), .. }
+  counts = parse("{top}2027-01-05 14:01,3,4\n2027-01-05 14:09,5,6")
+  expect (counts.timeline.moment(0), counts.minutes.size) == ("Tue 5 Jan, 14:00", 10)
+}
+
 test "a Unix time isn't taken for a count, even with no header and no discards" {
   expect parse("1799157900,1,2\n1799157960,3,4").minutes == steady(1, 1, 2) + steady(1, 3, 4)
 }
