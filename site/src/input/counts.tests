@@ -117,7 +117,14 @@ test "a table with times, gaps, blanks and shuffled columns reads back" (
   separator = [",", "\t", ";", "|"][rng.below(4)]
   form = rng.below(4)
 
-  var rows: List<List<Text>> = [["time", "queued", "finished", "discarded", "retries"]]
+  // Only minute numbers need a heading to tell them from counts.
+  heading = if form == 3 {
+    "time"
+  } else {
+    ["time", "date", "created_at", "Zeit", ""][rng.below(5)]
+  }
+
+  var rows: List<List<Text>> = [[heading, "queued", "finished", "discarded", "retries"]]
   var expected = List<Minute>()
   for (gap, minute) in [(Gap(0), first), (Gap(0), second)] + rest {
     expected.extend(steady(gap, 0, 0))
@@ -127,7 +134,7 @@ test "a table with times, gaps, blanks and shuffled columns reads back" (
   }
 
   found = parse(rows.map(row => order.map(at => row[at]).join(separator)).join("\n"))
-  expect found.minutes == expected
+  expect found.minutes == expected and found.notes.has("Ignored: retries.")
   expect found.timeline.moment(2) == if form is 1 | 2 { "Wed 6 Jan, 00:00" } else { "Day 2, 00:00" }
 }
 
