@@ -71,7 +71,8 @@ counts that aren't by the minute, and more than 62 days, which take several seco
 
 - Given the separator, the rows and cells are those of the CSV. Only a header and blank rows are
   left out.
-- Given what each heading means, each column is read as that, and none as two things.
+- Given what each heading means, each column is read as that, and none as two things. If no heading
+  means the time, a spare column that begins with a date or a time of day is read as the time.
 - A count is the number that its digits spell, and a blank is 0. Any count up to a billion is
   accepted, with or without commas between its thousands.
 - Given each row's time, its counts go in that minute, and the minutes between are idle. For times

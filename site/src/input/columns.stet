@@ -36,7 +36,11 @@ pub fn is_header(row: [Text]) -> Bool {
     or row.all(cell => not cell.bytes.any(byte => byte.is_digit()))
 }
 
-pub fn from_header(row: [Text], line: Size) -> Columns {
+// Whether a cell is plainly a time. A minute number could as well be a count.
+fn is_time(cell: Str) -> Bool { stamps.parse(cell)?.form is some(:dated | :time_of_day) }
+
+// `below` has the cells of the first line of counts.
+pub fn from_header(row: [Text], below: [Text], line: Size) -> Columns {
   // A column is read as just what its heading means, so none that has a meaning is left out.
   claim if succeeds { result.width == row.size }
   claim if succeeds {
@@ -44,8 +48,18 @@ pub fn from_header(row: [Text], line: Size) -> Columns {
       (result.queued == at) == (role_of(heading) == :queued)
         and (result.finished == at) == (role_of(heading) == :finished)
         and (result.discarded == at) == (role_of(heading) == :discarded)
-        and (result.time == at) == (role_of(heading) == :time)
+        and (role_of(heading) != :time or result.time == at)
     }
+  }
+
+  // Times go by too many names to list, so they're also known by how they look.
+  spec has_unnamed_times = any at, cell in below {
+    at < row.size and role_of(row[at]) is none and is_time(cell)
+  }
+
+  claim if succeeds and has_unnamed_times { result.time is not none }
+  claim if succeeds and result.time is some(at) {
+    role_of(row[at]) == :time or (at < below.size and is_time(below[at]))
   }
 
   roles = row.map(heading => role_of(heading))
@@ -62,13 +76,16 @@ pub fn from_header(row: [Text], line: Size) -> Columns {
     if role is some(known) { only_one_is_found(roles, known, at) }
   }
 
+  unnamed = List.filled_by(row.size, at => at).filter(at => roles[at] is none)
+  unnamed_time = unnamed.first_where(at => at < below.size and is_time(below[at]))
+  time = if roles.has(:time) { roles.find(:time) } else { unnamed_time }
   Columns {
     width: row.size,
-    time: roles.find(:time),
+    time,
     queued: roles.find(:queued) else fail Problem { line, fault: :no_column("queued") },
     finished: roles.find(:finished) else fail Problem { line, fault: :no_column("finished") },
     discarded: roles.find(:discarded),
-    ignored: row.filter(heading => not heading.is_empty() and role_of(heading) is none),
+    ignored: unnamed.filter(at => time != at and not row[at].is_empty()).map(at => row[at]),
   }
 }
 
@@ -92,7 +109,7 @@ pub fn from_first_row(row: [Text], line: Size) -> Columns {
   }
 
   width = row.size
-  starts_with_time = row[0].has(':') or stamps.parse(row[0])?.form == :dated
+  starts_with_time = row[0].has(':') or is_time(row[0])
   match width {
     2 if not starts_with_time => Columns { width, queued: 0, finished: 1 }
     3 if not starts_with_time => Columns { width, queued: 0, finished: 1, discarded: 2 }

@@ -158,6 +158,11 @@ test "times aren't ignored because their heading is unknown or blank" {
   expect (counts.timeline.moment(0), counts.minutes.size) == ("Tue 5 Jan, 14:00", 10)
 }
 
+test "a heading that means the time wins over a column that only looks like it" {
+  counts = parse("exported,minute,queued,finished\n9:00,7,1,2\n9:00,8,3,4")
+  expect counts.timeline.first == 7 and counts.notes.last() == "Ignored: exported."
+}
+
 test "a Unix time isn't taken for a count, even with no header and no discards" {
   expect parse("1799157900,1,2\n1799157960,3,4").minutes == steady(1, 1, 2) + steady(1, 3, 4)
 }

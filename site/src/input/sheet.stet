@@ -17,7 +17,7 @@ fn from_rows(rows: [Row]) -> Sheet fails Problem {
   claim if succeeds {
     rows.size > 0
       and if columns.is_header(rows[0].cells) {
-        result.layout == columns.from_header(rows[0].cells, rows[0].line)
+        result.layout == columns.from_header(rows[0].cells, first_filled(rows[1..]), rows[0].line)
           and result.body == rows[1..].filter(row => row.is_minute(result.layout))
       } else {
         result.layout == columns.from_first_row(rows[0].cells, rows[0].line)
@@ -28,7 +28,7 @@ fn from_rows(rows: [Row]) -> Sheet fails Problem {
   top = rows.first() else fail Problem { line: 1, fault: :no_counts }
   has_header = columns.is_header(top.cells)
   layout = if has_header {
-    columns.from_header(top.cells, top.line)
+    columns.from_header(top.cells, first_filled(rows[1..]), top.line)
   } else {
     columns.from_first_row(top.cells, top.line)
   }
@@ -36,6 +36,11 @@ fn from_rows(rows: [Row]) -> Sheet fails Problem {
   body = rows[if has_header { 1 } else { 0 }..].filter(row => row.is_minute(layout))
   if body.is_empty() { fail Problem { line: top.line, fault: :no_counts } }
   Sheet { layout, body }
+}
+
+fn first_filled(rows: [Row]) -> [Text] {
+  at = rows.find_where(row => not row.is_blank()) else return []
+  rows[at].cells
 }
 
 fn split_rows(text: Str) -> List<Row> fails Problem {
