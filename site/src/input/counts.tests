@@ -19,6 +19,12 @@ test "the usual ways of writing a table all read the same" {
   expect parse(text).minutes == steady(1, 1200, 2, discarded: 3) + steady(1, 4, 5, discarded: 6)
 }
 
+test "a date and its time stay together when spaces separate the columns" {
+  counts = parse("2027-01-05 14:00 310 308 2\n2027-01-05 14:01 1250 470 0")
+  expect counts.minutes == steady(1, 310, 308, discarded: 2) + steady(1, 1250, 470)
+  expect counts.timeline.moment(0) == "Tue 5 Jan, 14:00"
+}
+
 test "times keep the first line's clock, even when the clocks go back" {
   counts = parse("2026-10-25 02:59+02,1,1,0\n2026-10-25 02:00+01,2,2,0")
   expect counts.minutes.size == 2 and counts.notes.is_empty()
