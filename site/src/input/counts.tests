@@ -144,6 +144,28 @@ test "a table with times, gaps, blanks and shuffled columns reads back" (
   expect found.timeline.moment(2) == if form is 1 | 2 { "Wed 6 Jan, 00:00" } else { "Day 2, 00:00" }
 }
 
+test "a line reads the same with spaces as with commas, however its time is written" (
+  minute: Minute,
+) {
+  written = each(
+    "14:05",
+    "1799157900",
+    "2027-01-05T14:05Z",
+    "2027-01-05 14:05",
+    "2027-01-05 14:05:59.250 UTC",
+    "2027-01-05 19:50:00 +0545",
+    "2027-01-05T10:35 -03:30",
+  )
+  counts = [minute.queued, minute.finished, minute.discarded].map(count => "{count}")
+  (header, cells) = each(
+    ("", [written] + counts),
+    ("", [written] + counts[..2]),
+    ("queued,finished,discarded,time\n", counts + [written]),
+  )
+  text = header + cells.join(",")
+  expect parse(text.replace(",", each(" ", "   "))) == parse(text)
+}
+
 test "each heading means what it says" {
   queued = each("queued", "Enqueued", "arrived", "arrivals", "added")
   finished = each("finished", "processed", "completed", "DONE", "delivered")
