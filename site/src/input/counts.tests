@@ -25,6 +25,10 @@ test "a date and its time stay together when spaces separate the columns" {
   expect counts.timeline.moment(0) == "Tue 5 Jan, 14:00"
 }
 
+test "a date and its time stay apart if each has a heading" {
+  expect parse("day time queued finished\n2027-01-05 14:00 3 2").minutes == steady(1, 3, 2)
+}
+
 test "times keep the first line's clock, even when the clocks go back" {
   counts = parse("2026-10-25 02:59+02,1,1,0\n2026-10-25 02:00+01,2,2,0")
   expect counts.minutes.size == 2 and counts.notes.is_empty()

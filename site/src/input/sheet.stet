@@ -50,10 +50,32 @@ fn split_rows(text: Str) -> List<Row> fails Problem {
   table: Text = if text.has(separator) or text.lines().any(line => line.trim().has('\r')) {
     text
   } else {
-    text.lines().map(line => line.words().list().join(",")).join("\n")
+    spaces_to_commas(text)
   }
 
   read_csv(table, separator)
+}
+
+// A date and its time are one cell, unless the header has a heading for each.
+fn spaces_to_commas(text: Str) -> Text {
+  lines = text.lines().map(line => line.words().list().map(word => Text(word)))
+  top = lines.first_where(words => not words.is_empty()) else return ""
+  headings = if columns.is_header(top) { top.size } else { 0 }
+  rows = lines.map(words => if words.size == headings { words } else { with_whole_times(words) })
+  rows.map(cells => cells.join(",")).join("\n")
+}
+
+fn with_whole_times(words: [Text]) -> List<Text> {
+  var cells = List<Text>()
+  for word in words {
+    if cells.last() is some(cell) and stamps.parse("{cell} {word}") is not none {
+      cells[cells.size - 1] += " {word}"
+    } else {
+      cells.push(word)
+    }
+  }
+
+  cells
 }
 
 spec fn is_trimmed(row: Row, cells: [List<u8>]) -> Bool {
