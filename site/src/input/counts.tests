@@ -224,3 +224,11 @@ test "running totals are questioned, but steady counts aren't" {
   expect parse(List.filled_by(20, at => "{at},{at * 9},{at * 8},0").join("\n")).notes.size == 1
   expect parse(List.filled_by(20, at => "{at},9,8,0").join("\n")).notes.is_empty()
 }
+
+const running_totals_note =
+  "The queued counts never fall. If they're running totals, paste each minute's increase instead."
+
+test "running totals are still questioned when a minute is missing" {
+  lines = List.filled_by(20, at => "{if at < 10 { at } else { at + 1 }},{at * 9},{at * 8},0")
+  expect parse(lines.join("\n")).notes.has(running_totals_note)
+}
