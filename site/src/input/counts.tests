@@ -232,3 +232,19 @@ test "running totals are still questioned when a minute is missing" {
   lines = List.filled_by(20, at => "{if at < 10 { at } else { at + 1 }},{at * 9},{at * 8},0")
   expect parse(lines.join("\n")).notes.has(running_totals_note)
 }
+
+type Rise = Int where 1 <= it <= 1000
+type Flaw = missing_line | blank_cell
+
+test "running totals are questioned whatever lines or cells they lack" (
+  rises: List<(Rise, Flaw?)>,
+) {
+  var text = "", total = 0
+  for at, (rise, flaw) in rises + List.filled(11, (Rise(5), none)) {
+    total += rise
+    if flaw == :missing_line { continue }
+    text.add("{at},{if flaw == :blank_cell { "" } else { "{total}" }},{total},0\n")
+  }
+
+  expect parse(text).notes.has(running_totals_note)
+}
