@@ -78,7 +78,9 @@ fn notes_on(layout: Columns, rows: [Row], missing: Int) -> List<Text> {
 
 // Many dashboards export counters that only ever rise, and those would be added up twice over.
 fn doubts_about(minutes: [Minute]) -> List<Text> {
-  rises = List.filled_by(minutes.size - 1, at => minutes[at + 1].queued - minutes[at].queued)
+  // A missing minute or a blank cell is read as 0, which isn't a fall.
+  given = minutes.map(minute => minute.queued).filter(queued => queued > 0)
+  rises = List.filled_by(max(given.size - 1, 0), at => given[at + 1] - given[at])
   if rises.any(rise => rise < 0) or rises.count(rise => rise > 0) < 10 { return [] }
   ["The queued counts never fall. If they're running totals, paste each minute's increase instead."]
 }
