@@ -37,6 +37,7 @@ pub fn rate(per_minute: F64) -> Text {
 }
 
 expect [0.0, 0.42, 1234.6].map(rate) == ["0 a minute", "0.4 a minute", "1,235 a minute"]
+expect rate(2.0 / 60.0) == "0.03 a minute"
 expect [59, 60, 599, 659, 3599].map(duration) == ["59 s", "1 min", "9 min 59 s", "10 min", "59 min"]
 expect [3600, 172_799, 176_400].map(duration) == ["1 h", "47 h 59 min", "2 days 1 h"]
 expect [1, -1200].map(jobs) == ["1 job", "-1,200 jobs"]
