@@ -57,3 +57,9 @@ test "a written wait is never too long, or short by a tenth" (seconds: u32) {
 
   expect Int(seconds) * 9 <= written * 10 and written <= seconds
 }
+
+test "a written rate is within a third of the real one" (jobs: u16, minutes: u16) {
+  real = F64(jobs) / (F64(minutes) + 1.0)
+  written = rate(real).cut(' ').0.replace(",", "").to_float() else panic("it begins with a number")
+  expect (written - real).abs() <= real / 2.99
+}
