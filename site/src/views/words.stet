@@ -30,9 +30,10 @@ pub fn jobs(count: Int) -> Text {
   "{count.with_commas()} {if count.abs() == 1 { "job" } else { "jobs" }}"
 }
 
-// A quiet server's rates need a decimal place.
+// A quiet server's rates need decimal places, down to the five that show one job in 62 days.
 pub fn rate(per_minute: F64) -> Text {
-  if 0.0 < per_minute < 10.0 { return "{per_minute.to_fixed(1)} a minute" }
+  places = 1 + [0.1, 0.01, 0.001, 0.0001].count(limit => per_minute < limit)
+  if 0.0 < per_minute < 10.0 { return "{per_minute.to_fixed(places)} a minute" }
   "{per_minute.round().to_int_clamped(0, Int.max_value()).with_commas()} a minute"
 }
 
@@ -58,7 +59,7 @@ test "a written wait is never too long, or short by a tenth" (seconds: u32) {
   expect Int(seconds) * 9 <= written * 10 and written <= seconds
 }
 
-test "a written rate is within a third of the real one" (jobs: u16, minutes: u16) {
+test "a written rate is within about a third of the real one" (jobs: u16, minutes: u16) {
   real = F64(jobs) / (F64(minutes) + 1.0)
   written = rate(real).cut(' ').0.replace(",", "").to_float() else panic("it begins with a number")
   expect (written - real).abs() <= real / 2.99
