@@ -13,6 +13,34 @@ server. Pasted counts are kept in the browser until others replace them.
     stet test           # runs the tests, which need Chromium
     stet release        # writes the site to site/dist
 
+## Open questions
+
+In each of these the page follows its rules, and can still offer a summary that the counts don't
+support. "60 × (120, 100)" is 60 minutes with 120 queued and 100 finished.
+
+1. **How small a change is a cause?** Today any is. 60 × (120, 100) is "Cause unclear", but one more
+   job queued halfway makes it a "Surge", and one fewer finished a "Slowdown". And since a build-up
+   begins and ends with a minute in which jobs came, it overstates a quiet server's arrivals. With
+   one job every half hour, a job that waits 7 minutes is "Surge + slowdown", at 30× the usual. A
+   cause could instead have to beat the usual rate by a tenth, and by more jobs than chance
+   explains.
+2. **Should any stop as long as the limit be named?** Today it has to drag the whole slowest stretch
+   below the usual work. After a calm hour at 100, 30 × (400, 200), 7 × (100, 0) and 67 × (100, 200)
+   is just a "Surge".
+3. **Should "Began earlier" hide what happened later?** Starting with 5,000 jobs, 47 × (100, 200),
+   45 × (100, 0) and 48 × (100, 200) gets that label, though the workers stopped for 45 minutes. It
+   could be judged from its lowest backlog on.
+4. **Is a missing minute idle, or unknown?** Today it's idle, with a note. So a hole in an export
+   can read as stopped workers, or be taken as the usual traffic, which can turn a later slowdown
+   into a "Surge". The hour that clocks skip in spring does the former, if the times have no offset.
+   Missing minutes could be left out of the usual rates, and a pileup that has some could go
+   unlabeled.
+5. **Should a time of day be able to jump forward by over 12 hours?** Today it can, with a note. So
+   swapping the lines for 23:59 and 00:00 makes a "Slowdown" of 24 hours. It could be refused, with
+   a request for dates. Dates in a column of their own are ignored, so they don't settle it today.
+6. **Should three plain numbers be refused if the first counts up by one?** Today they're queued,
+   finished and discarded, with a note, so "500,100,100", "501,100,100" and so on is a large pileup.
+
 ## Using it
 
 The page opens on the worst pileup of a made-up week. For your own, choose **Paste counts**:
@@ -28,7 +56,10 @@ The page opens on the worst pileup of a made-up week. For your own, choose **Pas
 The header, the times and the discards are optional. Times can be ISO dates, Unix times, times of
 day or minute numbers, and are shown on the first line's clock, which is UTC for Unix times. Missing
 minutes and blank cells count as 0, and the page says so. It refuses lines that are out of order,
-counts that aren't by the minute, and more than 62 days, which take several seconds to open.
+counts that aren't by the minute, and more than 62 days, which take several seconds to open. If
+spaces separate the columns, the counts can't have commas.
+
+Each tab shows its own counts, and a reload opens the latest that were pasted in any of them.
 
 ## Its rules
 
@@ -56,10 +87,12 @@ counts that aren't by the minute, and more than 62 days, which take several seco
 - The arrivals and the work are the averages of their minutes' counts, and no stretch of the same
   length is slower than the slowest. Rates are compared as whole jobs an hour, rounded down.
 - The calm minutes, the usual rates and "Began earlier" are just as described below.
-- Arrivals aren't blamed unless they rose, and workers aren't unless they stopped or finished fewer
-  jobs than usual. Stopped workers, and a cause that's off by a factor of 1.5, are always named. A
-  milder one is named exactly when it makes up a third of the two changes. The cause is unclear only
-  if neither rate was worse, or if it was never calm, when only stopped workers are named.
+- Arrivals aren't blamed unless the build-up's were above usual, and workers aren't unless they
+  finished nothing in the slowest stretch, or less than usual.
+- Unless the pileup began earlier, workers who finished nothing in that stretch are always named,
+  and so is a rate that's off by a factor of 1.5. A milder one is named exactly when it makes up a
+  third of the two changes. The cause is unclear only if neither rate was worse, or if it was never
+  calm, when only stopped workers are named.
 - If the same number of jobs is queued every minute, no pileup is called a surge, alone or with a
   slowdown.
 - Workers are judged only by minutes that ended with jobs still waiting. They aren't blamed if, in
@@ -84,9 +117,9 @@ counts that aren't by the minute, and more than 62 days, which take several seco
 **The tilt** (drawing/plot.stet):
 
 - At any tilt, the two curves' points for a minute are one above the other, and their gap is the
-  backlog, to a tenth of a job, on one scale for the whole chart. The rate that it uses is the chosen
-  share of the average arrivals on show. Both are proved for running totals of up to a trillion
-  jobs, and before a path is rounded to a tenth of a pixel.
+  backlog, to a tenth of a job, on one scale for the whole chart. The rate that it works out is the
+  chosen share of the average arrivals on show. Both are proved for running totals of up to a
+  trillion jobs, and before a path is rounded to a tenth of a pixel.
 
 ### Only tested
 
@@ -94,9 +127,10 @@ counts that aren't by the minute, and more than 62 days, which take several seco
   next stage, telling whether there's a header or a time column, what a heading or a time means, the
   notes and messages, and that a good table is accepted as a whole. Generated tables are read back,
   with shuffled columns, gaps, blanks and four forms of time.
-- **On the chart:** that the tilt enlarges small gaps and keeps them for larger totals, that the
-  curves fit and fill the chart, that the caliper's sideways arm ends on the lower curve, and that a
-  narrow chart keeps its highest and lowest backlogs.
+- **On the chart:** that the curves are tilted by that rate, that this enlarges small gaps and keeps
+  them for larger totals, that the curves fit and fill the chart, that the caliper's sideways arm
+  ends on the lower curve, and that a narrow chart keeps its highest and lowest backlogs.
+- **Saving:** that the latest paste is kept, with its own starting backlog, whatever other tabs do.
 - **All that the page draws and says.** Page tests read back the figures and the drawings, and
   compare them with answers that were worked out by hand. After each event, they check that the
   caliper is on show, and that the view belongs to the open counts.
@@ -117,7 +151,7 @@ page runs, and stops that action if it fails. That no input causes this is only 
   times run from the last moment before that to the first one after.
 - **Its cause** compares the arrivals up to its peak, and the work in its slowest stretch, with the
   usual rates. Each is named if it's worse by a factor of 1.5, or makes up a third of the two
-  changes. Workers that stopped altogether, finishing nothing in that stretch, are always named.
+  changes. Workers that stopped altogether, finishing nothing in that stretch, are named too.
 - **The slowest stretch** is as long as the build-up to the peak, but from 5 to 15 minutes if they
   fit. It leaves out the pileup's last minute, when the workers may just have run out of jobs,
   unless the counts end with a job that has waited right through that minute.
