@@ -13,33 +13,35 @@ server. Pasted counts are kept in the browser until others replace them.
     stet test           # runs the tests, which need Chromium
     stet release        # writes the site to site/dist
 
-## Open questions
+## What the counts can support
 
-In each of these the page follows its rules, and can still offer a summary that the counts don't
-support. "60 × (120, 100)" is 60 minutes with 120 queued and 100 finished.
+A summary shouldn't give a cause that the counts don't support. Each of these rules is simple, and
+so has a limit.
 
-1. **How small a change is a cause?** Today any is. 60 × (120, 100) is "Cause unclear", but one more
-   job queued halfway makes it a "Surge", and one fewer finished a "Slowdown". And since a build-up
-   begins and ends with a minute in which jobs came, it overstates a quiet server's arrivals. With
-   one job every half hour, a job that waits 7 minutes is "Surge + slowdown", at 30× the usual. A
-   cause could instead have to beat the usual rate by a tenth, and by more jobs than chance
-   explains.
-2. **Should any stop as long as the limit be named?** Today it has to drag the whole slowest stretch
-   below the usual work. After a calm hour at 100, 30 × (400, 200), 7 × (100, 0) and 67 × (100, 200)
-   is just a "Surge".
-3. **Should "Began earlier" hide what happened later?** Starting with 5,000 jobs, 47 × (100, 200),
-   45 × (100, 0) and 48 × (100, 200) gets that label, though the workers stopped for 45 minutes. It
-   could be judged from its lowest backlog on.
-4. **Is a missing minute idle, or unknown?** Today it's idle, with a note. So a hole in an export
-   can read as stopped workers, or be taken as the usual traffic, which can turn a later slowdown
-   into a "Surge". The hour that clocks skip in spring does the former, if the times have no offset.
-   Missing minutes could be left out of the usual rates, and a pileup that has some could go
-   unlabeled.
-5. **Should a time of day be able to jump forward by over 12 hours?** Today it can, with a note. So
-   swapping the lines for 23:59 and 00:00 makes a "Slowdown" of 24 hours. It could be refused, with
-   a request for dates. Dates in a column of their own are ignored, so they don't settle it today.
-6. **Should three plain numbers be refused if the first counts up by one?** Today they're queued,
-   finished and discarded, with a note, so "500,100,100", "501,100,100" and so on is a large pileup.
+1. **A small change isn't a cause.** Arrivals are named only if they're at least 5% above usual, and
+   the build-up had at least 10 jobs more than the usual rate would bring. Workers that didn't stop
+   are named only if their work is at least 5% below usual. *Limit:* these are fixed floors, and not
+   a test of chance. A long 4% overload is "Cause unclear", and 10 chance jobs can be a "Surge".
+2. **A stop names the workers,** even if it was never calm. A stop is five or more minutes running
+   in a pileup, each with nothing finished and jobs left waiting, whatever limit you choose. The
+   explanation and the summary give the longest, or the earliest on a tie. *Limit:* four minutes
+   aren't a stop, and one finished job ends one.
+3. **"Began earlier" comes first,** and its stop is given in the same way. *Limit:* a later surge
+   or slowdown in that pileup isn't named.
+4. **A hole is unknown, and not idle.** A hole is five or more minutes running with no line. Its
+   minutes count as 0 in the totals, backlogs and waits, but are never calm. A pileup that has any
+   is "Cause unclear", unless it began earlier, and gets no stop and no rates. Its explanation and
+   summary say how many of its minutes are in holes, and that its figures may be off. The advice is
+   to supply those lines, as zeros if the server was really idle. *Limit:* shorter gaps and blank
+   cells are idle, so they can be part of a stop. An export that leaves out a real stop's minutes
+   gets no cause, and the hour that clocks skip in spring is a hole if the times have no offset.
+5. **A time of day can't go forward by more than 12 hours** from the line above. That line is
+   refused, as either out of order or in need of a date. *Limit:* a longer gap needs its dates in
+   the same cells as its times, since a column of dates is ignored.
+6. **Three plain numbers that may be minute numbers are refused,** with a request for a header.
+   That's a table with no header and at least three lines, whose first number goes up by exactly one
+   on every line. A blank cell is 0 here too. *Limit:* minute numbers that skip one, or that have
+   only two lines, are still read as jobs queued.
 
 ## Using it
 
@@ -150,8 +152,9 @@ page runs, and stops that action if it fails. That no input causes this is only 
   are over a fifth of that, or are still going when the counts end, and for one minute more. Its
   times run from the last moment before that to the first one after.
 - **Its cause** compares the arrivals up to its peak, and the work in its slowest stretch, with the
-  usual rates. Each is named if it's worse by a factor of 1.5, or makes up a third of the two
-  changes. Workers that stopped altogether, finishing nothing in that stretch, are named too.
+  usual rates. Each is named if it passes the floors in rule 1, and either is worse by a factor of
+  1.5 or makes up a third of the two changes. Workers that had a stop, or finished nothing in that
+  stretch, are named too.
 - **The slowest stretch** is as long as the build-up to the peak, but from 5 to 15 minutes if they
   fit. It leaves out the pileup's last minute, when the workers may just have run out of jobs,
   unless the counts end with a job that has waited right through that minute.
@@ -159,20 +162,18 @@ page runs, and stops that action if it fails. That no input causes this is only 
   build-up's hours on other days, up to a week away. Hours that a long build-up has twice count
   twice. If those come to less than an hour, or less than the build-up, it takes the last 60 calm
   minutes before the pileup, and makes up any shortfall with later ones. A minute is calm if it's in
-  no pileup and doesn't end with a negative backlog. If it was never calm, no usual figures are
-  shown.
+  no pileup or hole, and doesn't end with a negative backlog. If it was never calm, no usual figures
+  are shown.
 - **"Began earlier"** is the label for a pileup that was there at the start and grew by no
   more than a tenth. The counts can't show what caused it.
-- **"Cause unclear"** is for any other pileup whose cause the counts can't settle: either its
-  arrivals were no higher than usual and its work was no lower, or it was never calm. In both cases,
-  workers that stopped altogether make it a "Slowdown" instead. An unclear pileup's summary names no
-  cause, and the page suggests counts that begin before the trouble, or a longer limit if the queue
-  always has some wait.
+- **"Cause unclear"** is for any other pileup in which neither the arrivals nor the workers are
+  named. Its summary names no cause. If it has no hole, the page suggests counts that begin before
+  the trouble, or a longer limit if the queue always has some wait.
 - **Inconsistent counts** are still drawn, with the negative backlog as it is, under a warning.
 - **A row of blank cells** is an idle minute if the table has no times, unless it's above or below
   the table. An empty line is skipped.
 - **A time of day** that goes back by over 12 hours is on the next day. One that goes forward is on
-  the same day, so 23:59 after 00:01 is a long gap, with a note, and isn't refused as out of order.
+  the same day.
 - **Three plain numbers** with no header are queued, finished and discarded. So minute numbers need
   a header or a column of discards.
 
