@@ -90,6 +90,30 @@ test "times have to rise a minute at a time, and not run on too long" {
   expect parse("0,1,1,0\n1,1,1,0\n89279,1,1,0").minutes.size == 89_280
 }
 
+fn timed(times: [Str]) -> Text { times.map(time => "{time},1,1,0").join("\n") }
+
+test "two lines that are swapped at midnight are refused" {
+  expect complaint(timed(["23:57", "23:58", "00:00", "23:59", "00:01"]))
+    == "Line 4: this time is over 12 hours after the one above, "
+      + "so it's either out of order or needs a date, like 2027-01-05 14:05."
+  expect parse(timed(["0:00", "0:01", "23:59"])) fails Problem { line: 3, fault: :long_jump }
+}
+
+test "a time of day can go forward by 12 hours, and other times by more" {
+  expect parse(timed(["08:00", "08:01", "20:01"])).minutes.size == 722
+  expect parse(timed(["08:00", "08:01", "20:02"])) fails Problem { line: 3, fault: :long_jump }
+  form = each(1, 2, 3)
+  times = [0, 1, 722].map(at => written_time(form, at))
+  expect parse(timed([times[0], times[1], times[2]])).minutes.size == 723
+}
+
+test "no two lines near midnight can be swapped without being refused" {
+  (form, first, second) = (each(0..4), each(0..6), each(0..6))
+  var lines = List.filled_by(6, at => "{written_time(form, at)},1,1,0")
+  lines.swap(first, second)
+  expect (complaint(lines.join("\n")) == "none") == (first == second)
+}
+
 test "any counts read back as they were written" (first: Minute, rest: List<Minute>) {
   minutes = [first] + rest
   separator = each(",", "\t", ";", " ")
@@ -206,8 +230,6 @@ test "a first line with a blank cell isn't taken for a header" {
 test "a table that could be read two ways gets a note on how it was read" {
   expect parse("0,10,9\n1,10,9").notes
     == ["There's no time column, so the first line is called 00:00."]
-  expect parse("0:00,1,1,0\n0:01,1,1,0\n23:59,1,1,0").notes
-    == ["Counted 1,437 missing minutes as idle."]
 }
 
 test "no text makes the reader panic" (text: Text) {

@@ -95,8 +95,16 @@ pub spec fn is_laid_out(minutes: [Minute], entries: [Entry], count: Int) -> Bool
 
 // Whether the entries are in order, fit in 62 days, and have a step of just one minute.
 spec fn is_by_the_minute(entries: [Entry]) -> Bool {
-  (every at in 1..entries.size { step_to(entries, at) >= 1 and place(entries, at) < 62 * 1440 })
+  (every at in 1..entries.size { is_in_order(entries, at) and place(entries, at) < 62 * 1440 })
     and (entries.size == 1 or any at in 1..entries.size { step_to(entries, at) == 1 })
+}
+
+// A time of day is known to be in order only if it's within 12 hours of the one above.
+spec fn is_in_order(entries: [Entry], at: Size) -> Bool {
+  require at < entries.size
+
+  step_to(entries, at) >= 1
+    and (entries[at].stamp.form != :time_of_day or step_to(entries, at) <= 12 * 60)
 }
 
 spec fn step_to(entries: [Entry], at: Int) -> Int { place(entries, at) - place(entries, at - 1) }
@@ -126,7 +134,7 @@ pub fn fill_gaps(entries: [Entry]) -> List<Minute> {
   for at in 1..entries.size {
     invariant is_laid_out(minutes, entries, at)
     invariant every done in 1..at {
-      step_to(entries, done) >= 1 and place(entries, done) < 62 * 1440
+      is_in_order(entries, done) and place(entries, done) < 62 * 1440
     }
 
     invariant least_step >= 1
@@ -138,6 +146,10 @@ pub fn fill_gaps(entries: [Entry]) -> List<Minute> {
     entry = entries[at]
     step = entry.stamp.minutes_since(entries[at - 1].stamp)
     if step < 1 { fail Problem { line: entry.line, fault: :out_of_order } }
+    if entry.stamp.form == :time_of_day and step > minutes_a_day / 2 {
+      fail Problem { line: entry.line, fault: :long_jump }
+    }
+
     if minutes.size + step > max_days * minutes_a_day {
       fail Problem { line: entry.line, fault: :too_long }
     }

@@ -13,6 +13,7 @@ pub type Fault =
   | bad_count(cell: Text)
   | bad_time(cell: Text)
   | out_of_order
+  | long_jump
   | not_every_minute(step: Int)
   | too_long
 
@@ -29,6 +30,7 @@ pub fn Problem.message(self) -> Text {
     :bad_count(cell) => "“{cell.first_bytes(40)}” isn't a whole number from 0 to a billion."
     :bad_time(cell) => "“{cell.first_bytes(40)}” isn't a time. Write them all like 2027-01-05 14:05, or all like 14:05."
     :out_of_order => "this minute doesn't come after the one above. Give each once, oldest first."
+    :long_jump => "this time is over 12 hours after the one above, so it's either out of order or needs a date, like 2027-01-05 14:05."
     :not_every_minute(step) => "the lines are {step} minutes or more apart, and need to be one."
     :too_long => "the counts run past {max_days} days, which is the most that fits."
   }
