@@ -1,7 +1,7 @@
 // Reads a pasted table into one count for each minute.
 import ../queue/totals { Minute }
 import ./columns { Columns }
-import ./placing { fill_gaps, is_laid_out, read_entries }
+import ./placing { Entry, are_entries_for, fill_gaps, is_laid_out, read_entries }
 import ./problems { Problem }
 import ./sheet { Row, Sheet, number_in }
 import ./timeline { Timeline }
@@ -13,6 +13,7 @@ pub data Counts { minutes: List<Minute>, timeline: Timeline, notes: List<Text> =
 pub fn parse(text: Str) -> Counts fails Problem {
   claim if succeeds { has_every_job(result, sheet.read(text)) }
   claim if succeeds { has_rows_in_place(result, sheet.read(text)) }
+  claim if succeeds { not has_two_meanings(sheet.read(text)) }
 
   from_sheet(sheet.read(text))
 }
@@ -37,11 +38,26 @@ pub spec fn has_rows_in_place(counts: Counts, pasted: Sheet) -> Bool {
     and counts.timeline.first == entries[0].stamp.minute + entries[0].stamp.offset
 }
 
+// Whether there's no header, and three plain numbers on each of three or more lines, of which the
+// first goes up by one every time.
+pub spec fn has_two_meanings(pasted: Sheet) -> Bool {
+  not pasted.has_header
+    and pasted.layout.width == 3
+    and pasted.layout.time is none
+    and pasted.body.size >= 3
+    and every at in 1..pasted.body.size {
+      number_at(pasted.body[at], pasted.layout.queued)
+        == number_at(pasted.body[at - 1], pasted.layout.queued) + 1
+    }
+}
+
 fn from_sheet(pasted: Sheet) -> Counts fails Problem {
   claim if succeeds { has_every_job(result, pasted) }
   claim if succeeds { has_rows_in_place(result, pasted) }
+  claim if succeeds { not has_two_meanings(pasted) }
 
   entries = read_entries(pasted.body, pasted.layout)
+  if needs_header(pasted, entries) { fail Problem { line: entries[0].line, fault: :needs_header } }
   first = entries[0].stamp
   minutes = fill_gaps(entries)
   Counts {
@@ -50,6 +66,22 @@ fn from_sheet(pasted: Sheet) -> Counts fails Problem {
     timeline: Timeline { first: first.minute + first.offset, is_dated: first.form == :dated },
     minutes,
   }
+}
+
+// Three plain numbers are read as counts, but the first may be numbering the minutes.
+fn needs_header(pasted: Sheet, entries: [Entry]) -> Bool {
+  proved require are_entries_for(entries, pasted.body, pasted.layout)
+  claim result == has_two_meanings(pasted)
+
+  if pasted.has_header or pasted.layout.width != 3 or pasted.layout.time is not none {
+    return false
+  }
+
+  for at in 1..entries.size {
+    if entries[at].minute.queued != entries[at - 1].minute.queued + 1 { return false }
+  }
+
+  entries.size >= 3
 }
 
 fn notes_on(layout: Columns, rows: [Row], missing: Int) -> List<Text> {

@@ -118,7 +118,35 @@ test "any counts read back as they were written" (first: Minute, rest: List<Minu
   minutes = [first] + rest
   separator = each(",", "\t", ";", " ")
   lines = minutes.map(it => "{it.queued}{separator}{it.finished}{separator}{it.discarded}")
-  expect parse(lines.join("\n")).minutes == minutes
+  counts_up = minutes.map(it => it.queued) == List.filled_by(minutes.size, at => first.queued + at)
+  if minutes.size >= 3 and counts_up {
+    expect parse(lines.join("\n")) fails Problem { line: 1, fault: :needs_header }
+  } else {
+    expect parse(lines.join("\n")).minutes == minutes
+  }
+}
+
+fn jobs_queued(text: Str) -> Int { parse(text).minutes.sum(minute => minute.queued) }
+
+test "three plain numbers need a header if the first counts the lines" {
+  lines = "500,100,100\n501,100,100\n502,100,100"
+  expect complaint(lines)
+    == "Line 1: the first number goes up by one on every line, so it could be the minute or the "
+      + "jobs queued. Add a header, separated as your lines are: "
+      + "“minute,queued,finished” or “queued,finished,discarded”."
+  expect jobs_queued("minute,queued,finished\n{lines}") == 300
+  expect jobs_queued("queued,finished,discarded\n{lines}") == 1503
+  expect parse("\n0 9 8\n\n1 7 6\n2 5 4") fails Problem { line: 2, fault: :needs_header }
+  expect parse("0,9,8\n1,,6\n2,5,4") fails Problem { line: 1, fault: :needs_header }
+}
+
+test "other tables whose first count rises need no header" {
+  expect jobs_queued("500,100,100\n501,100,100\n503,100,100") == 1504
+  expect jobs_queued("499,100,100\n501,100,100\n502,100,100\n503,100,100") == 2005
+  expect jobs_queued("500,100,100\n501,100,100") == 1001
+  expect jobs_queued("500,100\n501,100\n502,100") == 1503
+  expect jobs_queued("9:00,500,100\n9:01,501,100\n9:02,502,100") == 1503
+  expect jobs_queued("7,500,100,0\n8,501,100,0\n9,502,100,0") == 1503
 }
 
 type Gap = Int where 0 <= it <= 3

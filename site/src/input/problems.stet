@@ -9,6 +9,7 @@ pub type Fault =
   | no_column(name: Text)
   | repeated_column(name: Text)
   | unknown_layout
+  | needs_header
   | wrong_width(found: Int, expected: Int)
   | bad_count(cell: Text)
   | bad_time(cell: Text)
@@ -26,6 +27,7 @@ pub fn Problem.message(self) -> Text {
     :no_column(name) => "no column is called “{name}”."
     :repeated_column(name) => "two columns could both mean “{name}”."
     :unknown_layout => "expected a time if you have one, and then queued, finished and discarded."
+    :needs_header => "the first number goes up by one on every line, so it could be the minute or the jobs queued. Add a header, separated as your lines are: “minute,queued,finished” or “queued,finished,discarded”."
     :wrong_width(found, expected) => "expected {expected} columns, but found {found}."
     :bad_count(cell) => "“{cell.first_bytes(40)}” isn't a whole number from 0 to a billion."
     :bad_time(cell) => "“{cell.first_bytes(40)}” isn't a time. Write them all like 2027-01-05 14:05, or all like 14:05."

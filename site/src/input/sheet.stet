@@ -8,7 +8,7 @@ import ./stamps { Stamp }
 pub data Row { line: Size, cells: List<Text> }
 
 // `body` has the rows that give a minute's counts.
-pub data Sheet { layout: Columns, body: List<Row> } where not body.is_empty()
+pub data Sheet { has_header: Bool, layout: Columns, body: List<Row> } where not body.is_empty()
 
 pub fn read(text: Str) -> Sheet fails Problem { from_rows(without_margins(split_rows(text))) }
 
@@ -16,6 +16,7 @@ fn from_rows(rows: [Row]) -> Sheet fails Problem {
   // Only a header is taken off the top, and the columns are the ones that the top row gives.
   claim if succeeds {
     rows.size > 0
+      and result.has_header == columns.is_header(rows[0].cells)
       and if columns.is_header(rows[0].cells) {
         result.layout == columns.from_header(rows[0].cells, first_filled(rows[1..]), rows[0].line)
           and result.body == rows[1..].filter(row => row.is_minute(result.layout))
@@ -35,7 +36,7 @@ fn from_rows(rows: [Row]) -> Sheet fails Problem {
 
   body = rows[if has_header { 1 } else { 0 }..].filter(row => row.is_minute(layout))
   if body.is_empty() { fail Problem { line: top.line, fault: :no_counts } }
-  Sheet { layout, body }
+  Sheet { has_header, layout, body }
 }
 
 fn first_filled(rows: [Row]) -> [Text] {
