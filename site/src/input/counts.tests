@@ -283,6 +283,18 @@ test "running totals are still questioned when a minute is missing" {
   expect parse(lines.join("\n")).notes.has(running_totals_note)
 }
 
+// Whether there's a warning for a table with these counts, both queued and finished.
+fn is_questioned(counts: [Int]) -> Bool {
+  parse(counts.map(count => "{count},{count}").join("\n")).notes
+    .any(note => note.contains("running totals"))
+}
+
+test "running totals are still questioned when their counter was reset" {
+  climb = List.filled_by(10, at => 100 * (at + 1))
+  expect is_questioned(climb + climb)
+  expect not is_questioned(climb + climb[..9] + [50])
+}
+
 type Rise = Int where 1 <= it <= 1000
 type Flaw = missing_line | blank_cell
 
