@@ -310,3 +310,26 @@ test "running totals are questioned whatever lines or cells they lack" (
 
   expect parse(text).notes.has(running_totals_note)
 }
+
+type Uptime = List<Rise> where it.size <= 20
+
+test "running totals are questioned however often the server restarts, if it stays up a while" (
+  first: Uptime,
+  later: List<(Uptime, Flaw?)>,
+) {
+  var text = "", at = 0
+  for (rises, flaw) in [(first, none)] + later {
+    // A restart can also cost the export a line or a cell.
+    if flaw == :blank_cell { text.add("{at},,,0\n") }
+    if flaw is not none { at += 1 }
+
+    var total = 0
+    for rise in rises + List.filled(11, Rise(5)) {
+      total += rise
+      text.add("{at},{total},{total},0\n")
+      at += 1
+    }
+  }
+
+  expect parse(text).notes.any(note => note.contains("running totals"))
+}
