@@ -42,6 +42,9 @@ so has a limit.
    That's a table with no header and at least three lines, whose first number goes up by exactly one
    on every line. A blank cell is 0 here too. *Limit:* minute numbers that skip one, or that have
    only two lines, are still read as jobs queued.
+7. **Running totals get a warning** when the queued counts rise at least ten times, and at least ten
+   times as often as they fall. Zeros are passed over. *Limit:* a counter that's reset more often
+   gets none, and a real, steady climb gets one too.
 
 ## Using it
 

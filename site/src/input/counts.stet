@@ -108,11 +108,17 @@ fn notes_on(layout: Columns, rows: [Row], missing: Int) -> List<Text> {
   notes
 }
 
-// Many dashboards export counters that only ever rise, and those would be added up twice over.
+// Many dashboards export counters that rise until a restart, and those would be added up twice
+// over.
 fn doubts_about(minutes: [Minute]) -> List<Text> {
   // A missing minute or a blank cell is read as 0, which isn't a fall.
   given = minutes.map(minute => minute.queued).filter(queued => queued > 0)
-  rises = List.filled_by(max(given.size - 1, 0), at => given[at + 1] - given[at])
-  if rises.any(rise => rise < 0) or rises.count(rise => rise > 0) < 10 { return [] }
-  ["The queued counts never fall. If they're running totals, paste each minute's increase instead."]
+  changes = List.filled_by(max(given.size - 1, 0), at => given[at + 1] - given[at])
+  rises = changes.count(change => change > 0)
+  falls = changes.count(change => change < 0)
+  if rises < 10 or rises < 10 * falls { return [] }
+  [
+    "The queued counts rise far more often than they fall. "
+      + "If they're running totals, paste each minute's increase instead.",
+  ]
 }

@@ -275,8 +275,8 @@ test "running totals are questioned, but steady counts aren't" {
   expect parse(List.filled_by(20, at => "{at},9,8,0").join("\n")).notes.is_empty()
 }
 
-const running_totals_note =
-  "The queued counts never fall. If they're running totals, paste each minute's increase instead."
+const running_totals_note = "The queued counts rise far more often than they fall. "
+  + "If they're running totals, paste each minute's increase instead."
 
 test "running totals are still questioned when a minute is missing" {
   lines = List.filled_by(20, at => "{if at < 10 { at } else { at + 1 }},{at * 9},{at * 8},0")
@@ -293,6 +293,12 @@ test "running totals are still questioned when their counter was reset" {
   climb = List.filled_by(10, at => 100 * (at + 1))
   expect is_questioned(climb + climb)
   expect not is_questioned(climb + climb[..9] + [50])
+}
+
+test "the warning takes ten rises, and ten for each fall" {
+  (rises, falls) = (each(0..=31), each(0..=3))
+  counts = List.filled_by(rises + 1, at => 10 + at) + [0] + List.filled_by(falls, at => 9 - at)
+  expect is_questioned(counts) == (rises >= [10, 10, 20, 30][falls])
 }
 
 type Rise = Int where 1 <= it <= 1000
