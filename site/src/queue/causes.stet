@@ -3,7 +3,7 @@ import ./pileups {
   Patience, Pileup, comes_before, has_jobs_waiting, has_true_figures, is_whole_pileup,
 }
 import ./rates {
-  Usual, is_hourly_rate, is_level, is_rising, is_slowest, is_usual_for, jobs_finished, jobs_queued,
+  Rate, Usual, is_level, is_rate, is_rising, is_slowest, is_usual_for, jobs_finished, jobs_queued,
 }
 import ./spans { Span }
 import ./totals { Count, Minute, Totals }
@@ -13,11 +13,11 @@ pub type Cause = surge | slowdown | both | unclear
 
 // A pileup's rates, and the usual ones that they're judged by.
 pub data Evidence {
-  // Jobs queued an hour, from the pileup's start to its peak.
-  arrivals: Int,
+  // The jobs queued, from the pileup's start to its peak.
+  arrivals: Rate,
   build_up: Span,
-  // Jobs finished an hour, in its slowest stretch.
-  work: Int,
+  // The jobs finished, in its slowest stretch.
+  work: Rate,
   slowest: Span,
   // This is none if it was never calm.
   usual: Usual?,
@@ -35,11 +35,11 @@ pub fn Finding.cause(self) -> Cause? {
 pub fn Evidence.cause(self) -> Cause {
   // Workers are blamed only if they stopped, or finished fewer jobs than usual.
   claim if result is :slowdown | :both {
-    @work == 0 or (@usual is some(usual) and @work < usual.work)
+    @work.jobs == 0 or (@usual is some(usual) and @work.hourly() < usual.work.hourly())
   }
 
   // Workers that did nothing while jobs waited are never let off, however quiet it usually is.
-  claim if @work == 0 { result is :slowdown | :both }
+  claim if @work.jobs == 0 { result is :slowdown | :both }
 
   // If it was never calm, nothing else is named. Otherwise all that `compare` claims holds here
   // too.
@@ -48,42 +48,43 @@ pub fn Evidence.cause(self) -> Cause {
 
   match @usual {
     some(usual) => compare(@arrivals, @work, usual)
-    none => if @work == 0 { :slowdown } else { :unclear }
+    none => if @work.jobs == 0 { :slowdown } else { :unclear }
   }
 }
 
 // A side is blamed if it's off by a factor of 1.5, or makes up a third of the two sides' gap.
-fn compare(arrivals: Int, work: Int, usual: Usual) -> Cause {
+fn compare(arrivals: Rate, work: Rate, usual: Usual) -> Cause {
+  spec rise = max(arrivals.hourly() - usual.arrivals.hourly(), 0)
+  spec fall = max(usual.work.hourly() - work.hourly(), 0)
+
   // Traffic isn't blamed unless it rose, and workers that kept their pace aren't blamed for a
   // surge.
-  claim if arrivals <= usual.arrivals { result is :slowdown | :unclear }
-  claim if arrivals > usual.arrivals and work >= usual.work and work > 0 { result == :surge }
+  claim if rise == 0 { result is :slowdown | :unclear }
+  claim if rise > 0 and fall == 0 and work.jobs > 0 { result == :surge }
 
   // The cause is left open exactly when neither side was worse than usual.
-  claim (result == :unclear) == (arrivals <= usual.arrivals and work >= usual.work and work != 0)
+  claim (result == :unclear) == (rise == 0 and fall == 0 and work.jobs > 0)
 
   // However large one cause is, it never hides the other.
-  claim if arrivals > usual.arrivals and arrivals * 2 >= usual.arrivals * 3 {
-    result is :surge | :both
-  }
-
-  claim if work < usual.work and work * 3 <= usual.work * 2 { result is :slowdown | :both }
+  spec is_steep_rise = arrivals.hourly() * 2 >= usual.arrivals.hourly() * 3
+  spec is_steep_fall = work.hourly() * 3 <= usual.work.hourly() * 2
+  claim if rise > 0 and is_steep_rise { result is :surge | :both }
+  claim if fall > 0 and is_steep_fall { result is :slowdown | :both }
 
   // A milder cause is named exactly when it makes up a third of the two changes.
-  spec rise = max(arrivals - usual.arrivals, 0)
-  spec fall = max(usual.work - work, 0)
-  claim if rise > 0 and arrivals * 2 < usual.arrivals * 3 {
+  claim if rise > 0 and not is_steep_rise {
     (result is :surge | :both) == (rise * 3 >= rise + fall)
   }
 
-  claim if fall > 0 and work * 3 > usual.work * 2 {
+  claim if fall > 0 and not is_steep_fall {
     (result is :slowdown | :both) == (fall * 3 >= rise + fall)
   }
 
-  extra = arrivals - usual.arrivals
-  lost = usual.work - work
-  is_surge = extra > 0 and (extra * 2 >= usual.arrivals or extra * 2 >= lost)
-  is_slowdown = work == 0 or (lost > 0 and (lost * 3 >= usual.work or lost * 2 >= extra))
+  extra = arrivals.hourly() - usual.arrivals.hourly()
+  lost = usual.work.hourly() - work.hourly()
+  is_surge = extra > 0 and (extra * 2 >= usual.arrivals.hourly() or extra * 2 >= lost)
+  is_slowdown =
+    work.jobs == 0 or (lost > 0 and (lost * 3 >= usual.work.hourly() or lost * 2 >= extra))
   match (is_surge, is_slowdown) {
     (true, true) => :both
     (true, false) => :surge
@@ -112,8 +113,8 @@ pub spec fn has_true_rates(totals: Totals, pileup: Pileup, evidence: Evidence) -
   build_up = totals.minutes[pileup.start()..pileup.peak]
   slowest = totals.minutes[evidence.slowest.from..evidence.slowest.to]
   evidence.build_up == Span { from: pileup.start(), to: pileup.peak }
-    and is_hourly_rate(evidence.arrivals, jobs_queued(build_up), build_up.size)
-    and is_hourly_rate(evidence.work, jobs_finished(slowest), slowest.size)
+    and is_rate(evidence.arrivals, jobs_queued(build_up), build_up.size)
+    and is_rate(evidence.work, jobs_finished(slowest), slowest.size)
     and is_slowest(totals.minutes, busy, evidence.slowest)
     and slowest.size == min(min(max(build_up.size, 5), 15), busy.to - busy.from)
 }
@@ -245,7 +246,7 @@ fn evidence_for(totals: Totals, calm: [Size], pileup: Pileup) -> Evidence? {
   claim if result is some(evidence) { never_ran_dry(totals, evidence.slowest) }
   claim every pace: Count {
     if kept_pace(totals, pileup, pace) and result is some(evidence) {
-      evidence.work >= pace * 60 > 0
+      evidence.work.hourly() >= pace * 60 > 0
     }
   }
 
@@ -253,12 +254,12 @@ fn evidence_for(totals: Totals, calm: [Size], pileup: Pileup) -> Evidence? {
     if rates.never_faster(totals, calm, pace)
         and result is some(evidence)
         and evidence.usual is some(usual) {
-      usual.work <= pace * 60
+      usual.work.hourly() <= pace * 60
     }
   }
 
   claim if is_level(totals.minutes) and result is some(evidence) and evidence.usual is some(usual) {
-    evidence.arrivals == usual.arrivals
+    evidence.arrivals.hourly() == usual.arrivals.hourly()
   }
 
   if is_inherited(totals, pileup) { return none }
@@ -268,9 +269,9 @@ fn evidence_for(totals: Totals, calm: [Size], pileup: Pileup) -> Evidence? {
   busy = busy_minutes(totals, pileup)
   slowest = rates.slowest(totals, busy, min(build_up.length().clamp(5, 15), busy.length()))
   Evidence {
-    arrivals: rates.average(totals.minutes[build_up.from..build_up.to]).queued,
+    arrivals: rates.arrivals_in(totals.minutes[build_up.from..build_up.to]),
     build_up,
-    work: rates.average(totals.minutes[slowest.from..slowest.to]).finished,
+    work: rates.work_in(totals.minutes[slowest.from..slowest.to]),
     slowest,
     usual: rates.usual(totals, calm, build_up),
   }

@@ -10,8 +10,9 @@ fn causes_of(minutes: [Minute], starting_backlog: Backlog = 0) -> List<Cause?> {
 test "more arrivals, with workers running flat out, is a surge" {
   minutes = calm_hour + steady(20, 400, 150) + steady(100, 100, 150)
   evidence = explain(Totals(0, minutes), 5)[0].evidence else panic("it built up")
-  expect (evidence.arrivals, evidence.work) == (400 * 60, 150 * 60)
-  expect evidence.usual == Usual { arrivals: 6000, work: 6000, basis: :nearby }
+  expect (evidence.arrivals.hourly(), evidence.work.hourly()) == (400 * 60, 150 * 60)
+  calm = Rate { jobs: 6000, minutes: 60 }
+  expect evidence.usual == Usual { arrivals: calm, work: calm, basis: :nearby }
   expect evidence.cause() == :surge
 }
 
@@ -97,7 +98,7 @@ test "inconsistent minutes don't count toward what's usual" {
   findings = explain(Totals(0, calm_hour + miscounted + steady(60, 200, 100)), 5)
 
   // That leaves 59 calm minutes, and the idle one that puts the backlog right.
-  expect findings[0].evidence?.usual?.work == 5900
+  expect findings[0].evidence?.usual?.work.hourly() == 5900
 }
 
 test "no cause is guessed for a pileup from before the counts" {
@@ -143,6 +144,6 @@ test "level arrivals are always the usual ones, whatever leaves the queue" (
   for finding in explain(Totals(start, minutes), 5) {
     expect finding.cause() != :surge and finding.cause() != :both
     usual = finding.evidence?.usual else continue
-    expect usual.arrivals == Int(queued) * 60
+    expect usual.arrivals.hourly() == Int(queued) * 60
   }
 }

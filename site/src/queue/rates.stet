@@ -1,12 +1,21 @@
-// How fast jobs came and went, and how fast they usually do. Rates are in jobs an hour, so that
-// whole numbers are fine enough even for a quiet server.
+// How fast jobs came and went, and how fast they usually do.
 import ./spans { Span }
 import ./totals { Count, Minute, Totals, max_count, tally }
 
 pub const minutes_a_day = 1440
 const enough_minutes = 60
 
+// These are in jobs an hour, rounded down.
 pub data Rates { queued: Int, finished: Int, discarded: Int }
+
+// So many jobs in so many minutes, with nothing rounded away.
+pub data Rate { jobs: Int, minutes: Size } where jobs >= 0 and minutes > 0
+
+pub fn Rate.hourly(self) -> Int {
+  claim is_hourly_rate(result, @jobs, @minutes)
+
+  @jobs * 60 / @minutes
+}
 
 // Whether the same number of jobs was queued every minute.
 pub spec fn is_level(minutes: [Minute]) -> Bool {
@@ -18,6 +27,10 @@ pub spec fn is_hourly_rate(rate: Int, jobs: Int, minutes: Int) -> Bool {
   rate * minutes <= jobs * 60 < (rate + 1) * minutes
 }
 
+pub spec fn is_rate(rate: Rate, jobs: Int, minutes: Int) -> Bool {
+  rate.jobs == jobs and rate.minutes == minutes
+}
+
 pub spec fn jobs_queued(minutes: [Minute]) -> Int { minutes.sum(minute => minute.queued) }
 
 pub spec fn jobs_finished(minutes: [Minute]) -> Int { minutes.sum(minute => minute.finished) }
@@ -27,14 +40,6 @@ pub fn average(minutes: [Minute]) -> Rates {
   claim is_hourly_rate(result.queued, jobs_queued(minutes), minutes.size)
   claim is_hourly_rate(result.finished, jobs_finished(minutes), minutes.size)
   claim is_hourly_rate(result.discarded, minutes.sum(minute => minute.discarded), minutes.size)
-  claim if is_level(minutes) { result.queued == minutes[0].queued * 60 }
-  claim every pace: Count {
-    if minutes.all(minute => minute.finished >= pace) { result.finished >= pace * 60 }
-  }
-
-  claim every pace: Count {
-    if minutes.all(minute => minute.finished <= pace) { result.finished <= pace * 60 }
-  }
 
   sum = tally(minutes)
   Rates {
@@ -44,10 +49,32 @@ pub fn average(minutes: [Minute]) -> Rates {
   }
 }
 
+pub fn arrivals_in(minutes: [Minute]) -> Rate {
+  require not minutes.is_empty()
+  claim is_rate(result, jobs_queued(minutes), minutes.size)
+  claim if is_level(minutes) { result.hourly() == minutes[0].queued * 60 }
+
+  Rate { jobs: minutes.sum(minute => minute.queued), minutes: minutes.size }
+}
+
+pub fn work_in(minutes: [Minute]) -> Rate {
+  require not minutes.is_empty()
+  claim is_rate(result, jobs_finished(minutes), minutes.size)
+  claim every pace: Count {
+    if minutes.all(minute => minute.finished >= pace) { result.hourly() >= pace * 60 }
+  }
+
+  claim every pace: Count {
+    if minutes.all(minute => minute.finished <= pace) { result.hourly() <= pace * 60 }
+  }
+
+  Rate { jobs: minutes.sum(minute => minute.finished), minutes: minutes.size }
+}
+
 // Where the usual rates were taken from, best first.
 pub type Basis = other_days | nearby
 
-pub data Usual { arrivals: Int, work: Int, basis: Basis }
+pub data Usual { arrivals: Rate, work: Rate, basis: Basis }
 
 pub spec fn is_rising(indexes: [Size]) -> Bool {
   every later in 0..indexes.size {
@@ -73,8 +100,8 @@ spec fn nearest_to(calm: [Size], mark: Size) -> [Size] {
 // Whether `found` is the average of the minutes that have these indexes.
 spec fn is_average_of(totals: Totals, indexes: [Size], found: Usual) -> Bool {
   minutes = indexes.map(at => totals.minutes.get(at) else Minute {})
-  is_hourly_rate(found.arrivals, jobs_queued(minutes), minutes.size)
-    and is_hourly_rate(found.work, jobs_finished(minutes), minutes.size)
+  is_rate(found.arrivals, jobs_queued(minutes), minutes.size)
+    and is_rate(found.work, jobs_finished(minutes), minutes.size)
 }
 
 // Other days are used if they have an hour of calm minutes, and as many as `span` has.
@@ -102,11 +129,13 @@ pub fn usual(totals: Totals, calm: [Size], span: Span) -> Usual? {
   claim (result is none) == calm.is_empty()
   claim if result is some(found) { is_usual_for(totals, calm, span, found) }
   claim every pace: Count {
-    if never_faster(totals, calm, pace) and result is some(found) { found.work <= pace * 60 }
+    if never_faster(totals, calm, pace) and result is some(found) {
+      found.work.hourly() <= pace * 60
+    }
   }
 
   claim if is_level(totals.minutes) and result is some(found) {
-    found.arrivals == totals.minutes[0].queued * 60
+    found.arrivals.hourly() == totals.minutes[0].queued * 60
   }
 
   if calm.is_empty() { return none }
@@ -117,8 +146,7 @@ pub fn usual(totals: Totals, calm: [Size], span: Span) -> Usual? {
     (Basis.nearby, hour_before(calm, span.from).map(at => totals.minutes[at]))
   }
 
-  rates = average(minutes)
-  Usual { arrivals: rates.queued, work: rates.finished, basis }
+  Usual { arrivals: arrivals_in(minutes), work: work_in(minutes), basis }
 }
 
 // Traffic follows the sun, so the fairest comparison is with the same hours of the days around.

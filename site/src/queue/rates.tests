@@ -2,7 +2,7 @@
 fn usual_of(calm: [Size], from: Size, to: Size) -> (Basis, Int) {
   minutes = List.filled_by(17 * minutes_a_day, at => Minute { queued: at })
   found = usual(Totals(0, minutes), calm, Span { from, to }) else panic("some minutes are calm")
-  (found.basis, found.arrivals / 60)
+  (found.basis, found.arrivals.hourly() / 60)
 }
 
 fn run(from: Size, length: Size) -> List<Size> { List.filled_by(length, at => from + at) }

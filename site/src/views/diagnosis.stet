@@ -81,25 +81,21 @@ view Explanation(finding: Finding) {
 }
 
 view Comparison(evidence: Evidence) {
-  live usual = evidence.usual
-  live most =
-    [evidence.arrivals, evidence.work, @usual?.arrivals else 0, @usual?.work else 0, 1].max() else 1
+  live arrivals = evidence.arrivals.hourly()
+  live work = evidence.work.hourly()
+  live usual_arrivals = evidence.usual?.arrivals.hourly()
+  live usual_work = evidence.usual?.work.hourly()
+  live most = [@arrivals, @work, @usual_arrivals else 0, @usual_work else 0, 1].max() else 1
 
   <Gauge
     class="arrivals"
     label="Arrivals as it built up"
-    rate={evidence.arrivals}
-    usual={@usual?.arrivals}
+    rate={@arrivals}
+    usual={@usual_arrivals}
     most={@most}
   />
-  <Gauge
-    class="work"
-    label="Work at its slowest"
-    rate={evidence.work}
-    usual={@usual?.work}
-    most={@most}
-  />
-  <small class="muted">{basis_note(@usual?.basis)}</small>
+  <Gauge class="work" label="Work at its slowest" rate={@work} usual={@usual_work} most={@most}/>
+  <small class="muted">{basis_note(evidence.usual?.basis)}</small>
 }
 
 // A bar for the rate, with a notch at the usual one if that's known.
