@@ -9,6 +9,10 @@ import ./spans { Span }
 import ./totals { Count, Minute, Totals }
 import ./waits { wait_at }
 
+// A smaller change than this isn't a cause.
+const least_percent = 5
+const least_jobs = 10
+
 pub type Cause = surge | slowdown | both | unclear
 
 // A pileup's rates, and the usual ones that they're judged by.
@@ -52,45 +56,75 @@ pub fn Evidence.cause(self) -> Cause {
   }
 }
 
-// A side is blamed if it's off by a factor of 1.5, or makes up a third of the two sides' gap.
+// Whether the arrivals were at least 5% above usual, and 10 jobs more than that rate would bring.
+pub spec fn rose_enough(arrivals: Rate, usual: Rate) -> Bool {
+  arrivals.jobs * usual.minutes * 100 >= usual.jobs * arrivals.minutes * 105
+    and (arrivals.jobs - 10) * usual.minutes >= usual.jobs * arrivals.minutes
+}
+
+// Whether the work was at least 5% below usual.
+pub spec fn fell_enough(work: Rate, usual: Rate) -> Bool {
+  work.jobs * usual.minutes * 100 <= usual.jobs * work.minutes * 95
+}
+
+// A side is blamed if its change isn't small, and it's either off by a factor of 1.5 or makes up a
+// third of the two sides' gap.
 fn compare(arrivals: Rate, work: Rate, usual: Usual) -> Cause {
   spec rise = max(arrivals.hourly() - usual.arrivals.hourly(), 0)
   spec fall = max(usual.work.hourly() - work.hourly(), 0)
+  spec rose = rise > 0 and rose_enough(arrivals, usual.arrivals)
+  spec fell = fall > 0 and fell_enough(work, usual.work)
 
   // Traffic isn't blamed unless it rose, and workers that kept their pace aren't blamed for a
   // surge.
-  claim if rise == 0 { result is :slowdown | :unclear }
-  claim if rise > 0 and fall == 0 and work.jobs > 0 { result == :surge }
+  claim if not rose { result is :slowdown | :unclear }
+  claim if not fell and work.jobs > 0 { result is :surge | :unclear }
+  claim if rose and fall == 0 and work.jobs > 0 { result == :surge }
 
-  // The cause is left open exactly when neither side was worse than usual.
-  claim (result == :unclear) == (rise == 0 and fall == 0 and work.jobs > 0)
+  // The cause is never left open if both sides changed enough.
+  claim if rose and fell { result != :unclear }
 
   // However large one cause is, it never hides the other.
   spec is_steep_rise = arrivals.hourly() * 2 >= usual.arrivals.hourly() * 3
   spec is_steep_fall = work.hourly() * 3 <= usual.work.hourly() * 2
-  claim if rise > 0 and is_steep_rise { result is :surge | :both }
-  claim if fall > 0 and is_steep_fall { result is :slowdown | :both }
+  claim if rose and is_steep_rise { result is :surge | :both }
+  claim if work.jobs == 0 or (fell and is_steep_fall) { result is :slowdown | :both }
 
   // A milder cause is named exactly when it makes up a third of the two changes.
-  claim if rise > 0 and not is_steep_rise {
-    (result is :surge | :both) == (rise * 3 >= rise + fall)
-  }
-
-  claim if fall > 0 and not is_steep_fall {
-    (result is :slowdown | :both) == (fall * 3 >= rise + fall)
-  }
+  claim if rose and not is_steep_rise { (result is :surge | :both) == (rise * 3 >= rise + fall) }
+  claim if fell and not is_steep_fall { (result is :slowdown | :both) == (fall * 3 >= rise + fall) }
 
   extra = arrivals.hourly() - usual.arrivals.hourly()
   lost = usual.work.hourly() - work.hourly()
-  is_surge = extra > 0 and (extra * 2 >= usual.arrivals.hourly() or extra * 2 >= lost)
-  is_slowdown =
-    work.jobs == 0 or (lost > 0 and (lost * 3 >= usual.work.hourly() or lost * 2 >= extra))
-  match (is_surge, is_slowdown) {
+  is_surge = extra > 0
+    and is_well_above(arrivals, usual.arrivals)
+    and (extra * 2 >= usual.arrivals.hourly() or extra * 2 >= lost)
+  is_slow = lost > 0
+    and is_well_below(work, usual.work)
+    and (lost * 3 >= usual.work.hourly() or lost * 2 >= extra)
+  match (is_surge, work.jobs == 0 or is_slow) {
     (true, true) => :both
     (true, false) => :surge
     (false, true) => :slowdown
     (false, false) => :unclear
   }
+}
+
+// These two don't use whole jobs an hour, which can double a quiet server's change.
+fn is_well_above(rate: Rate, usual: Rate) -> Bool {
+  (given, expected) = in_same_time(rate, usual)
+  given - expected >= i128(least_jobs) * usual.minutes
+    and (given - expected) * 100 >= expected * least_percent
+}
+
+fn is_well_below(rate: Rate, usual: Rate) -> Bool {
+  (given, expected) = in_same_time(rate, usual)
+  (expected - given) * 100 >= expected * least_percent
+}
+
+// Returns the jobs that each rate would bring in the product of their two lengths.
+fn in_same_time(one: Rate, other: Rate) -> (i128, i128) {
+  (i128(one.jobs) * other.minutes, i128(other.jobs) * one.minutes)
 }
 
 // Whether the pileup was there from the start, and grew by no more than a tenth.
@@ -206,6 +240,23 @@ pub fn explain(totals: Totals, patience: Patience) -> List<Finding> {
       if kept_pace(totals, finding.pileup, pace) and rates.never_faster(totals, truly_calm, pace) {
         finding.cause() != :slowdown and finding.cause() != :both
       }
+    }
+  }
+
+  // A small change is never blamed.
+  claim every finding in result {
+    if finding.cause() is some(:surge | :both) {
+      finding.evidence is some(evidence)
+        and evidence.usual is some(usual)
+        and rose_enough(evidence.arrivals, usual.arrivals)
+    }
+  }
+
+  claim every finding in result {
+    if finding.cause() is some(:slowdown | :both) {
+      finding.evidence is some(evidence)
+        and (evidence.work.jobs == 0
+          or (evidence.usual is some(usual) and fell_enough(evidence.work, usual.work)))
     }
   }
 

@@ -66,6 +66,63 @@ test "a load that was always a little too much isn't a surge" {
   expect causes_of(steady(60, 120, 100)) == [:unclear]
 }
 
+test "one extra job in 7,200 isn't a surge, and one fewer isn't a slowdown" {
+  odd_minute = each(steady(1, 121, 100), steady(1, 120, 99))
+  expect causes_of(steady(30, 120, 100) + odd_minute + steady(29, 120, 100)) == [:unclear]
+}
+
+test "a change of 5% is named, and one of 4% isn't" {
+  (queued, finished, cause) = each(
+    (105, 100, Cause.surge),
+    (100, 95, :slowdown),
+    (106, 95, :both),
+    (104, 100, :unclear),
+    (100, 96, :unclear),
+    (104, 96, :unclear),
+    (106, 96, :surge),
+    (104, 95, :slowdown),
+  )
+  expect causes_of(calm_hour + steady(180, queued, finished), starting_backlog: 100) == [cause]
+}
+
+test "a surge takes 10 jobs more than usual" {
+  (jobs, cause) = each((10, Cause.surge), (9, :unclear))
+  burst = steady(1, jobs, 1) + steady(jobs - 1, 0, 1)
+  expect causes_of(steady(60, 0, 0) + burst + steady(5, 0, 0)) == [cause]
+
+  // Here the usual rate brings one of them.
+  busier = steady(1, jobs + 1, 1) + steady(jobs, 0, 1)
+  expect causes_of(steady(60, 1, 1) + busier + steady(5, 1, 1)) == [cause]
+}
+
+test "on a quiet server, one job that waits isn't a surge" {
+  half_hour = steady(1, 1, 1) + steady(29, 0, 0)
+  waiting = steady(1, 1, 0) + steady(6, 0, 0) + steady(1, 0, 1)
+  expect causes_of(half_hour + half_hour + waiting) == [:slowdown]
+}
+
+test "a small change isn't blamed because its rates were rounded" {
+  // Yesterday had 23 jobs in these 12 hours and today has 24, which round to 1 and 2 an hour.
+  var minutes = steady(1440, 0, 0) + steady(720, 0, 0)
+  for job in 0..24 {
+    if job > 0 { minutes[job * 30] = Minute { queued: 1, finished: 1 } }
+    minutes[1440 + job * 719 / 23].queued = 1
+  }
+
+  expect causes_of(minutes) == [:slowdown]
+
+  // One job in 7 minutes is 8.6 an hour, which is under 5% short of 9, though it rounds to 8.
+  usual = Rate { jobs: 9, minutes: 60 }
+  work = Rate { jobs: 1, minutes: 7 }
+  expect compare(usual, work, Usual { arrivals: usual, work: usual, basis: :nearby }) == :unclear
+}
+
+test "the largest counts can be compared over the longest time" {
+  half = 31 * 1440
+  minutes = steady(half, 600_000_000, 600_000_000) + steady(half, 1_000_000_000, 600_000_000)
+  expect causes_of(minutes) == [:surge]
+}
+
 test "the same bad hour is a slowdown or a surge, by what came before it" {
   expect causes_of(calm_hour + steady(60, 100, 25)) == [:slowdown]
   expect causes_of(steady(60, 25, 25) + steady(60, 100, 25)) == [:surge]

@@ -48,6 +48,14 @@ test "a steady overload shows that both rates were as usual" {
       + "The backlog reached 1,200 jobs, and the longest wait was at least 10 min."
 }
 
+test "the page names a change of 5%, but not one of 4%" {
+  tab = open_with(steady(60, 100, 100) + steady(180, 105, 100), starting_backlog: 100)
+  expect tab.texts(css("#diagnosis .badge")) == ["Surge"]
+  paste_counts(tab, steady(60, 100, 100) + steady(180, 104, 100), starting_backlog: 100)
+  expect tab.texts(css("#diagnosis .badge")) == ["Cause unclear"]
+  expect not tab.has_text(css("blockquote"), "because")
+}
+
 test "a summary gives the pileup's times, cause, peak and wait" {
   tab = open_with(morning)
   tab.click("Copy a summary to post")

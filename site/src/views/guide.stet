@@ -29,8 +29,9 @@ pub view Guide() {
       </p>
       <p>
         "Each is named if its rate was worse than usual by a factor of 1.5, or if it made up at "
-        "least a third of the two changes together. If neither was worse, or it was never calm, "
-        "the cause is unclear, unless the workers stopped altogether."
+        "least a third of the two changes together. A change of under 5% isn't named, and nor is a "
+        "surge of under 10 jobs. If neither is named, or it was never calm, the cause is unclear, "
+        "unless the workers stopped altogether."
       </p>
     </div>
     <div>
