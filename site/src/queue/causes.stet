@@ -6,6 +6,7 @@ import ./rates {
   Rate, Usual, is_level, is_rate, is_rising, is_slowest, is_usual_for, jobs_finished, jobs_queued,
 }
 import ./spans { Span }
+import ./stops { is_longest_stop }
 import ./totals { Count, Minute, Totals }
 import ./waits { wait_at }
 
@@ -27,32 +28,44 @@ pub data Evidence {
   usual: Usual?,
 }
 
-// A pileup has no evidence if it had already built up when the counts began.
-pub data Finding { pileup: Pileup, evidence: Evidence? }
-
-pub fn Finding.cause(self) -> Cause? {
-  claim if @evidence is some(given) { result == given.cause() } else { result is none }
-
-  @evidence.map(evidence => evidence.cause())
+pub data Finding {
+  pileup: Pileup,
+  // The minutes of its longest stop.
+  stop: Span?,
+  // This is none if it had already built up when the counts began.
+  evidence: Evidence?,
 }
 
-pub fn Evidence.cause(self) -> Cause {
+pub fn Finding.cause(self) -> Cause? {
+  claim if @evidence is some(given) {
+    result == given.cause(@stop is not none)
+  } else {
+    result is none
+  }
+
+  @evidence.map(evidence => evidence.cause(@stop is not none))
+}
+
+fn Evidence.cause(self, has_stop: Bool) -> Cause {
   // Workers are blamed only if they stopped, or finished fewer jobs than usual.
   claim if result is :slowdown | :both {
-    @work.jobs == 0 or (@usual is some(usual) and @work.hourly() < usual.work.hourly())
+    has_stop or @work.jobs == 0 or (@usual is some(usual) and @work.hourly() < usual.work.hourly())
   }
 
   // Workers that did nothing while jobs waited are never let off, however quiet it usually is.
-  claim if @work.jobs == 0 { result is :slowdown | :both }
+  claim if has_stop or @work.jobs == 0 { result is :slowdown | :both }
 
   // If it was never calm, nothing else is named. Otherwise all that `compare` claims holds here
   // too.
   claim if @usual is none { result is :slowdown | :unclear }
-  claim if @usual is some(usual) { result == compare(@arrivals, @work, usual) }
+  claim if @usual is some(usual) {
+    result == compare(@arrivals, @work, usual, has_stop or @work.jobs == 0)
+  }
 
+  has_stopped = has_stop or @work.jobs == 0
   match @usual {
-    some(usual) => compare(@arrivals, @work, usual)
-    none => if @work.jobs == 0 { :slowdown } else { :unclear }
+    some(usual) => compare(@arrivals, @work, usual, has_stopped)
+    none => if has_stopped { :slowdown } else { :unclear }
   }
 }
 
@@ -69,7 +82,7 @@ pub spec fn fell_enough(work: Rate, usual: Rate) -> Bool {
 
 // A side is blamed if its change isn't small, and it's either off by a factor of 1.5 or makes up a
 // third of the two sides' gap.
-fn compare(arrivals: Rate, work: Rate, usual: Usual) -> Cause {
+fn compare(arrivals: Rate, work: Rate, usual: Usual, has_stopped: Bool) -> Cause {
   spec rise = max(arrivals.hourly() - usual.arrivals.hourly(), 0)
   spec fall = max(usual.work.hourly() - work.hourly(), 0)
   spec rose = rise > 0 and rose_enough(arrivals, usual.arrivals)
@@ -78,8 +91,8 @@ fn compare(arrivals: Rate, work: Rate, usual: Usual) -> Cause {
   // Traffic isn't blamed unless it rose, and workers that kept their pace aren't blamed for a
   // surge.
   claim if not rose { result is :slowdown | :unclear }
-  claim if not fell and work.jobs > 0 { result is :surge | :unclear }
-  claim if rose and fall == 0 and work.jobs > 0 { result == :surge }
+  claim if not fell and not has_stopped { result is :surge | :unclear }
+  claim if rose and fall == 0 and not has_stopped { result == :surge }
 
   // The cause is never left open if both sides changed enough.
   claim if rose and fell { result != :unclear }
@@ -88,11 +101,13 @@ fn compare(arrivals: Rate, work: Rate, usual: Usual) -> Cause {
   spec is_steep_rise = arrivals.hourly() * 2 >= usual.arrivals.hourly() * 3
   spec is_steep_fall = work.hourly() * 3 <= usual.work.hourly() * 2
   claim if rose and is_steep_rise { result is :surge | :both }
-  claim if work.jobs == 0 or (fell and is_steep_fall) { result is :slowdown | :both }
+  claim if has_stopped or (fell and is_steep_fall) { result is :slowdown | :both }
 
   // A milder cause is named exactly when it makes up a third of the two changes.
   claim if rose and not is_steep_rise { (result is :surge | :both) == (rise * 3 >= rise + fall) }
-  claim if fell and not is_steep_fall { (result is :slowdown | :both) == (fall * 3 >= rise + fall) }
+  claim if fell and not is_steep_fall and not has_stopped {
+    (result is :slowdown | :both) == (fall * 3 >= rise + fall)
+  }
 
   extra = arrivals.hourly() - usual.arrivals.hourly()
   lost = usual.work.hourly() - work.hourly()
@@ -102,7 +117,7 @@ fn compare(arrivals: Rate, work: Rate, usual: Usual) -> Cause {
   is_slow = lost > 0
     and is_well_below(work, usual.work)
     and (lost * 3 >= usual.work.hourly() or lost * 2 >= extra)
-  match (is_surge, work.jobs == 0 or is_slow) {
+  match (is_surge, has_stopped or is_slow) {
     (true, true) => :both
     (true, false) => :surge
     (false, true) => :slowdown
@@ -243,7 +258,16 @@ pub fn explain(totals: Totals, patience: Patience) -> List<Finding> {
     }
   }
 
-  // A small change is never blamed.
+  // A stop is always reported, and names the workers unless the pileup began earlier.
+  claim every finding in result {
+    is_longest_stop(totals, finding.pileup.start(), finding.pileup.end(), finding.stop)
+  }
+
+  claim every finding in result {
+    if finding.stop is not none { finding.cause() is none | some(:slowdown | :both) }
+  }
+
+  // A small change is never blamed, though workers who stopped are.
   claim every finding in result {
     if finding.cause() is some(:surge | :both) {
       finding.evidence is some(evidence)
@@ -253,7 +277,7 @@ pub fn explain(totals: Totals, patience: Patience) -> List<Finding> {
   }
 
   claim every finding in result {
-    if finding.cause() is some(:slowdown | :both) {
+    if finding.cause() is some(:slowdown | :both) and finding.stop is none {
       finding.evidence is some(evidence)
         and (evidence.work.jobs == 0
           or (evidence.usual is some(usual) and fell_enough(evidence.work, usual.work)))
@@ -267,7 +291,11 @@ pub fn explain(totals: Totals, patience: Patience) -> List<Finding> {
 
   found = pileups.find(totals, patience)
   calm = calm_minutes(totals, found)
-  found.map(pileup => Finding { pileup, evidence: evidence_for(totals, calm, pileup) })
+  found.map(pileup => Finding {
+    pileup,
+    stop: stops.longest(totals, pileup.start(), pileup.end()),
+    evidence: evidence_for(totals, calm, pileup),
+  })
 }
 
 fn calm_minutes(totals: Totals, found: [Pileup]) -> List<Size> {

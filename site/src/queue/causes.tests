@@ -7,13 +7,23 @@ fn causes_of(minutes: [Minute], starting_backlog: Backlog = 0) -> List<Cause?> {
   explain(Totals(starting_backlog, minutes), 5).map(finding => finding.cause())
 }
 
+// Returns each pileup's cause, and the start and length of its stop.
+fn stops_of(
+  minutes: [Minute],
+  starting_backlog: Backlog = 0,
+  patience: Patience = 5,
+) -> List<(Cause?, (Int, Int)?)> {
+  explain(Totals(starting_backlog, minutes), patience)
+    .map(finding => (finding.cause(), finding.stop.map(stop => (stop.from, stop.length()))))
+}
+
 test "more arrivals, with workers running flat out, is a surge" {
   minutes = calm_hour + steady(20, 400, 150) + steady(100, 100, 150)
   evidence = explain(Totals(0, minutes), 5)[0].evidence else panic("it built up")
   expect (evidence.arrivals.hourly(), evidence.work.hourly()) == (400 * 60, 150 * 60)
   calm = Rate { jobs: 6000, minutes: 60 }
   expect evidence.usual == Usual { arrivals: calm, work: calm, basis: :nearby }
-  expect evidence.cause() == :surge
+  expect causes_of(minutes) == [:surge]
 }
 
 test "slow workers under the usual load are a slowdown" {
@@ -98,7 +108,7 @@ test "a surge takes 10 jobs more than usual" {
 test "on a quiet server, one job that waits isn't a surge" {
   half_hour = steady(1, 1, 1) + steady(29, 0, 0)
   waiting = steady(1, 1, 0) + steady(6, 0, 0) + steady(1, 0, 1)
-  expect causes_of(half_hour + half_hour + waiting) == [:slowdown]
+  expect stops_of(half_hour + half_hour + waiting) == [(:slowdown, (60, 7))]
 }
 
 test "a small change isn't blamed because its rates were rounded" {
@@ -114,7 +124,8 @@ test "a small change isn't blamed because its rates were rounded" {
   // One job in 7 minutes is 8.6 an hour, which is under 5% short of 9, though it rounds to 8.
   usual = Rate { jobs: 9, minutes: 60 }
   work = Rate { jobs: 1, minutes: 7 }
-  expect compare(usual, work, Usual { arrivals: usual, work: usual, basis: :nearby }) == :unclear
+  expect compare(usual, work, Usual { arrivals: usual, work: usual, basis: :nearby }, false)
+    == :unclear
 }
 
 test "the largest counts can be compared over the longest time" {
@@ -135,14 +146,29 @@ test "the morning's ordinary rise isn't taken for a surge" {
 }
 
 test "a queue that's never calm has no usual rates, and its cause isn't guessed" {
-  evidence = explain(Totals(500, steady(60, 200, 100)), 5)[0].evidence else panic("it built up")
-  expect evidence.usual is none and evidence.cause() == :unclear
+  finding = explain(Totals(500, steady(60, 200, 100)), 5)[0]
+  evidence = finding.evidence else panic("it built up")
+  expect evidence.usual is none and finding.cause() == :unclear
 }
 
-test "if it was never calm, a stop has to fill the slowest stretch to be named" {
+test "a stop names the workers, even if it was never calm" {
   behind = steady(25, 100, 80)
-  expect causes_of(behind + steady(15, 100, 0) + behind, starting_backlog: 500) == [:slowdown]
-  expect causes_of(behind + steady(14, 100, 0) + behind, starting_backlog: 500) == [:unclear]
+  (length, cause) = each((15, Cause.slowdown), (14, :slowdown), (5, :slowdown), (4, :unclear))
+  expect causes_of(behind + steady(length, 100, 0) + behind, starting_backlog: 500) == [cause]
+  expect stops_of(steady(20, 100, 25) + steady(14, 100, 0) + steady(26, 100, 25))
+    == [(:slowdown, (20, 14))]
+}
+
+test "five minutes' stop after a surge is named whatever the limit, and four aren't" {
+  (surge, recovery) = (calm_hour + steady(30, 400, 200), steady(60, 100, 200))
+  limit = each(5, 15, 30)
+  expect stops_of(surge + steady(5, 100, 0) + recovery, patience: limit) == [(:both, (90, 5))]
+  expect stops_of(surge + steady(4, 100, 0) + recovery, patience: limit) == [(:surge, none)]
+}
+
+test "a pileup that began earlier keeps that label, and reports its stop" {
+  minutes = steady(47, 100, 200) + steady(45, 100, 0) + steady(48, 100, 200)
+  expect stops_of(minutes, starting_backlog: 5000) == [(none, (47, 45))]
 }
 
 test "stopped workers are blamed, even with no usual work to compare with" {

@@ -64,6 +64,7 @@ view Explanation(finding: Finding) {
     <p class="muted">"It had built up before the counts began, so they can't show its cause."</p>
   }
 
+  if stop_note(finding) is some(note) { <p class="stop">{note}</p> }
   if finding.cause() == :unclear {
     <p class="advice">
       "These counts can't settle the cause. Try counts that begin before the trouble, or a longer "
@@ -137,4 +138,12 @@ fn summary(finding: Finding) -> Text {
   "Deliveries lagged from {period}{because}. "
     + "The backlog reached {words.jobs(source.totals.backlog(pileup.peak))}, "
     + "and the longest wait was {words.wait(pileup.longest_wait)}."
+    + (stop_note(finding).map(note => " {note}") else "")
+}
+
+fn stop_note(finding: Finding) -> Text? {
+  stop = try finding.stop
+  ending = if stop.to == source.totals.last_mark() { ", until the counts end" } else { "" }
+  "The workers stopped for {words.duration(stop.length() * 60)} "
+    + "from {source.timeline.moment(stop.from)}{ending}."
 }

@@ -125,3 +125,37 @@ test "a pileup from before the counts is given no cause" {
   expect tab.texts(css("#diagnosis .badge")) == ["Began earlier"]
   expect tab.count(css(".gauge")) == 0
 }
+
+test "a stop is given in the explanation and the summary" {
+  (surge, recovery) = (steady(60, 100, 100) + steady(30, 400, 200), steady(60, 100, 200))
+  tab = open_with(surge + steady(5, 100, 0) + recovery)
+  expect tab.texts(css("#diagnosis :is(.badge, .stop)"))
+    == ["Surge + slowdown", "The workers stopped for 5 min from Tue 5 Jan, 10:30."]
+  tab.click("Copy a summary to post")
+  expect tab.copied()
+    == "Deliveries lagged from Tue 5 Jan, 10:01 onward, "
+      + "probably because more jobs arrived than usual, and the workers slowed down. "
+      + "The backlog reached 6,500 jobs, and the longest wait was at least 35 min. "
+      + "The workers stopped for 5 min from Tue 5 Jan, 10:30."
+  paste_counts(tab, surge + steady(4, 100, 0) + recovery)
+  expect tab.texts(css("#diagnosis .badge")) == ["Surge"]
+  expect not tab.has_text(css("#diagnosis"), "stopped")
+}
+
+test "a pileup that began earlier still gives its stop" {
+  minutes = steady(47, 100, 200) + steady(45, 100, 0) + steady(48, 100, 200)
+  tab = open_with(minutes, starting_backlog: 5000)
+  expect tab.texts(css("#diagnosis :is(.badge, .stop, blockquote)")) == [
+    "Began earlier",
+    "The workers stopped for 45 min from Tue 5 Jan, 09:47.",
+    "Deliveries lagged from Tue 5 Jan, 09:00 to 11:19, "
+      + "probably because jobs had piled up before the counts began. "
+      + "The backlog reached 5,000 jobs, and the longest wait was about 47 min. "
+      + "The workers stopped for 45 min from Tue 5 Jan, 09:47.",
+  ]
+}
+
+test "a stop that outlasts the counts isn't said to be over" {
+  expect open_with(steady(60, 100, 0)).texts(css(".stop"))
+    == ["The workers stopped for 1 h from Tue 5 Jan, 09:00, until the counts end."]
+}

@@ -31,7 +31,8 @@ pub view Guide() {
         "Each is named if its rate was worse than usual by a factor of 1.5, or if it made up at "
         "least a third of the two changes together. A change of under 5% isn't named, and nor is a "
         "surge of under 10 jobs. If neither is named, or it was never calm, the cause is unclear, "
-        "unless the workers stopped altogether."
+        "unless the workers stopped altogether, as they have if they finish nothing for 5 minutes "
+        "while jobs wait."
       </p>
     </div>
     <div>

@@ -1,0 +1,45 @@
+// Finds when the workers did nothing, though jobs were waiting for them.
+import ./spans { Span }
+import ./totals { Totals }
+
+const least_minutes = 5
+
+// Whether these are five or more minutes, each with nothing finished and jobs left waiting.
+pub spec fn is_stop(totals: Totals, from: Int, to: Int) -> Bool {
+  0 <= from and from + 5 <= to <= totals.last_mark() and every at in from..to {
+    totals.minutes[at].finished == 0 and totals.backlog(at + 1) > 0
+  }
+}
+
+// Whether `found` is the longest stop between these marks, and the earliest if there's a tie. It's
+// none only if there was no stop.
+pub spec fn is_longest_stop(totals: Totals, start: Int, end: Int, found: Span?) -> Bool {
+  (if found is some(stop) {
+    start <= stop.from and stop.to <= end and is_stop(totals, stop.from, stop.to)
+  })
+    and every from in start..end {
+      every to in from..=end {
+        if is_stop(totals, from, to) {
+          found is some(stop)
+            and (stop.length() > to - from or (stop.length() == to - from and stop.from <= from))
+        }
+      }
+    }
+}
+
+pub fn longest(totals: Totals, start: Size, end: Size) -> Span? {
+  require start <= end <= totals.last_mark()
+  claim is_longest_stop(totals, start, end, result)
+
+  var found: Span? = none
+  var from = start
+  for at in start..end {
+    if totals.minutes[at].finished > 0 or totals.backlog(at + 1) <= 0 {
+      from = at + 1
+    } else if at + 1 - from > (found?.length() else (least_minutes - 1)) {
+      found = Span { from, to: at + 1 }
+    }
+  }
+
+  found
+}
