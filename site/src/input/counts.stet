@@ -1,7 +1,7 @@
 // Reads a pasted table into one count for each minute.
 import ../queue/totals { Minute }
 import ./columns { Columns }
-import ./placing { Entry, are_entries_for, fill_gaps, is_laid_out, read_entries }
+import ./placing { Entry, are_entries_for, fill_gaps, is_laid_out, least_hole, read_entries }
 import ./problems { Problem }
 import ./sheet { Row, Sheet, number_in }
 import ./timeline { Timeline }
@@ -61,8 +61,7 @@ fn from_sheet(pasted: Sheet) -> Counts fails Problem {
   first = entries[0].stamp
   minutes = fill_gaps(entries)
   Counts {
-    notes: notes_on(pasted.layout, pasted.body, minutes.size - entries.size)
-      + doubts_about(minutes),
+    notes: notes_on(pasted.layout, pasted.body, minutes) + doubts_about(minutes),
     timeline: Timeline { first: first.minute + first.offset, is_dated: first.form == :dated },
     minutes,
   }
@@ -84,9 +83,11 @@ fn needs_header(pasted: Sheet, entries: [Entry]) -> Bool {
   entries.size >= 3
 }
 
-fn notes_on(layout: Columns, rows: [Row], missing: Int) -> List<Text> {
+fn notes_on(layout: Columns, rows: [Row], minutes: [Minute]) -> List<Text> {
   counted = [some(layout.queued), some(layout.finished), layout.discarded].filter_map(it => it)
   blanks = rows.sum(row => counted.count(column => row.cells[column].is_empty()))
+  in_holes = minutes.count(minute => minute.is_in_hole)
+  idle = minutes.size - rows.size - in_holes
   var notes = List<Text>()
   if layout.time is none {
     notes.push("There's no time column, so the first line is called 00:00.")
@@ -97,8 +98,15 @@ fn notes_on(layout: Columns, rows: [Row], missing: Int) -> List<Text> {
   }
 
   if not layout.ignored.is_empty() { notes.push("Ignored: {layout.ignored.join(", ")}.") }
-  if missing > 0 {
-    notes.push("Counted {missing.with_noun("missing minute", "missing minutes")} as idle.")
+  if idle > 0 {
+    notes.push("Counted {idle.with_noun("missing minute", "missing minutes")} as idle.")
+  }
+
+  if in_holes > 0 {
+    notes.push(
+      "Counted {in_holes.with_commas()} missing minutes as 0, in holes of {least_hole} or more. "
+        + "They may not have been idle."
+    )
   }
 
   if blanks > 0 {

@@ -1,5 +1,8 @@
 import random
-import ../queue/helpers { steady }
+import ../queue/helpers { hole, steady }
+
+// A minute that has a line of its own.
+type Line = Minute where not it.is_in_hole
 
 fn complaint(text: Str) -> Text {
   _ = parse(text) catch problem { return problem.message() }
@@ -44,6 +47,24 @@ test "everything that's assumed gets a note" {
     "Counted 2 missing minutes as idle.",
     "Counted 1 blank cell as 0.",
   ]
+}
+
+test "five missing minutes are a hole, but four are idle, and so are blank cells" {
+  counts = parse("9:00,1,1,0\n9:01,1,1,0\n9:06,1,1,0\n9:12,1,1,0")
+  line = steady(1, 1, 1)
+  expect counts.minutes == line + line + steady(4, 0, 0) + line + hole(5) + line
+  expect counts.notes == [
+    "Counted 4 missing minutes as idle.",
+    "Counted 5 missing minutes as 0, in holes of 5 or more. They may not have been idle.",
+  ]
+  expect parse(List.filled_by(6, at => "9:0{at},,,").join("\n")).minutes == steady(6, 0, 0)
+}
+
+test "the hour that clocks skip in spring is a hole, unless the times have an offset" {
+  before = "2027-03-28 01:58+01,1,1\n2027-03-28 01:59+01,1,1\n"
+  expect parse("{before}2027-03-28 03:00+02,1,1").minutes == steady(3, 1, 1)
+  expect parse("{before.replace("+01", "")}2027-03-28 03:00,1,1").minutes
+    == steady(2, 1, 1) + hole(60) + steady(1, 1, 1)
 }
 
 test "with no times, a line of blank cells keeps its minute" {
@@ -114,7 +135,7 @@ test "no two lines near midnight can be swapped without being refused" {
   expect (complaint(lines.join("\n")) == "none") == (first == second)
 }
 
-test "any counts read back as they were written" (first: Minute, rest: List<Minute>) {
+test "any counts read back as they were written" (first: Line, rest: List<Line>) {
   minutes = [first] + rest
   separator = each(",", "\t", ";", " ")
   lines = minutes.map(it => "{it.queued}{separator}{it.finished}{separator}{it.discarded}")
@@ -149,7 +170,7 @@ test "other tables whose first count rises need no header" {
   expect jobs_queued("7,500,100,0\n8,501,100,0\n9,502,100,0") == 1503
 }
 
-type Gap = Int where 0 <= it <= 3
+type Gap = Int where 0 <= it <= 7
 
 // Writes the time that's `at` minutes after 23:58, in one of four forms.
 fn written_time(form: Int, at: Int) -> Text {
@@ -168,9 +189,9 @@ fn written_count(count: Int) -> Text {
 }
 
 test "a table with times, gaps, blanks and shuffled columns reads back" (
-  first: Minute,
-  second: Minute,
-  rest: List<(Gap, Minute)>,
+  first: Line,
+  second: Line,
+  rest: List<(Gap, Line)>,
   seed: u16,
 ) {
   var rng = random.new(seed)
@@ -189,7 +210,7 @@ test "a table with times, gaps, blanks and shuffled columns reads back" (
   var rows: List<List<Text>> = [[heading, "queued", "finished", "discarded", "retries"]]
   var expected = List<Minute>()
   for (gap, minute) in [(Gap(0), first), (Gap(0), second)] + rest {
-    expected.extend(steady(gap, 0, 0))
+    expected.extend(if gap < 5 { steady(gap, 0, 0) } else { hole(gap) })
     counts = [minute.queued, minute.finished, minute.discarded, 7].map(it => written_count(it))
     rows.push([written_time(form, expected.size)] + counts)
     expected.push(minute)

@@ -6,12 +6,16 @@ import ./problems { Problem, max_days }
 import ./sheet { Row, number_in }
 import ./stamps { Stamp, minutes_between }
 
+// How many minutes running have to lack a line to make a hole.
+pub const least_hole = 5
+
 pub data Entry { line: Size, stamp: Stamp, minute: Minute }
 
 // Whether the minute has the numbers that are in the row's columns.
 pub spec fn has_counts_of(minute: Minute, row: Row, layout: Columns) -> Bool {
   opaque
   row.cells.size == layout.width
+    and not minute.is_in_hole
     and minute.queued == number_in(row.cells[layout.queued])
     and minute.finished == number_in(row.cells[layout.finished])
     and minute.discarded
@@ -79,7 +83,8 @@ pub proof fn places_match_times(entries: [Entry], at: Size) {
   if at > 0 { places_match_times(entries, at - 1) }
 }
 
-// Whether each entry is in its own minute, in order, with only idle minutes between.
+// Whether each entry is in its own minute, in order, with only empty minutes between. Those are a
+// hole exactly where five or more run together.
 pub spec fn is_laid_out(minutes: [Minute], entries: [Entry], count: Int) -> Bool {
   0 < count <= entries.size
     and minutes.size == place(entries, count - 1) + 1
@@ -88,7 +93,9 @@ pub spec fn is_laid_out(minutes: [Minute], entries: [Entry], count: Int) -> Bool
     })
     and every at in 1..count {
       place(entries, at - 1) < place(entries, at) and every gap, minute in minutes {
-        if place(entries, at - 1) < gap < place(entries, at) { minute == Minute {} }
+        if place(entries, at - 1) < gap < place(entries, at) {
+          minute == Minute { is_in_hole: step_to(entries, at) - 1 >= 5 }
+        }
       }
     }
 }
@@ -154,7 +161,7 @@ pub fn fill_gaps(entries: [Entry]) -> List<Minute> {
       fail Problem { line: entry.line, fault: :too_long }
     }
 
-    minutes.grow_by(step - 1, Minute {})
+    minutes.grow_by(step - 1, Minute { is_in_hole: step - 1 >= least_hole })
     minutes.push(entry.minute)
     least_step = min(least_step, step)
   }

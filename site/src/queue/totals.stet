@@ -9,7 +9,13 @@ pub const max_count = 1_000_000_000
 pub type Count = Int where 0 <= it <= max_count
 pub type Backlog = Int where 0 <= it <= 1_000_000_000_000_000, "Enter a whole number, 0 or more."
 
-pub data Minute { queued: Count = 0, finished: Count = 0, discarded: Count = 0 }
+pub data Minute {
+  queued: Count = 0,
+  finished: Count = 0,
+  discarded: Count = 0,
+  // A hole is a long run of minutes that had no line. They count as 0, but may not have been idle.
+  is_in_hole: Bool = false,
+}
 
 pub data Tally { queued: Int, finished: Int, discarded: Int }
 
