@@ -136,10 +136,16 @@ test "no two lines near midnight can be swapped without being refused" {
 }
 
 test "any counts read back as they were written" (first: Line, rest: List<Line>) {
-  minutes = [first] + rest
+  var minutes: List<Minute> = [first] + rest
+  is_numbered = each(false, true)
+  if is_numbered {
+    for at in 0..minutes.size { minutes[at].queued = at }
+  }
+
   separator = each(",", "\t", ";", " ")
   lines = minutes.map(it => "{it.queued}{separator}{it.finished}{separator}{it.discarded}")
-  counts_up = minutes.map(it => it.queued) == List.filled_by(minutes.size, at => first.queued + at)
+  counts_up =
+    minutes.map(it => it.queued) == List.filled_by(minutes.size, at => minutes[0].queued + at)
   if minutes.size >= 3 and counts_up {
     expect parse(lines.join("\n")) fails Problem { line: 1, fault: :needs_header }
   } else {
