@@ -30,20 +30,25 @@ pub data Evidence {
 
 pub data Finding {
   pileup: Pileup,
-  // The minutes of its longest stop.
+  // Whether it had already built up when the counts began.
+  began_earlier: Bool,
+  minutes_in_holes: Int,
+  // The minutes of its longest stop. None is given if it has a hole.
   stop: Span?,
-  // This is none if it had already built up when the counts began.
+  // This is none if it began earlier, or has a hole.
   evidence: Evidence?,
 }
 
+// This is none if the pileup began earlier.
 pub fn Finding.cause(self) -> Cause? {
-  claim if @evidence is some(given) {
-    result == given.cause(@stop is not none)
-  } else {
-    result is none
+  claim (result is none) == @began_earlier
+  claim if result is some(cause) {
+    cause == if @evidence is some(given) { given.cause(@stop is not none) } else { :unclear }
   }
 
-  @evidence.map(evidence => evidence.cause(@stop is not none))
+  if @began_earlier { return none }
+  evidence = @evidence else return :unclear
+  evidence.cause(@stop is not none)
 }
 
 fn Evidence.cause(self, has_stop: Bool) -> Cause {
@@ -190,9 +195,14 @@ pub spec fn kept_pace(totals: Totals, pileup: Pileup, pace: Count) -> Bool {
   }
 }
 
-// A minute is calm if it's in no pileup, and doesn't end with a negative backlog.
+pub spec fn has_hole(totals: Totals, pileup: Pileup) -> Bool {
+  any at in pileup.start()..min(pileup.end(), totals.last_mark()) { totals.minutes[at].is_in_hole }
+}
+
+// A minute is calm if it's in no pileup or hole, and doesn't end with a negative backlog.
 spec fn is_calm(totals: Totals, found: [Pileup], at: Size) -> Bool {
   at < totals.last_mark()
+    and not totals.minutes[at].is_in_hole
     and totals.backlog(at + 1) >= 0
     and every pileup in found { at < pileup.start() or at >= pileup.end() }
 }
@@ -230,9 +240,27 @@ pub fn explain(totals: Totals, patience: Patience) -> List<Finding> {
     every earlier in 0..later { comes_before(result[earlier].pileup, result[later].pileup) }
   }
 
-  // Only a pileup that began earlier goes without evidence.
+  // "Began earlier" comes before any other label.
   claim every finding in result {
-    (finding.evidence is none) == began_earlier(totals, finding.pileup)
+    (finding.cause() is none) == began_earlier(totals, finding.pileup)
+  }
+
+  // Only a pileup that began earlier, or has a hole, goes without evidence.
+  claim every finding in result {
+    (finding.evidence is none)
+      == (began_earlier(totals, finding.pileup) or has_hole(totals, finding.pileup))
+  }
+
+  // Nobody is blamed for a pileup that has a hole, and its holes are counted.
+  claim every finding in result {
+    if has_hole(totals, finding.pileup) {
+      finding.stop is none and finding.cause() is none | some(:unclear)
+    }
+  }
+
+  claim every finding in result {
+    finding.minutes_in_holes
+      == totals.minutes[finding.pileup.start()..finding.pileup.end()].count(it => it.is_in_hole)
   }
 
   claim every finding in result {
@@ -244,7 +272,12 @@ pub fn explain(totals: Totals, patience: Patience) -> List<Finding> {
     if finding.evidence is some(evidence) { never_ran_dry(totals, evidence.slowest) }
   }
 
+  // The usual rates come from calm minutes alone, and none of those is in a hole.
   spec truly_calm = calm_among(totals, result.map(finding => finding.pileup))
+  claim every at in truly_calm {
+    at < totals.last_mark() and not totals.minutes[at].is_in_hole
+  }
+
   claim every finding in result {
     if finding.evidence is some(evidence) { has_true_usual(totals, truly_calm, evidence) }
   }
@@ -258,9 +291,10 @@ pub fn explain(totals: Totals, patience: Patience) -> List<Finding> {
     }
   }
 
-  // A stop is always reported, and names the workers unless the pileup began earlier.
+  // With no hole, a stop is always reported, and names the workers unless the pileup began earlier.
   claim every finding in result {
-    is_longest_stop(totals, finding.pileup.start(), finding.pileup.end(), finding.stop)
+    has_hole(totals, finding.pileup)
+      or is_longest_stop(totals, finding.pileup.start(), finding.pileup.end(), finding.stop)
   }
 
   claim every finding in result {
@@ -291,10 +325,16 @@ pub fn explain(totals: Totals, patience: Patience) -> List<Finding> {
 
   found = pileups.find(totals, patience)
   calm = calm_minutes(totals, found)
-  found.map(pileup => Finding {
-    pileup,
-    stop: stops.longest(totals, pileup.start(), pileup.end()),
-    evidence: evidence_for(totals, calm, pileup),
+  found.map(pileup => {
+    minutes_in_holes = totals.minutes[pileup.start()..pileup.end()].count(it => it.is_in_hole)
+    is_complete = minutes_in_holes == 0
+    Finding {
+      pileup,
+      began_earlier: is_inherited(totals, pileup),
+      minutes_in_holes,
+      stop: if is_complete { stops.longest(totals, pileup.start(), pileup.end()) } else { none },
+      evidence: if is_complete { evidence_for(totals, calm, pileup) } else { none },
+    }
   })
 }
 
@@ -302,7 +342,10 @@ fn calm_minutes(totals: Totals, found: [Pileup]) -> List<Size> {
   claim result == calm_among(totals, found)
   claim is_rising(result) and every at in result { at < totals.last_mark() }
 
-  var is_troubled = List.filled_by(totals.minutes.size, at => totals.backlog(at + 1) < 0)
+  var is_troubled = List.filled_by(
+    totals.minutes.size,
+    at => totals.minutes[at].is_in_hole or totals.backlog(at + 1) < 0,
+  )
   for pileup in found {
     for at in pileup.start()..pileup.end() { is_troubled[at] = true }
   }

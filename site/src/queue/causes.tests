@@ -1,4 +1,4 @@
-import ./helpers { steady }
+import ./helpers { hole, steady }
 import ./totals { Backlog, Minute }
 
 const calm_hour = steady(60, 100, 100)
@@ -198,6 +198,33 @@ test "the slowest stretch is as long as the build-up, but from 5 to 15 minutes" 
   (build_up, expected) = each((1, 5), (5, 5), (9, 9), (15, 15), (16, 15))
   minutes = calm_hour + steady(build_up, 2000, 100) + steady(30, 0, 100)
   expect explain(Totals(0, minutes), 5)[0].evidence?.slowest.length() == expected
+}
+
+test "a hole leaves a surge unexplained, but a shorter gap doesn't" {
+  (swamped, recovery) = (steady(10, 800, 200), steady(30, 100, 200))
+  expect stops_of(calm_hour + swamped + steady(4, 0, 0) + swamped + recovery) == [(:surge, none)]
+  expect stops_of(calm_hour + swamped + hole(5) + swamped + recovery) == [(:unclear, none)]
+}
+
+test "a hole hides even a stop that the counts do show" {
+  [finding] = explain(
+    Totals(0, calm_hour + steady(30, 100, 0) + hole(5) + steady(1, 1, 1) + hole(6) + calm_hour),
+    5,
+  ) else panic("there's one pileup")
+  expect finding.minutes_in_holes == 11 and finding.cause() == :unclear
+  expect finding.stop is none and finding.evidence is none
+}
+
+test "a hole that ends as a pileup begins is no part of it, or of what's usual" {
+  [finding] = explain(Totals(0, calm_hour + hole(50) + steady(60, 200, 25)), 5)
+    else panic("there's one pileup")
+  expect finding.minutes_in_holes == 0 and finding.cause() == :both
+  expect finding.evidence?.usual?.arrivals == Rate { jobs: 6000, minutes: 60 }
+}
+
+test "a hole in the same hours of another day isn't what's usual" {
+  yesterday = calm_hour + hole(120) + steady(1260, 100, 100)
+  expect causes_of(yesterday + calm_hour + steady(90, 100, 25)) == [:slowdown]
 }
 
 type Length = Int where 1 <= it <= 12

@@ -60,12 +60,15 @@ view Explanation(finding: Finding) {
   <Badge verdict={verdict_for(finding.cause())}/>
   if finding.evidence is some(evidence) {
     <Comparison evidence={evidence}/>
-  } else {
+  } else if finding.began_earlier {
     <p class="muted">"It had built up before the counts began, so they can't show its cause."</p>
   }
 
   if stop_note(finding) is some(note) { <p class="stop">{note}</p> }
-  if finding.cause() == :unclear {
+  if hole_note(finding) is some(note) {
+    <p class="holes">{note}</p>
+    <p class="advice">"Supply the missing lines, as zeros if the server was really idle."</p>
+  } else if finding.cause() == :unclear {
     <p class="advice">
       "These counts can't settle the cause. Try counts that begin before the trouble, or a longer "
       "limit under “Count waits of at least” if the queue always has some wait."
@@ -138,7 +141,13 @@ fn summary(finding: Finding) -> Text {
   "Deliveries lagged from {period}{because}. "
     + "The backlog reached {words.jobs(source.totals.backlog(pileup.peak))}, "
     + "and the longest wait was {words.wait(pileup.longest_wait)}."
-    + (stop_note(finding).map(note => " {note}") else "")
+    + [stop_note(finding), hole_note(finding)].filter_map(it => it).map(note => " {note}").join("")
+}
+
+fn hole_note(finding: Finding) -> Text? {
+  if finding.minutes_in_holes == 0 { return none }
+  "The counts have holes for {finding.minutes_in_holes.with_noun("minute", "minutes")} of this pileup, "
+    + "so its figures may be off."
 }
 
 fn stop_note(finding: Finding) -> Text? {

@@ -1,5 +1,5 @@
 import test_tabs { css, open_tab }
-import ../queue/helpers as queue_helpers { steady }
+import ../queue/helpers as queue_helpers { hole, steady }
 import ./helpers { extent, morning, open_with, paste_counts, reading }
 
 with test_tabs
@@ -158,4 +158,41 @@ test "a pileup that began earlier still gives its stop" {
 test "a stop that outlasts the counts isn't said to be over" {
   expect open_with(steady(60, 100, 0)).texts(css(".stop"))
     == ["The workers stopped for 1 h from Tue 5 Jan, 09:00, until the counts end."]
+}
+
+test "a pileup with a hole says so, and has no cause, stop or rates until the lines are given" {
+  (before, after) = (steady(120, 100, 100), steady(60, 100, 100))
+  tab = open_with(before + hole(60) + after, starting_backlog: 20)
+  expect tab.texts(css("#diagnosis :is(.badge, p)")) == [
+    "Cause unclear",
+    "The counts have holes for 60 minutes of this pileup, so its figures may be off.",
+    "Supply the missing lines, as zeros if the server was really idle.",
+  ]
+  tab.click("Copy a summary to post")
+  expect tab.copied()
+    == "Deliveries lagged from Tue 5 Jan, 10:59 to 12:01. "
+      + "The backlog reached 20 jobs, and the longest wait was about 1 h. "
+      + "The counts have holes for 60 minutes of this pileup, so its figures may be off."
+  paste_counts(tab, before + steady(60, 0, 0) + after, starting_backlog: 20)
+  expect tab.texts(css("#diagnosis :is(.badge, .stop, .holes, .advice)"))
+    == ["Slowdown", "The workers stopped for 1 h from Tue 5 Jan, 11:00."]
+}
+
+test "a pileup that began earlier and has a hole says both, and gives no stop" {
+  minutes = steady(20, 100, 200) + hole(7) + steady(9, 100, 0) + steady(45, 100, 200)
+  tab = open_with(minutes, starting_backlog: 5600)
+  expect tab.texts(css("#diagnosis :is(.badge, p)")) == [
+    "Began earlier",
+    "It had built up before the counts began, so they can't show its cause.",
+    "The counts have holes for 7 minutes of this pileup, so its figures may be off.",
+    "Supply the missing lines, as zeros if the server was really idle.",
+  ]
+  expect tab.has_text(css("blockquote"), "holes for 7 minutes")
+  expect not tab.has_text(css("blockquote"), "stopped")
+}
+
+test "a hole isn't taken for the usual traffic" {
+  tab = open_with(steady(60, 100, 100) + hole(50) + steady(10, 100, 100) + steady(60, 100, 25))
+  expect tab.texts(css("#diagnosis :is(.badge, .arrivals small, .holes)"))
+    == ["Slowdown", "1.0× the usual 100 a minute"]
 }

@@ -32,7 +32,8 @@ pub view Guide() {
         "least a third of the two changes together. A change of under 5% isn't named, and nor is a "
         "surge of under 10 jobs. If neither is named, or it was never calm, the cause is unclear, "
         "unless the workers stopped altogether, as they have if they finish nothing for 5 minutes "
-        "while jobs wait."
+        "while jobs wait. Nobody is blamed for a pileup with a hole, which is 5 or more minutes "
+        "running with no line."
       </p>
     </div>
     <div>

@@ -21,6 +21,7 @@ pub const morning = steady(60, 100, 100)
 pub fn as_table(minutes: [Minute]) -> Text {
   var text = "time,queued,finished,discarded\n"
   for at, minute in minutes {
+    if minute.is_in_hole { continue }
     text.add("2027-01-05 {9 + at / 60}:{(at % 60).zero_pad(2)},")
     text.add("{minute.queued},{minute.finished},{minute.discarded}\n")
   }
