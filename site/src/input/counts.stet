@@ -58,6 +58,15 @@ fn from_sheet(pasted: Sheet) -> Counts fails Problem {
 
   entries = read_entries(pasted.body, pasted.layout)
   if needs_header(pasted, entries) { fail Problem { line: entries[0].line, fault: :needs_header } }
+  prove every at, entry in entries {
+    entry.minute.queued == number_at(pasted.body[at], pasted.layout.queued)
+      and entry.minute.finished == number_at(pasted.body[at], pasted.layout.finished)
+      and entry.minute.discarded == number_at(pasted.body[at], pasted.layout.discarded)
+  }
+
+  prove entries.sum(it => it.minute.queued) == column_total(pasted.body, pasted.layout.queued)
+  prove entries.sum(it => it.minute.finished) == column_total(pasted.body, pasted.layout.finished)
+  prove entries.sum(it => it.minute.discarded) == column_total(pasted.body, pasted.layout.discarded)
   first = entries[0].stamp
   minutes = fill_gaps(entries)
   Counts {

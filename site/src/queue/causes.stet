@@ -46,6 +46,19 @@ pub fn Finding.cause(self) -> Cause? {
     cause == if @evidence is some(given) { given.cause(@stop is not none) } else { :unclear }
   }
 
+  // A small change is never blamed, though workers who stopped are.
+  claim if result is some(:surge | :both) {
+    @evidence is some(given)
+      and given.usual is some(usual)
+      and rose_enough(given.arrivals, usual.arrivals)
+  }
+
+  claim if result is some(:slowdown | :both) and @stop is none {
+    @evidence is some(given)
+      and (given.work.jobs == 0
+        or (given.usual is some(usual) and fell_enough(given.work, usual.work)))
+  }
+
   if @began_earlier { return none }
   evidence = @evidence else return :unclear
   evidence.cause(@stop is not none)
@@ -218,6 +231,13 @@ pub spec fn calm_among(totals: Totals, found: [Pileup]) -> [Size] {
   indexes_of(totals.minutes).filter(at => is_calm(totals, found, at))
 }
 
+// So no minute of a hole goes into a usual rate.
+pub proof fn holes_are_never_calm(totals: Totals, found: [Pileup]) {
+  claim every at in calm_among(totals, found) {
+    at < totals.last_mark() and not totals.minutes[at].is_in_hole
+  }
+}
+
 // Whether the evidence has the usual rates for its build-up, which it lacks only if nothing's calm.
 pub spec fn has_true_usual(totals: Totals, calm: [Size], evidence: Evidence) -> Bool {
   usual = evidence.usual else return calm.is_empty()
@@ -272,12 +292,8 @@ pub fn explain(totals: Totals, patience: Patience) -> List<Finding> {
     if finding.evidence is some(evidence) { never_ran_dry(totals, evidence.slowest) }
   }
 
-  // The usual rates come from calm minutes alone, and none of those is in a hole.
+  // The usual rates come from calm minutes alone.
   spec truly_calm = calm_among(totals, result.map(finding => finding.pileup))
-  claim every at in truly_calm {
-    at < totals.last_mark() and not totals.minutes[at].is_in_hole
-  }
-
   claim every finding in result {
     if finding.evidence is some(evidence) { has_true_usual(totals, truly_calm, evidence) }
   }
@@ -301,23 +317,6 @@ pub fn explain(totals: Totals, patience: Patience) -> List<Finding> {
     if finding.stop is not none { finding.cause() is none | some(:slowdown | :both) }
   }
 
-  // A small change is never blamed, though workers who stopped are.
-  claim every finding in result {
-    if finding.cause() is some(:surge | :both) {
-      finding.evidence is some(evidence)
-        and evidence.usual is some(usual)
-        and rose_enough(evidence.arrivals, usual.arrivals)
-    }
-  }
-
-  claim every finding in result {
-    if finding.cause() is some(:slowdown | :both) and finding.stop is none {
-      finding.evidence is some(evidence)
-        and (evidence.work.jobs == 0
-          or (evidence.usual is some(usual) and fell_enough(evidence.work, usual.work)))
-    }
-  }
-
   // If the same number of jobs is queued every minute, no pileup is called a surge.
   claim if is_level(totals.minutes) {
     every finding in result { finding.cause() != :surge and finding.cause() != :both }
@@ -332,7 +331,7 @@ pub fn explain(totals: Totals, patience: Patience) -> List<Finding> {
       pileup,
       began_earlier: is_inherited(totals, pileup),
       minutes_in_holes,
-      stop: if is_complete { stops.longest(totals, pileup.start(), pileup.end()) } else { none },
+      stop: if is_complete { stop_in(totals, pileup) } else { none },
       evidence: if is_complete { evidence_for(totals, calm, pileup) } else { none },
     }
   })
@@ -357,6 +356,24 @@ fn calm_minutes(totals: Totals, found: [Pileup]) -> List<Size> {
   }
 
   calm
+}
+
+fn stop_in(totals: Totals, pileup: Pileup) -> Span? {
+  proved require has_true_figures(totals, pileup) and has_jobs_waiting(totals, pileup.marks)
+  claim is_longest_stop(totals, pileup.start(), pileup.end(), result)
+  claim every pace: Count {
+    if kept_pace(totals, pileup, pace) { result is none }
+  }
+
+  stop = try stops.longest(totals, pileup.start(), pileup.end())
+
+  // Workers can't catch up twice running in a pileup, so one of these minutes fell short.
+  prove totals.minutes[stop.from + 1].finished == 0 and totals.minutes[stop.from + 2].finished == 0
+  prove every pace: Count {
+    not caught_up(totals, stop.from + 1, pace) or not caught_up(totals, stop.from + 2, pace)
+  }
+
+  stop
 }
 
 fn evidence_for(totals: Totals, calm: [Size], pileup: Pileup) -> Evidence? {

@@ -4,11 +4,13 @@ import ./totals { Totals }
 
 const least_minutes = 5
 
+spec fn is_stalled(totals: Totals, at: Int) -> Bool {
+  0 <= at < totals.last_mark() and totals.minutes[at].finished == 0 and totals.backlog(at + 1) > 0
+}
+
 // Whether these are five or more minutes, each with nothing finished and jobs left waiting.
 pub spec fn is_stop(totals: Totals, from: Int, to: Int) -> Bool {
-  0 <= from and from + 5 <= to <= totals.last_mark() and every at in from..to {
-    totals.minutes[at].finished == 0 and totals.backlog(at + 1) > 0
-  }
+  from + 5 <= to and every at in from..to { is_stalled(totals, at) }
 }
 
 // Whether `found` is the longest stop between these marks, and the earliest if there's a tie. It's
@@ -34,6 +36,11 @@ pub fn longest(totals: Totals, start: Size, end: Size) -> Span? {
   var found: Span? = none
   var from = start
   for at in start..end {
+    // The workers have done nothing since `from`, but not for longer.
+    invariant start <= from <= at and every done in from..at { is_stalled(totals, done) }
+    invariant from == start or not is_stalled(totals, from - 1)
+    invariant is_longest_stop(totals, start, at, found)
+
     if totals.minutes[at].finished > 0 or totals.backlog(at + 1) <= 0 {
       from = at + 1
     } else if at + 1 - from > (found?.length() else (least_minutes - 1)) {
