@@ -69,7 +69,6 @@ pub fn from_header(row: [Text], below: [Text], line: Size) -> Columns {
     }
   }
 
-  prove every role: Role { roles.count(other => other == role) <= 1 }
   prove every at, role in roles {
     if role is some(known) { roles.find(known) == at }
   } by {

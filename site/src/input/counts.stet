@@ -58,6 +58,8 @@ fn from_sheet(pasted: Sheet) -> Counts fails Problem {
 
   entries = read_entries(pasted.body, pasted.layout)
   if needs_header(pasted, entries) { fail Problem { line: entries[0].line, fault: :needs_header } }
+
+  // Each entry has its row's numbers, so each column keeps its total.
   prove every at, entry in entries {
     entry.minute.queued == number_at(pasted.body[at], pasted.layout.queued)
       and entry.minute.finished == number_at(pasted.body[at], pasted.layout.finished)
@@ -65,8 +67,9 @@ fn from_sheet(pasted: Sheet) -> Counts fails Problem {
   }
 
   prove entries.sum(it => it.minute.queued) == column_total(pasted.body, pasted.layout.queued)
-  prove entries.sum(it => it.minute.finished) == column_total(pasted.body, pasted.layout.finished)
-  prove entries.sum(it => it.minute.discarded) == column_total(pasted.body, pasted.layout.discarded)
+    and entries.sum(it => it.minute.finished) == column_total(pasted.body, pasted.layout.finished)
+    and entries.sum(it => it.minute.discarded) == column_total(pasted.body, pasted.layout.discarded)
+
   first = entries[0].stamp
   minutes = fill_gaps(entries)
   Counts {

@@ -39,6 +39,8 @@ pub fn longest(totals: Totals, start: Size, end: Size) -> Span? {
     // The workers have done nothing since `from`, but not for longer.
     invariant start <= from <= at and every done in from..at { is_stalled(totals, done) }
     invariant from == start or not is_stalled(totals, from - 1)
+
+    // The answer is right for the minutes so far.
     invariant is_longest_stop(totals, start, at, found)
 
     if totals.minutes[at].finished > 0 or totals.backlog(at + 1) <= 0 {
