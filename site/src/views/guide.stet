@@ -30,10 +30,11 @@ pub view Guide() {
       <p>
         "Each is named if its rate was worse than usual by a factor of 1.5, or if it made up at "
         "least a third of the two changes together. A change of under 5% isn't named, and nor is a "
-        "surge of under 10 jobs. If neither is named, or it was never calm, the cause is unclear, "
-        "unless the workers stopped altogether, as they have if they finish nothing for 5 minutes "
-        "while jobs wait. Nobody is blamed for a pileup with a hole, which is 5 or more minutes "
-        "running with no line."
+        "surge of under 10 jobs."
+      </p>
+      <p>
+        "Workers who finish nothing for 5 minutes while jobs wait are named too. The cause is "
+        "unclear if neither is named, or if the pileup has a hole of 5 or more minutes with no line."
       </p>
     </div>
     <div>
