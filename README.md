@@ -87,17 +87,25 @@ Each tab shows its own counts, and a reload opens the latest that were pasted in
 - Each one's peak is its largest backlog, and its longest wait is its longest. That wait is only a
   minimum exactly when one of its jobs is still waiting at the end.
 
-**Their causes,** from the counts through to the label (queue/causes.stet and rates.stet):
+**Their causes,** from the counts through to the label (queue/causes.stet, rates.stet and
+stops.stet):
 
 - The arrivals and the work are the averages of their minutes' counts, and no stretch of the same
-  length is slower than the slowest. Rates are compared as whole jobs an hour, rounded down.
-- The calm minutes, the usual rates and "Began earlier" are just as described below.
-- Arrivals aren't blamed unless the build-up's were above usual, and workers aren't unless they
-  finished nothing in the slowest stretch, or less than usual.
-- Unless the pileup began earlier, workers who finished nothing in that stretch are always named,
-  and so is a rate that's off by a factor of 1.5. A milder one is named exactly when it makes up a
-  third of the two changes. The cause is unclear only if neither rate was worse, or if it was never
-  calm, when only stopped workers are named.
+  length is slower than the slowest. The floors of 5% and 10 jobs use the exact averages, and the
+  other comparisons use whole jobs an hour, rounded down.
+- The calm minutes, the usual rates and "Began earlier" are just as described below. No minute of a
+  hole goes into a usual rate.
+- A pileup's minutes in holes are counted exactly. If it has any, neither arrivals nor workers are
+  blamed, and it has no stop and no rates.
+- A pileup with a stop and no hole always reports its longest stop, and the earliest on a tie,
+  whatever its label. No stop is reported that didn't happen.
+- Arrivals aren't blamed unless the build-up's were at least 5% and 10 jobs above usual. Workers
+  aren't unless they had a stop, or in the slowest stretch finished nothing or at least 5% less than
+  usual.
+- Unless the pileup began earlier or has a hole, workers who had a stop or finished nothing in that
+  stretch are always named. So is a rate that passes those floors, is worse in whole jobs an hour,
+  and is either off by a factor of 1.5 or makes up a third of the two changes. Nothing else is, so
+  if it was never calm, only stopped workers are named.
 - If the same number of jobs is queued every minute, no pileup is called a surge, alone or with a
   slowdown.
 - Workers are judged only by minutes that ended with jobs still waiting. They aren't blamed if, in
@@ -113,11 +121,14 @@ Each tab shows its own counts, and a reload opens the latest that were pasted in
   means the time, a spare column that begins with a date or a time of day is read as the time.
 - A count is the number that its digits spell, and a blank is 0. Any count up to a billion is
   accepted, with or without commas between its thousands.
-- Given each row's time, its counts go in that minute, and the minutes between are idle. For times
-  of day, that's the same time on the clock, on the day described below.
+- Given each row's time, its counts go in that minute. For times of day, that's the same time on the
+  clock, on the day described below. The minutes between are 0, and are a hole exactly where five or
+  more run together.
 - The jobs queued, finished and discarded add up to the totals of their columns.
 - Times that have been read are accepted exactly when they're in order, fit in 62 days, and either
-  have a step of one minute or are a single row.
+  have a step of one minute or are a single row. A time of day isn't in order if it's over 12 hours
+  after the one above.
+- Given whether there's a header or a time column, a table that rule 6 describes is never accepted.
 
 **The tilt** (drawing/plot.stet):
 
@@ -130,15 +141,17 @@ Each tab shows its own counts, and a reload opens the latest that were pasted in
 
 - **In pasted text:** choosing the separator, splitting at spaces, handing the split rows on to the
   next stage, telling whether there's a header or a time column, what a heading or a time means, the
-  notes and messages, and that a good table is accepted as a whole. Generated tables are read back,
-  with shuffled columns, gaps, blanks and four forms of time.
+  notes and messages, the warning about running totals, and that a good table is accepted as a
+  whole. Generated tables are read back, with shuffled columns, gaps, holes, blanks and four forms
+  of time.
 - **On the chart:** that the curves are tilted by that rate, that this enlarges small gaps and keeps
   them for larger totals, that the curves fit and fill the chart, that the caliper's sideways arm
   ends on the lower curve, and that a narrow chart keeps its highest and lowest backlogs.
 - **Saving:** that the latest paste is kept, with its own starting backlog, whatever other tabs do.
-- **All that the page draws and says.** Page tests read back the figures and the drawings, and
-  compare them with answers that were worked out by hand. After each event, they check that the
-  caliper is on show, and that the view belongs to the open counts.
+- **All that the page draws and says,** including the stops and holes in its explanations and
+  summaries. Page tests read back the figures and the drawings, and compare them with answers that
+  were worked out by hand. After each event, they check that the caliper is on show, and that the
+  view belongs to the open counts.
 
 Waits are also compared with a queue that's run a job at a time.
 
