@@ -46,6 +46,50 @@ so has a limit.
    times as often as they fall. Zeros are passed over. *Limit:* a counter that's reset more often
    gets none, and a real, steady climb gets one too.
 
+## When it will clear, and how many workers it takes
+
+1. **"Workers"** goes from 1.0× to 10.0× in tenths. It isn't saved, and returns to 1.0× when other
+   counts open, though not when the limit or the starting backlog changes. *Limit:* it assumes that
+   work grows in step with workers, which a struggling database may not allow.
+2. **The replay** runs all the counts again, with the same starting backlog and arrivals. Each
+   minute can finish its finished count times the setting, rounded down. Discards happen as they
+   did, but no more jobs leave than are there, and its waits follow the usual rules. Above 1.0×, the
+   chart draws its lower curve dashed, the caliper's readout adds its backlog and wait, and the table
+   adds its peak backlog and longest wait within each real pileup. *Limit:* a finished count is taken
+   as all that the workers could do, even if they were partly idle. A stop stays a stop, and
+   rounding loses a quiet server's gains: 3 jobs a minute are still 3 at 1.3×.
+3. **Enough workers** is the lowest setting whose replay keeps all of a pileup's waits under the
+   chosen limit. A wait of exactly the limit isn't under it, and nor is any minimum. *Limit:* it's
+   for those workers all along, and for that pileup alone. If the counts end in the pileup, the
+   replay has to end with no job waiting, however new.
+4. **A forecast** is given for a pileup that the counts end in. It uses the pileup's last 15 minutes,
+   or all if there are fewer, but only those after its latest stop. The backlog falls each minute by
+   their average finished, plus their lowest discard count, minus their average queued. The final
+   backlog is divided by that, exactly, and rounded up to whole minutes. In its place, the page may
+   say that the counts end in a stop, that it isn't clearing, or that it would take over a day.
+   *Limit:* the recent rates may not last, and just after a stop they may be one minute's. A purge
+   that fills all of those minutes is expected to go on. Its time is on the first line's clock, and
+   counts from the end of the counts, not from when you read it.
+5. **Adding workers now** multiplies that average finished by the setting, unrounded, and starts
+   from the real final backlog. The page also gives the lowest setting that would clear it in an hour
+   or less, which may be 1.0×. It gives neither if the counts end in a stop. *Limit:* the new workers
+   are taken to start as the counts end, at full speed.
+6. **The summary** ends with the forecast of rule 4, or with what's said in its place. The setting
+   never changes it. *Limit:* so it doesn't tell your members of workers that you've just added.
+7. **Counts that can't be trusted.** A pileup with a hole gets no replay figures in the table, no
+   suggested setting and no forecast. Inconsistent counts get none of this until they're mended. The
+   page says why, and so does the summary of a pileup that loses its forecast to a hole. *Limit:* the
+   replay still runs through a hole as if it were idle, on the chart and in the readout. What the
+   hole hides can put a later pileup's figures off too.
+
+These must always hold:
+
+- The replay's backlog is never negative. At 1.0× its backlogs and waits are the real ones, and a
+  higher setting never makes any of them larger.
+- A suggested setting does what the page says it would, and no lower setting does.
+- No setting or forecast changes a real backlog, wait, pileup or label. A job still waiting at the
+  end keeps only its minimum wait.
+
 ## Using it
 
 The page opens on the worst pileup of a made-up week. For your own, choose **Paste counts**:
