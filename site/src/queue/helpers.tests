@@ -1,4 +1,5 @@
-import ./totals { Count, Minute }
+import ./pileups { Patience, Pileup }
+import ./totals { Count, Minute, Totals }
 
 // Returns the minutes that a long gap between two lines is read as.
 pub fn hole(length: Size) -> List<Minute> { List.filled(length, Minute { is_in_hole: true }) }
@@ -6,4 +7,36 @@ pub fn hole(length: Size) -> List<Minute> { List.filled(length, Minute { is_in_h
 // Returns `length` minutes that all have the same counts.
 pub fn steady(length: Size, queued: Count, finished: Count, discarded: Count = 0) -> List<Minute> {
   List.filled(length, Minute { queued, finished, discarded })
+}
+
+// A calm hour, and then 20 minutes that build a backlog of 12,000 jobs.
+pub const the_surge = steady(60, 100, 100) + steady(20, 800, 200)
+
+pub fn only_pileup(totals: Totals, patience: Patience = 5) -> Pileup {
+  [pileup] = pileups.find(totals, patience) else panic("there's one pileup")
+  pileup
+}
+
+type Few = Int where 0 <= it <= 12
+type Run = Int where 1 <= it <= 9
+
+// So many minutes with the same small counts.
+pub data Stretch { length: Run, queued: Few, finished: Few, discarded: Few, is_stopped: Bool }
+pub type Stretches = List<Stretch> where it.size <= 8
+
+// Returns consistent counts, in which no more jobs leave than are there.
+pub fn totals_of(starting_backlog: u8, stretches: [Stretch]) -> Totals {
+  var minutes = List<Minute>()
+  var waiting = Int(starting_backlog)
+  for stretch in stretches {
+    for _ in 0..stretch.length {
+      waiting += stretch.queued
+      finished = if stretch.is_stopped { 0 } else { min(stretch.finished, waiting) }
+      discarded = min(stretch.discarded / 4, waiting - finished)
+      waiting -= finished + discarded
+      minutes.push(Minute { queued: stretch.queued, finished, discarded })
+    }
+  }
+
+  Totals(starting_backlog, minutes)
 }

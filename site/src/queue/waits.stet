@@ -39,18 +39,22 @@ pub fn wait_at(totals: Totals, mark: Size) -> Wait {
   claim if result is :about(seconds) { 0 <= seconds <= (totals.last_mark() - mark) * 60 }
   claim (result == :about(0)) == (totals.backlog(mark) == 0)
 
-  backlog = totals.backlog(mark)
-  if backlog < 0 { return :unknown }
-  if backlog == 0 { return :about(0) }
+  wait_between(totals.arrived, totals.departed, mark)
+}
 
-  place = totals.arrived[mark]
-  cleared = totals.departed.partition_point(count => count < place)
-  if cleared > totals.last_mark() { return :at_least((totals.last_mark() - mark) * 60) }
+// Returns that wait for any two running totals, whether they're real or imagined.
+pub fn wait_between(arrived: [Int], departed: [Int], mark: Size) -> Wait {
+  require mark < arrived.size == departed.size
 
-  before = totals.departed[cleared - 1]
-  :about(
-    (cleared - 1 - mark) * 60 + seconds_to_clear(place - before, totals.departed[cleared] - before)
-  )
+  place = arrived[mark]
+  if place < departed[mark] { return :unknown }
+  if place == departed[mark] { return :about(0) }
+
+  cleared = departed.partition_point(count => count < place)
+  if cleared == departed.size { return :at_least((departed.size - 1 - mark) * 60) }
+
+  before = departed[cleared - 1]
+  :about((cleared - 1 - mark) * 60 + seconds_to_clear(place - before, departed[cleared] - before))
 }
 
 fn seconds_to_clear(jobs: Int, per_minute: Int) -> Int {
