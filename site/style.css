@@ -7,6 +7,7 @@
   --queued: light-dark(#c9480c, #ff9558);
   --finished: light-dark(#0b7480, #4cc9d4);
   --discarded: light-dark(#b0247f, #f583c9);
+  --imagined: light-dark(#2850d8, #93b0ff);
   --gap-fill: light-dark(#f7b73c66, #f7b73c3d);
   --desk: light-dark(#f4f0e8, #141311);
   --paper: light-dark(#fcfaf5, #201e1b);
@@ -63,6 +64,8 @@ main {
 .legend .finished::before { background: var(--finished) }
 .legend .discarded::before { background: var(--discarded) }
 .legend li.backlog::before { height: 10px; background: var(--gap-fill) }
+.legend li.imagined { color: var(--imagined); font-weight: 600 }
+.legend li.imagined::before { width: 20px; height: 0; border-top: 3px dashed; border-radius: 0 }
 .legend li.inconsistent::before { height: 10px; background: var(--destructive); opacity: 0.25 }
 
 .cause-surge { color: var(--queued) }

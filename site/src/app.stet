@@ -13,6 +13,7 @@ import ./views/paste_dialog { PasteDialog }
 import ./views/pileup_table { PileupTable }
 import ./views/readout { Readout }
 import ./views/toolbar { Toolbar }
+import ./views/workers_slider { WorkersSlider }
 
 view Page() {
   <main on.keydown={commands.press(event)}>
@@ -21,6 +22,7 @@ view Page() {
     <div class="bench">
       <section class="panel" aria-label="Curves">
         <Toolbar/>
+        <WorkersSlider/>
         <Chart/>
       </section>
       <div class="beside">

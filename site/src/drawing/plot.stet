@@ -148,13 +148,13 @@ proof fn rounding_is_small(plot: Plot, mark: Size, arrived: Int, departed: Int) 
 
 // Returns a few marks for each pixel, which include the extremes of the backlog, so that a short
 // spike shows however far out the view is.
-pub fn marks_to_draw(totals: Totals, axis: Axis) -> List<Size> {
+pub fn marks_to_draw(axis: Axis, backlog: fn(Size) -> Int) -> List<Size> {
   var marks: List<Size> = [axis.viewport.from]
   for slice in axis.slices(2.0) {
     var lowest = slice.to, highest = slice.to
     for mark in slice.from + 1..slice.to {
-      if totals.backlog(mark) < totals.backlog(lowest) { lowest = mark }
-      if totals.backlog(mark) > totals.backlog(highest) { highest = mark }
+      if backlog(mark) < backlog(lowest) { lowest = mark }
+      if backlog(mark) > backlog(highest) { highest = mark }
     }
 
     for mark in [min(lowest, highest), max(lowest, highest), slice.to] {

@@ -1,6 +1,8 @@
-import ../queue/helpers { steady }
+import ../queue/helpers { Stretches, steady, totals_of }
+import ../queue/replay { Replay }
 import ../queue/totals { Backlog, Minute, max_count }
 import ../queue/waits { wait_at }
+import ../queue/workers { Workers }
 import ./viewport { Viewport }
 
 // 10,000 jobs pass through in 100 minutes, and 100 of them are a minute late.
@@ -30,7 +32,7 @@ test "gridlines are level, until tilting brings them in through the top" {
 }
 
 test "a spike of one minute survives on a very narrow chart" {
-  marks = marks_to_draw(hiccup, Axis { ..whole, width: 10.0 })
+  marks = marks_to_draw(Axis { ..whole, width: 10.0 }, mark => hiccup.backlog(mark))
   expect marks == [0, 20, 40, 51, 60, 80, 100]
 }
 
@@ -88,6 +90,24 @@ test "at any tilt, the gap sideways ends on the lower curve" (scene: Scene) {
   }
 }
 
+test "at any tilt or zoom, the replay's curve lies between the real ones" (
+  stretches: Stretches,
+  setting: Workers,
+  from: u8,
+  length: u8,
+  tilt: Percent,
+) {
+  totals = totals_of(50, stretches)
+  if totals.last_mark() == 0 { return }
+  axis = Axis { viewport: Viewport(from, length, totals.last_mark()), width: 900.0 }
+  plot = Plot(totals, axis, 500.0, F64(tilt) / 100.0)
+  marks = marks_on_show(plot)
+  (upper, lower) = (plot.curve(totals.arrived, marks), plot.curve(totals.departed, marks))
+  for at, point in plot.curve(Replay(totals, setting).departed, marks) {
+    expect upper[at].y <= point.y <= lower[at].y
+  }
+}
+
 test "one job still shows at the end of the longest and busiest counts" {
   totals = Totals(1, steady(89_280, max_count, max_count))
   plot = Plot(totals, Axis { viewport: Viewport.whole(89_280), width: 900.0 }, 500.0, 1.0)
@@ -97,7 +117,7 @@ test "one job still shows at the end of the longest and busiest counts" {
 
 test "a narrow chart keeps its ends, and its highest and lowest backlogs" (scene: Scene) {
   (totals, plot) = scene.drawn(width: 10.0)
-  (all, kept) = (marks_on_show(plot), marks_to_draw(totals, plot.axis))
+  (all, kept) = (marks_on_show(plot), marks_to_draw(plot.axis, mark => totals.backlog(mark)))
   expect kept == all.filter(mark => kept.has(mark))
   expect (kept.first(), kept.last()) == (all.first(), all.last())
   backlogs = all.map(mark => totals.backlog(mark))

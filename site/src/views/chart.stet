@@ -5,8 +5,9 @@ import ../drawing/plot { Plot }
 import ../state/lens
 import ../state/source
 import ../state/tilt
+import ../state/what_if
 import ./caliper { Caliper }
-import ./curves { Curves, Grid, NegativeZones }
+import ./curves { Curves, Grid, NegativeZones, ReplayCurve }
 import ./flags { Flags }
 import ./handling
 import ./overview { Overview }
@@ -42,6 +43,9 @@ view Legend() {
     <li class="discarded">"Mostly discards"</li>
     <li class="backlog">"Backlog"</li>
     if not source.inconsistent_marks.is_empty() { <li class="inconsistent">"Inconsistent"</li> }
+    if what_if.replayed is not none {
+      <li class="imagined">"Imagined: replay with {words.setting(what_if.setting)} workers"</li>
+    }
     <li id="hint">"Drag across the chart to move the caliper"</li>
   </ul>
 }
@@ -58,7 +62,7 @@ view MainChart(axis: Axis) {
     aria-valuemin="0"
     aria-valuemax={lens.viewport.last_mark}
     aria-valuenow={lens.mark}
-    aria-valuetext="{source.timeline.moment(lens.mark)}: {words.jobs(lens.backlog)}, {words.wait(lens.wait)}"
+    aria-valuetext={spoken_reading()}
     on.pointerdown={handling.press(event)}
     on.pointermove={handling.move(event)}
     on.pointerup={handling.lift(event)}
@@ -70,10 +74,18 @@ view MainChart(axis: Axis) {
       <Grid plot={@plot}/>
       <NegativeZones axis={axis} height={@height}/>
       <Curves plot={@plot}/>
+      if what_if.replayed is some(replayed) { <ReplayCurve plot={@plot} replayed={replayed}/> }
       if tilt.amount > 0.0 { <TiltCaption plot={@plot}/> }
       <Caliper plot={@plot}/>
     </svg>
   </div>
+}
+
+fn spoken_reading() -> Text {
+  real = "{source.timeline.moment(lens.mark)}: {words.jobs(lens.backlog)}, {words.wait(lens.wait)}"
+  replayed = what_if.replayed else return real
+  "{real}. In the replay: {words.jobs(replayed.backlog(lens.mark))}, "
+    + words.wait(replayed.wait_at(lens.mark))
 }
 
 view TiltCaption(plot: Plot) {

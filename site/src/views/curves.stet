@@ -2,12 +2,13 @@
 import ../drawing/axis { Axis }
 import ../drawing/paths
 import ../drawing/plot { Plot, marks_to_draw }
+import ../queue/replay { Replay }
 import ../queue/spans { Span }
 import ../queue/totals { tally }
 import ../state/source
 
 pub view Curves(plot: Plot) {
-  live marks = marks_to_draw(source.totals, plot.axis)
+  live marks = marks_to_draw(plot.axis, mark => source.totals.backlog(mark))
   live arrived = plot.curve(source.totals.arrived, @marks)
   live departed = plot.curve(source.totals.departed, @marks)
 
@@ -18,6 +19,13 @@ pub view Curves(plot: Plot) {
     class="curve purged"
     d={purges(@marks).map(run => paths.line(@departed[run.from..run.to + 1])).join("")}
   />
+}
+
+// It lies between the real curves, so it fits the chart without moving them.
+pub view ReplayCurve(plot: Plot, replayed: Replay) {
+  live marks = marks_to_draw(plot.axis, mark => replayed.backlog(mark))
+
+  <path class="curve replayed" d={paths.line(plot.curve(replayed.departed, @marks))}/>
 }
 
 // Returns the runs of steps, from one of `marks` to the next, that discard more than they finish.

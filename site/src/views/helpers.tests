@@ -1,6 +1,6 @@
 import test_tabs { BrowserTab, css, open_tab }
 import ../drawing/paths { Point }
-import ../queue/helpers { steady }
+import ../queue/helpers { steady, the_surge }
 import ../queue/totals { Minute }
 
 // Four hours from 09:00, which are simple enough to work out by hand.
@@ -18,11 +18,17 @@ pub const morning = steady(60, 100, 100)
   + steady(119, 100, 100)
   + steady(30, 100, 20)
 
-pub fn as_table(minutes: [Minute]) -> Text {
+// The surge drains by 100 jobs a minute, and is gone by 03:20.
+pub const drained_surge = the_surge + steady(120, 100, 200) + steady(10, 100, 100)
+
+// The counts end at 01:50, with 9,000 of the surge's jobs still waiting.
+pub const draining_surge = the_surge + steady(30, 100, 200)
+
+pub fn as_table(minutes: [Minute], first_hour: Int = 9) -> Text {
   var text = "time,queued,finished,discarded\n"
   for at, minute in minutes {
     if minute.is_in_hole { continue }
-    text.add("2027-01-05 {9 + at / 60}:{(at % 60).zero_pad(2)},")
+    text.add("2027-01-05 {first_hour + at / 60}:{(at % 60).zero_pad(2)},")
     text.add("{minute.queued},{minute.finished},{minute.discarded}\n")
   }
 
@@ -35,13 +41,28 @@ pub fn open_with(minutes: [Minute], starting_backlog: Int = 0) -> BrowserTab {
   tab
 }
 
-pub fn paste_counts(tab: BrowserTab, minutes: [Minute], starting_backlog: Int = 0) {
+pub fn open_from_midnight(minutes: [Minute]) -> BrowserTab {
+  tab = open_tab("/")
+  paste_counts(tab, minutes, first_hour: 0)
+  tab
+}
+
+pub fn paste_counts(
+  tab: BrowserTab,
+  minutes: [Minute],
+  starting_backlog: Int = 0,
+  first_hour: Int = 9,
+) {
   tab.click("Paste counts")
   tab.click("Clear")
-  tab.paste("Counts", as_table(minutes))
+  tab.paste("Counts", as_table(minutes, first_hour))
   tab.type("Jobs already waiting before the first line", "{starting_backlog}")
   tab.click("Draw the curves")
 }
+
+pub fn set_workers(tab: BrowserTab, tenths: Int) { tab.type("Workers", "{tenths}") }
+
+pub fn workers_shown(tab: BrowserTab) -> Text { tab.texts(css("#workers strong")).join("") }
 
 // The caliper's time, backlog and wait.
 pub fn reading(tab: BrowserTab) -> List<Text> { tab.texts(css("#readout h2, .readings dd")) }

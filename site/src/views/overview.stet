@@ -15,7 +15,7 @@ const height = 52.0
 
 pub view Overview(width: F64) {
   live axis = Axis { viewport: Viewport.whole(source.totals.last_mark()), width }
-  live marks = marks_to_draw(source.totals, @axis)
+  live marks = marks_to_draw(@axis, mark => source.totals.backlog(mark))
   live peak = max(@marks.map(mark => source.totals.backlog(mark)).max() else 0, 0)
   live left = @axis.x(lens.viewport.from)
 

@@ -2,6 +2,7 @@
 import ../queue/totals { tally }
 import ../state/lens
 import ../state/source
+import ../state/what_if
 import ./words
 
 live so_far = tally(source.totals.minutes[..lens.mark])
@@ -16,6 +17,15 @@ pub view Readout() {
       <div><dt>"↔ Wait"</dt><dd>{words.wait(lens.wait)}</dd></div>
     </dl>
     <p class="muted">{outcome()}</p>
+    if what_if.replayed is some(replayed) {
+      <div id="replay-reading">
+        <h3>"Imagined: replay with {words.setting(what_if.setting)} workers"</h3>
+        <dl>
+          <div><dt>"↕ Backlog"</dt><dd>{words.jobs(replayed.backlog(lens.mark))}</dd></div>
+          <div><dt>"↔ Wait"</dt><dd>{words.wait(replayed.wait_at(lens.mark))}</dd></div>
+        </dl>
+      </div>
+    }
     <dl class="sum">
       <div><dt>"Starting backlog"</dt><dd>{source.totals.starting_backlog.with_commas()}</dd></div>
       <div><dt>"+ queued so far"</dt><dd>{@so_far.queued.with_commas()}</dd></div>

@@ -1,5 +1,6 @@
 // How figures are put into words.
 import ../queue/waits { Wait }
+import ../queue/workers { Workers }
 
 // Rounds down, so that a minimum is still true once it's written out.
 pub fn duration(seconds: Int) -> Text {
@@ -29,6 +30,8 @@ pub fn wait(length: Wait) -> Text {
 pub fn jobs(count: Int) -> Text {
   "{count.with_commas()} {if count.abs() == 1 { "job" } else { "jobs" }}"
 }
+
+pub fn setting(tenths: Workers) -> Text { "{tenths / 10}.{tenths % 10}×" }
 
 // A quiet server's rates need decimal places, down to the five that show one job in 62 days.
 pub fn rate(per_minute: F64) -> Text {
