@@ -4,3 +4,6 @@ select { width: auto }
 
 #pileups :global(tr) { --row-background: var(--card) }
 #pileups :global(tr:has([aria-current="true"])) { --row-background: var(--muted) }
+
+.imagined, #replay-note { color: var(--imagined) }
+#replay-note { max-width: none; margin: 0.6rem 0 0; font-size: 0.85rem }
