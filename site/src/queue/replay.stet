@@ -1,4 +1,5 @@
 // Runs the counts again, as if there had been more workers all along.
+import ./pileups { Patience }
 import ./spans { Span }
 import ./totals { Totals }
 import ./waits { Wait, wait_between }
@@ -47,4 +48,18 @@ pub fn Replay.figures(self, marks: Span) -> Figures {
 
   longest_wait: Wait = if is_minimum { :at_least(longest) } else { :about(longest) }
   Figures { peak_backlog, longest_wait }
+}
+
+// Returns the lowest setting whose replay keeps all the waits at `marks` under the limit.
+pub fn enough_workers(totals: Totals, marks: Span, patience: Patience) -> Workers? {
+  require marks.to <= totals.last_mark() + 1
+
+  workers.lowest(setting => Replay(totals, setting).keeps_waits_under(marks, patience))
+}
+
+// A job that's still waiting may yet pass the limit, however short its minimum is.
+fn Replay.keeps_waits_under(self, marks: Span, patience: Patience) -> Bool {
+  require marks.to <= @arrived.size
+
+  @figures(marks).longest_wait is :about(seconds) and seconds < patience * 60
 }

@@ -76,3 +76,35 @@ test "the replay matches a queue that's run one job at a time" (
     expect (replay.backlog(mark), replay.wait_at(mark)) == (backlog, expected)
   }
 }
+
+fn enough_for(totals: Totals, patience: Patience = 5) -> Workers? {
+  enough_workers(totals, only_pileup(totals, patience).marks, patience)
+}
+
+test "a setting is enough only if every wait is under the limit, and not at it" {
+  expect enough_for(drained) == 33
+  expect enough_for(drained, patience: 15) == 23
+  expect enough_for(stopped) is none
+}
+
+test "a minimum wait is never under the limit" {
+  expect figures_at(Totals(0, the_surge), 39) == (400, :at_least(30))
+  expect enough_for(Totals(0, the_surge)) == 40
+}
+
+test "the setting that's enough is the first that works, when all are tried" (
+  starting_backlog: u8,
+  stretches: Stretches,
+) {
+  totals = totals_of(starting_backlog, stretches)
+  for pileup in pileups.find(totals, 5) {
+    var first: Workers? = none
+    for setting in reverse 10..=100 {
+      replay = Replay(totals, setting)
+      waits = List.filled_by(pileup.marks.length(), at => replay.wait_at(pileup.marks.from + at))
+      if waits.all(wait => wait is :about(0..=299)) { first = setting }
+    }
+
+    expect enough_workers(totals, pileup.marks, 5) == first
+  }
+}

@@ -6,6 +6,7 @@ import ../queue/pileups { Pileup }
 import ../queue/rates { Basis }
 import ../state/lens
 import ../state/source
+import ./outlook { Outlook }
 import ./verdicts { Badge, verdict_for }
 import ./words
 
@@ -74,6 +75,8 @@ view Explanation(finding: Finding) {
       "limit under “Count waits of at least” if the queue always has some wait."
     </p>
   }
+
+  <Outlook finding={finding}/>
 
   // Nobody should be helped to publish figures that are known to be wrong.
   if source.inconsistent_marks.is_empty() {

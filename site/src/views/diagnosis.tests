@@ -167,6 +167,7 @@ test "a pileup with a hole says so, and has no cause, stop or rates until the li
     "Cause unclear",
     "The counts have holes for 60 minutes of this pileup, so its figures may be off.",
     "Supply the missing lines, as zeros if the server was really idle.",
+    "Because of its holes, this pileup gets no replay figures, suggested setting or forecast.",
   ]
   tab.click("Copy a summary to post")
   expect tab.copied()
@@ -186,6 +187,7 @@ test "a pileup that began earlier and has a hole says both, and gives no stop" {
     "It had built up before the counts began, so they can't show its cause.",
     "The counts have holes for 7 minutes of this pileup, so its figures may be off.",
     "Supply the missing lines, as zeros if the server was really idle.",
+    "Because of its holes, this pileup gets no replay figures, suggested setting or forecast.",
   ]
   expect tab.has_text(css("blockquote"), "holes for 7 minutes")
   expect not tab.has_text(css("blockquote"), "stopped")
