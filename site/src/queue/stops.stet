@@ -52,3 +52,14 @@ pub fn longest(totals: Totals, start: Size, end: Size) -> Span? {
 
   found
 }
+
+// Returns the mark at which the latest stop between these marks ended.
+pub fn end_of_latest(totals: Totals, start: Size, end: Size) -> Size? {
+  require start <= end <= totals.last_mark()
+
+  for to in reverse start + least_minutes..=end {
+    if longest(totals, to - least_minutes, to) is not none { return to }
+  }
+
+  none
+}
