@@ -6,7 +6,7 @@ import ../queue/pileups { Pileup }
 import ../queue/rates { Basis }
 import ../state/lens
 import ../state/source
-import ./outlook { Outlook }
+import ./outlook { Outlook, forecast_note }
 import ./verdicts { Badge, verdict_for }
 import ./words
 
@@ -144,7 +144,10 @@ fn summary(finding: Finding) -> Text {
   "Deliveries lagged from {period}{because}. "
     + "The backlog reached {words.jobs(source.totals.backlog(pileup.peak))}, "
     + "and the longest wait was {words.wait(pileup.longest_wait)}."
-    + [stop_note(finding), hole_note(finding)].filter_map(it => it).map(note => " {note}").join("")
+    + [stop_note(finding), hole_note(finding), forecast_note(finding)]
+      .filter_map(it => it)
+      .map(note => " {note}")
+      .join("")
 }
 
 fn hole_note(finding: Finding) -> Text? {

@@ -45,7 +45,8 @@ test "a steady overload shows that both rates were as usual" {
     == ["Cause unclear", "1.0× the usual 120 a minute", "1.0× the usual 100 a minute"]
   expect tab.texts(css("blockquote"))[0]
     == "Deliveries lagged from Tue 5 Jan, 09:05 onward. "
-      + "The backlog reached 1,200 jobs, and the longest wait was at least 10 min."
+      + "The backlog reached 1,200 jobs, and the longest wait was at least 10 min. "
+      + "The backlog isn't clearing at the recent rates."
 }
 
 test "the page names a change of 5%, but not one of 4%" {
@@ -61,7 +62,8 @@ test "a summary gives the pileup's times, cause, peak and wait" {
   tab.click("Copy a summary to post")
   expect tab.copied()
     == "Deliveries lagged from Tue 5 Jan, 12:30 onward, probably because the workers slowed down. "
-      + "The backlog reached 2,400 jobs, and the longest wait was at least 24 min."
+      + "The backlog reached 2,400 jobs, and the longest wait was at least 24 min. "
+      + "The backlog isn't clearing at the recent rates."
 }
 
 test "each pileup is labeled above the chart, and a click on its label goes to it" {
@@ -100,7 +102,8 @@ test "an hour from the middle of an outage has no cause, and no usual figures" {
   expect tab.is_visible(css(".advice"))
   expect tab.texts(css("blockquote"))[0]
     == "Deliveries lagged from Tue 5 Jan, 09:00 onward. "
-      + "The backlog reached 2,900 jobs, and the longest wait was at least 41 min."
+      + "The backlog reached 2,900 jobs, and the longest wait was at least 41 min. "
+      + "The backlog isn't clearing at the recent rates."
 }
 
 test "if it was never calm, stopped workers are named but slow ones aren't" {
@@ -136,7 +139,8 @@ test "a stop is given in the explanation and the summary" {
     == "Deliveries lagged from Tue 5 Jan, 10:01 onward, "
       + "probably because more jobs arrived than usual, and the workers slowed down. "
       + "The backlog reached 6,500 jobs, and the longest wait was at least 35 min. "
-      + "The workers stopped for 5 min from Tue 5 Jan, 10:30."
+      + "The workers stopped for 5 min from Tue 5 Jan, 10:30. "
+      + "The backlog should clear in 5 min, around 11:40, at the recent rates."
   paste_counts(tab, surge + steady(4, 100, 0) + recovery)
   expect tab.texts(css("#diagnosis .badge")) == ["Surge"]
   expect not tab.has_text(css("#diagnosis"), "stopped")

@@ -1,5 +1,6 @@
-// The part of a pileup's explanation that says how many workers it takes.
+// The part of a pileup's explanation that says when it will clear, and how many workers it takes.
 import ../queue/causes { Finding }
+import ../queue/forecast { Forecast, Trend }
 import ../queue/pileups { Pileup }
 import ../queue/replay
 import ../queue/workers { Workers }
@@ -19,7 +20,41 @@ pub view Outlook(finding: Finding) {
         "Because of its holes, this pileup gets no replay figures, suggested setting or forecast."
       </p>
     } else {
+      if finding.pileup.is_open { <Clearing finding={finding}/> }
       <EnoughWorkers pileup={finding.pileup}/>
+    }
+  </div>
+}
+
+view Clearing(finding: Finding) {
+  live trend = forecast.trend(source.totals, finding.pileup)
+
+  <div id="forecast">
+    <h3>"Forecast, as of {source.timeline.moment(source.totals.last_mark())}"</h3>
+    <p>{forecast_note(finding) else ""}</p>
+  </div>
+  if @trend is some(known) { <AddingNow pileup={finding.pileup} trend={known}/> }
+}
+
+view AddingNow(pileup: Pileup, trend: Trend) {
+  <div id="adding-now">
+    <h3>"If you add workers now"</h3>
+    if what_if.setting > workers.actual {
+      <p class="imagined">
+        "With {words.setting(what_if.setting)} workers from now, the real backlog of "
+        "{words.jobs(trend.backlog)} {outcome(trend.forecast(what_if.setting), pileup)}. "
+        "This isn't the replay, which had those workers all along."
+      </p>
+    }
+
+    if trend.workers_for_an_hour() is some(setting) {
+      <p>
+        "{words.setting(setting)} from now is the lowest setting to clear it in an hour or less: "
+        "it {outcome(trend.forecast(setting), pileup)}."
+      </p>
+      <ChooseButton setting={setting}/>
+    } else {
+      <p>"No setting up to {words.setting(workers.most)} would clear it in an hour or less."</p>
     }
   </div>
 }
@@ -47,4 +82,28 @@ view ChooseButton(setting: Workers) {
   >
     "Set workers to {words.setting(setting)}"
   </button>
+}
+
+// The forecast with the workers that there really are, or what's said in its place. The summary
+// ends with it too.
+pub fn forecast_note(finding: Finding) -> Text? {
+  if not finding.pileup.is_open { return none }
+  if finding.minutes_in_holes > 0 { return "There's no forecast, because of those holes." }
+  trend = forecast.trend(source.totals, finding.pileup)
+    else return "There's no forecast until the workers run again."
+  expected = trend.forecast(workers.actual)
+  comma = if expected is :clears_in(_) { "," } else { "" }
+  "The backlog {outcome(expected, finding.pileup)}{comma} at the recent rates."
+}
+
+// The time names its day unless the pileup began on it, since a summary may give no other.
+fn outcome(expected: Forecast, pileup: Pileup) -> Text {
+  match expected {
+    :clears_in(minutes) => {
+      time = source.timeline.moment_after(pileup.start(), source.totals.last_mark() + minutes)
+      "should clear in {words.duration(minutes * 60)}, around {time}"
+    }
+    :over_a_day => "would take over a day to clear"
+    :not_clearing => "isn't clearing"
+  }
 }
