@@ -46,6 +46,11 @@ main {
   .beside { grid-template-rows: auto 1fr }
 }
 
+/* The chart stays in sight beside a long explanation, whose buttons change it. */
+@media (width >= 62rem) and (height >= 40rem) {
+  .bench > .panel { position: sticky; top: 0.5rem; align-self: start }
+}
+
 #charts svg { display: block; width: 100%; user-select: none }
 
 .legend {

@@ -19,7 +19,7 @@ view Page() {
   <main on.keydown={commands.press(event)}>
     <Masthead/>
     <Inconsistency/>
-    <div class="bench">
+    <div id="bench" class="bench">
       <section class="panel" aria-label="Curves">
         <Toolbar/>
         <WorkersSlider/>

@@ -30,6 +30,9 @@ test "the page fits a phone" {
   tab = open_tab("/")
   tab.resize(360, 740)
   expect not tab.overflows_horizontally(css("html"))
+  tab.click("Next pileup")
+  tab.type("Workers", "100")
+  expect tab.is_visible(css("#at-setting")) and not tab.overflows_horizontally(css("html"))
 }
 
 test "random use never breaks the page" {

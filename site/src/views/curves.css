@@ -4,7 +4,7 @@
 .arrived { stroke: var(--queued) }
 .departed { stroke: var(--finished) }
 .purged { stroke: var(--discarded); stroke-width: 3.5 }
-.replayed { stroke: var(--imagined); stroke-dasharray: 7 5 }
+.replayed { stroke: var(--imagined); stroke-width: 2.25; stroke-dasharray: 6 6 }
 
 .rule { stroke: var(--rule) }
 .rule.strong { stroke: var(--input); stroke-opacity: 0.6 }

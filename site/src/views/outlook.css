@@ -2,4 +2,3 @@
 #outlook > div { display: grid; gap: 0.25rem; justify-items: start }
 h3 { margin: 0; font: inherit; font-weight: 650 }
 p { margin: 0 }
-.imagined { color: var(--imagined) }

@@ -40,7 +40,7 @@ view AddingNow(pileup: Pileup, trend: Trend) {
   <div id="adding-now">
     <h3>"If you add workers now"</h3>
     if what_if.setting > workers.actual {
-      <p class="imagined">
+      <p id="at-setting">
         "With {words.setting(what_if.setting)} workers from now, the real backlog of "
         "{words.jobs(trend.backlog)} {outcome(trend.forecast(what_if.setting), pileup)}. "
         "This isn't the replay, which had those workers all along."

@@ -20,7 +20,7 @@ test "the explanation gives the lowest setting that's enough for the limit, and 
     == "3.3× is the lowest setting whose replay keeps all of this pileup's waits under 5 minutes."
   tab.click("Set workers to 3.3×")
   expect workers_shown(tab) == "3.3×" and tab.value("Workers") == "33"
-  expect tab.texts(css("tbody .imagined")) == ["2,800 jobs", "about 4 min 15 s"]
+  expect tab.texts(css("tbody .imagined span")) == ["2,800 jobs", "about 4 min 15 s"]
   tab.type("Count waits of at least", "15 minutes")
   expect said(tab, "#enough")
     == "2.3× is the lowest setting whose replay keeps all of this pileup's waits under 15 minutes."
@@ -77,9 +77,9 @@ test "adding workers now starts from the real backlog, and is kept apart from th
   expect said(tab, "#adding-now")
     == "With 2.0× workers from now, the real backlog of 9,000 jobs should clear in 30 min, around 02:20. "
       + "This isn't the replay, which had those workers all along. {lowest}"
-  expect tab.texts(css("tbody .imagined")) == ["8,000 jobs", "about 20 min"]
+  expect tab.texts(css("tbody .imagined span")) == ["8,000 jobs", "about 20 min"]
   tab.click("Set workers to 1.3×")
-  expect tab.has_text(css("#adding-now .imagined"), "should clear in 57 min, around 02:47.")
+  expect tab.has_text(css("#at-setting"), "should clear in 57 min, around 02:47.")
 }
 
 test "a backlog may not be clearing, or may take over a day" {
@@ -87,9 +87,9 @@ test "a backlog may not be clearing, or may take over a day" {
   expect_forecast(tab, "The backlog isn't clearing at the recent rates.")
   expect tab.texts(css("#outlook button")) == ["Set workers to 5.0×", "Set workers to 4.0×"]
   set_workers(tab, 40)
-  expect tab.has_text(css("#adding-now .imagined"), "12,000 jobs isn't clearing.")
+  expect tab.has_text(css("#at-setting"), "12,000 jobs isn't clearing.")
   set_workers(tab, 41)
-  expect tab.has_text(css("#adding-now .imagined"), "should clear in 10 h, around 11:20.")
+  expect tab.has_text(css("#at-setting"), "should clear in 10 h, around 11:20.")
   paste_counts(tab, the_surge + steady(15, 199, 200))
   expect_forecast(tab, "The backlog would take over a day to clear at the recent rates.")
   paste_counts(tab, steady(60, 100, 100) + steady(20, 2000, 200))
@@ -131,6 +131,6 @@ test "the sample week ends in a pileup that more workers would clear the next da
   tab.click("Next pileup")
   set_workers(tab, 20)
   expect_forecast(tab, "The backlog isn't clearing at the recent rates.")
-  expect tab.has_text(css("#adding-now .imagined"), "in 1 h 34 min, around Mon 14 Dec, 01:34.")
+  expect tab.has_text(css("#at-setting"), "in 1 h 34 min, around Mon 14 Dec, 01:34.")
   expect tab.texts(css("#adding-now button")) == ["Set workers to 2.6×"]
 }

@@ -20,16 +20,12 @@ pub data Row {
   backlog: Int,
   wait: Int,
   discarded: Int,
-  // These are none if there's no replay, or the pileup has a hole.
-  replay_backlog: Int?,
-  replay_wait: Int?,
 }
 
 pub Row is fields.Fields
 
 fn row_for(index: Size, finding: Finding) -> Row {
   pileup = finding.pileup
-  imagined = replay_figures(finding)
   Row {
     index,
     began: pileup.start().zero_pad(6),
@@ -38,18 +34,11 @@ fn row_for(index: Size, finding: Finding) -> Row {
     backlog: source.totals.backlog(pileup.peak),
     wait: pileup.longest_wait.seconds(),
     discarded: tally(source.totals.minutes[pileup.start()..pileup.end()]).discarded,
-    replay_backlog: imagined?.peak_backlog,
-    replay_wait: imagined?.longest_wait.seconds(),
   }
 }
 
-fn replay_figures(finding: Finding) -> Figures? {
-  if finding.minutes_in_holes > 0 { return none }
-  what_if.replayed?.figures(finding.pileup.marks)
-}
-
 pub view PileupTable() {
-  live real_columns: List<data_table.Column> = [
+  live columns = [
     column("began", "Began"),
     column("cause", "Cause"),
     column("minutes", "Lasted"),
@@ -57,16 +46,6 @@ pub view PileupTable() {
     column("wait", "Longest wait"),
     column("discarded", "Discarded"),
   ]
-  live replay_columns = [
-    column("replay_backlog", "Replay's peak"),
-    column("replay_wait", "Replay's wait"),
-  ]
-  live columns = if what_if.replayed is none {
-    @real_columns
-  } else {
-    @real_columns + @replay_columns
-  }
-
   live rows = List.filled_by(source.findings.size, index => row_for(index, source.findings[index]))
   live table = data_table.table(@rows, row => "{row.index}", @columns, default_sort: "began")
 
@@ -89,8 +68,7 @@ pub view PileupTable() {
     </data_table.Table>
     if what_if.replayed is not none and not source.findings.is_empty() {
       <p id="replay-note">
-        "The replay's peak backlog and longest wait are imagined, with "
-        "{words.setting(what_if.setting)} workers all along."
+        "The replay's figures are imagined, with {words.setting(what_if.setting)} workers all along."
       </p>
     }
     if source.findings.size > 10 { <data_table.Footer table={@table}/> }
@@ -110,27 +88,35 @@ view Cell(row: Row, field: Str) {
     </button>
     "cause" => <Badge verdict={verdict_for(finding.cause())}/>
     "minutes" => "{words.duration(row.minutes * 60)}{if finding.pileup.is_open { " so far" } else { "" }}"
-    "backlog" => "{words.jobs(row.backlog)}"
-    "wait" => "{words.wait(finding.pileup.longest_wait)}"
-    "discarded" => "{row.discarded.with_commas()}"
-    else => if replay_figures(finding) is some(imagined) {
-      <span class="imagined">
-        {
-          if field == "replay_wait" {
-            words.wait(imagined.longest_wait)
-          } else {
-            words.jobs(imagined.peak_backlog)
-          }
-        }
-      </span>
-    } else {
-      <span class="muted">"unknown: has a hole"</span>
-    }
+    "backlog" => <div>
+      {words.jobs(row.backlog)}<Replayed finding={finding} text_of={peak_text}/>
+    </div>
+    "wait" => <div>
+      {words.wait(finding.pileup.longest_wait)}<Replayed finding={finding} text_of={wait_text}/>
+    </div>
+    else => "{row.discarded.with_commas()}"
   }
 }
 
+// The replay's figure goes under the real one, since two more columns don't fit a small screen.
+view Replayed(finding: Finding, text_of: fn(Figures) -> Text) {
+  replayed = what_if.replayed else return
+
+  if finding.minutes_in_holes > 0 {
+    <small class="replayed muted">"no replay: " <span>"it has a hole"</span></small>
+  } else {
+    <small class="replayed imagined">
+      "replay: " <span>{text_of(replayed.figures(finding.pileup.marks))}</span>
+    </small>
+  }
+}
+
+fn peak_text(figures: Figures) -> Text { words.jobs(figures.peak_backlog) }
+
+fn wait_text(figures: Figures) -> Text { words.wait(figures.longest_wait) }
+
 fn go_to(finding: Finding) {
   lens.show_pileup(finding.pileup)
-  Window.scroll_into_view("title")
+  Window.scroll_into_view("bench")
   Window.focus("curves")
 }

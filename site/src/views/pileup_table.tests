@@ -38,13 +38,15 @@ test "shorter counts replace the old ones everywhere" {
 test "above 1.0×, each row adds the replay's figures, and keeps the real ones" {
   tab = open_with(morning)
   set_workers(tab, 20)
-  expect tab.texts(css("tbody :is(td, th)"))
-    == surge + ["1,000 jobs", "about 2 min 30 s"] + slowdown + ["1,800 jobs", "at least 18 min"]
+  expect tab.texts(css("tbody td:has(.replayed)")) == [
+    "3,000 jobs replay: 1,000 jobs",
+    "about 15 min replay: about 2 min 30 s",
+    "2,400 jobs replay: 1,800 jobs",
+    "at least 24 min replay: at least 18 min",
+  ]
   expect tab.has_text(css("#replay-note"), "imagined, with 2.0× workers all along")
-  for _ in 0..2 { tab.click(css("th button", text: "Replay's peak")) }
-  expect tab.texts(css("tbody .badge")) == ["Slowdown", "Surge"]
   set_workers(tab, 50)
-  expect tab.texts(css("tbody .imagined")) == ["0 jobs", "no wait", "0 jobs", "no wait"]
+  expect tab.texts(css("tbody .imagined span")) == ["0 jobs", "no wait", "0 jobs", "no wait"]
   set_workers(tab, 10)
   expect tab.texts(css("tbody :is(td, th)")) == surge + slowdown
   expect tab.count(css("#replay-note")) == 0
@@ -53,16 +55,16 @@ test "above 1.0×, each row adds the replay's figures, and keeps the real ones" 
 test "the sample week's Tuesday is replayed" {
   tab = open_tab("/")
   set_workers(tab, 20)
-  expect tab.texts(css("tbody tr:nth-child(2) .imagined")) == ["21,394 jobs", "about 22 min"]
+  expect tab.texts(css("tbody tr:nth-child(2) .imagined span")) == ["21,394 jobs", "about 22 min"]
 }
 
 test "a pileup with a hole has no replay figures, and its row says why" {
   rest = steady(10, 800, 200) + steady(30, 100, 200)
   tab = open_with(the_surge[..70] + steady(4, 0, 0) + rest)
   set_workers(tab, 20)
-  expect tab.texts(css("tbody td:nth-last-child(-n + 2)")) == ["8,000 jobs", "about 20 min"]
+  expect tab.texts(css("tbody .imagined span")) == ["8,000 jobs", "about 20 min"]
   paste_counts(tab, the_surge[..70] + hole(5) + rest)
   set_workers(tab, 20)
-  expect tab.texts(css("tbody td:nth-last-child(-n + 2)"))
-    == ["unknown: has a hole", "unknown: has a hole"]
+  expect tab.texts(css("tbody .replayed"))
+    == ["no replay: it has a hole", "no replay: it has a hole"]
 }
