@@ -1,6 +1,6 @@
 #guide {
   display: grid;
-  grid-template-columns: repeat(auto-fit, minmax(15rem, 1fr));
+  grid-template-columns: repeat(auto-fit, minmax(13.5rem, 1fr));
   gap: 1.5rem 2.5rem;
   padding: 1rem clamp(0.75rem, 3vw, 1.4rem);
 }

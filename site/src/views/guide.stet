@@ -38,6 +38,17 @@ pub view Guide() {
       </p>
     </div>
     <div>
+      <h2>"More workers?"</h2>
+      <p>
+        "The replay runs the counts again, with each minute's finished jobs multiplied by Workers. "
+        "The same jobs arrive, and a stop stays a stop."
+      </p>
+      <p>
+        "A forecast starts from the real backlog at the end. It uses the pileup's last 15 minutes, "
+        "but only those after any stop, and doesn't expect a short purge to go on."
+      </p>
+    </div>
+    <div>
       <h2>"Keys"</h2>
       <CommandList/>
       <p>"On the chart, the arrow keys move the caliper. Pinch, or Ctrl and scroll, to zoom."</p>
