@@ -40,7 +40,7 @@ test "random use never breaks the page" {
   open_tab("/").run_random_steps(60)
 }
 
-test "the longest counts that are allowed can be opened and tilted" {
+test "the longest counts that are allowed can be opened, tilted and replayed" {
   set_time_limit(3m)
 
   // For 62 days, the workers stop for the first ten minutes of every hour.
@@ -55,4 +55,7 @@ test "the longest counts that are allowed can be opened and tilted" {
   tab.click("Tilt away the average rate")
   expect tab.texts(css("#pileups h2")) == ["1,488 pileups"]
   expect tab.texts(css("#tilt-caption")) == ["Tilted by 100 a minute. Gaps are 8928.0× as tall."]
+  tab.type("Workers", "100")
+  expect tab.texts(css("tbody tr:first-child .imagined span")) == ["1,000 jobs", "about 9 min 6 s"]
+  expect tab.has_text(css("#enough"), "No setting is enough.")
 }
