@@ -53,11 +53,25 @@ pub fn longest(totals: Totals, start: Size, end: Size) -> Span? {
   found
 }
 
+// Whether a stop between these marks ended at `found`, and none ended later. It's none only if
+// there was no stop.
+pub spec fn is_end_of_latest(totals: Totals, start: Int, end: Int, found: Size?) -> Bool {
+  (if found is some(to) { start + 5 <= to <= end and is_stop(totals, to - 5, to) })
+    and every from in start..end {
+      every to in from..=end {
+        if is_stop(totals, from, to) { found is some(latest) and to <= latest }
+      }
+    }
+}
+
 // Returns the mark at which the latest stop between these marks ended.
 pub fn end_of_latest(totals: Totals, start: Size, end: Size) -> Size? {
   require start <= end <= totals.last_mark()
+  claim is_end_of_latest(totals, start, end, result)
 
   for to in reverse start + least_minutes..=end {
+    invariant every later in to + 1..=end { not is_stop(totals, later - 5, later) }
+
     if longest(totals, to - least_minutes, to) is not none { return to }
   }
 

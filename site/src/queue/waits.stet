@@ -1,6 +1,6 @@
 // The horizontal gap between the curves. Counts don't say which job was which, so a wait is an
 // estimate: it takes jobs to leave in the order that they came, and evenly through each minute.
-import ./totals { Totals }
+import ./totals { Totals, never_falls }
 
 pub type Wait =
   | about(seconds: Int)
@@ -9,15 +9,33 @@ pub type Wait =
   // The backlog was negative, so there's no gap to measure.
   | unknown
 
-// Whether the departures had caught up, by this second, with the jobs that had arrived by `mark`.
-pub spec fn is_cleared_by(totals: Totals, mark: Int, second: Int) -> Bool {
+// Whether the departures had caught up, by this second, with the first `place` jobs.
+pub spec fn is_cleared_by(departed: [Int], place: Int, second: Int) -> Bool {
   minute = second / 60
-  if minute >= totals.last_mark() {
-    return totals.departed[totals.last_mark()] >= totals.arrived[mark]
-  }
+  if minute >= departed.size - 1 { return departed[departed.size - 1] >= place }
 
-  per_minute = totals.departed[minute + 1] - totals.departed[minute]
-  totals.departed[minute] * 60 + per_minute * (second % 60) >= totals.arrived[mark] * 60
+  per_minute = departed[minute + 1] - departed[minute]
+  departed[minute] * 60 + per_minute * (second % 60) >= place * 60
+}
+
+// Whether they first did so this many seconds after `mark`.
+pub spec fn ends_after(departed: [Int], place: Int, mark: Int, seconds: Int) -> Bool {
+  is_cleared_by(departed, place, mark * 60 + seconds)
+    and (seconds == 0 or not is_cleared_by(departed, place, mark * 60 + seconds - 1))
+}
+
+// Whether this is the wait of the job that had this place in the queue at `mark`.
+pub spec fn is_wait(departed: [Int], place: Int, mark: Size, wait: Wait) -> Bool {
+  require mark < departed.size
+
+  last = departed.size - 1
+  match wait {
+    :unknown => place < departed[mark]
+    :at_least(seconds) => departed[last] < place and seconds == (last - mark) * 60
+    :about(seconds) => departed[mark] <= place <= departed[last]
+      and 0 <= seconds <= (last - mark) * 60
+      and ends_after(departed, place, mark, seconds)
+  }
 }
 
 // Returns the wait of a job that was at the back of the queue at `mark`.
@@ -31,8 +49,7 @@ pub fn wait_at(totals: Totals, mark: Size) -> Wait {
 
   // Any other wait ends at the second when the departures catch up.
   claim if result is :about(seconds) {
-    is_cleared_by(totals, mark, mark * 60 + seconds)
-      and (seconds == 0 or not is_cleared_by(totals, mark, mark * 60 + seconds - 1))
+    ends_after(totals.departed, totals.arrived[mark], mark, seconds)
   }
 
   // Nobody is told of a delivery that the counts don't show, or of no wait behind a backlog.
@@ -45,6 +62,8 @@ pub fn wait_at(totals: Totals, mark: Size) -> Wait {
 // Returns that wait for any two running totals, whether they're real or imagined.
 pub fn wait_between(arrived: [Int], departed: [Int], mark: Size) -> Wait {
   require mark < arrived.size == departed.size
+  proved require never_falls(departed)
+  claim is_wait(departed, arrived[mark], mark, result)
 
   place = arrived[mark]
   if place < departed[mark] { return :unknown }
@@ -96,4 +115,33 @@ pub fn oldest_waiting(totals: Totals) -> Wait? {
 
   gone = totals.departed[totals.last_mark()]
   wait_at(totals, try totals.arrived.find_where(count => count > gone))
+}
+
+// A job that has left one queue has left another, if its departures are never behind.
+pub proof fn cleared_in_faster(slow: [Int], fast: [Int], place: Int, second: Int) {
+  require 0 < slow.size == fast.size and second >= 0
+  require every mark in 0..slow.size { slow[mark] <= fast[mark] }
+  claim if is_cleared_by(slow, place, second) { is_cleared_by(fast, place, second) }
+}
+
+// A wait is known to be within `limit` seconds exactly when its job has left by then.
+pub proof fn is_within(departed: [Int], place: Int, mark: Size, wait: Wait, limit: Int) {
+  require mark < departed.size and never_falls(departed) and limit >= 0
+  require is_wait(departed, place, mark, wait) and wait is not :unknown
+  claim (wait is :about(seconds) and seconds <= limit)
+    == is_cleared_by(departed, place, mark * 60 + limit)
+
+  end = mark * 60 + wait.seconds()
+  if wait is :at_least(_) {
+    stays_cleared(departed, place, mark * 60 + limit, max(end, mark * 60 + limit))
+  } else if wait.seconds() <= limit {
+    stays_cleared(departed, place, end, mark * 60 + limit)
+  } else {
+    stays_cleared(departed, place, mark * 60 + limit, end - 1)
+  }
+}
+
+proof fn stays_cleared(departed: [Int], place: Int, second: Int, later: Int) {
+  require departed.size > 0 and never_falls(departed) and 0 <= second <= later
+  claim if is_cleared_by(departed, place, second) { is_cleared_by(departed, place, later) }
 }
