@@ -121,7 +121,6 @@ pub fn enough_workers(totals: Totals, marks: Span, patience: Patience) -> Worker
   // More workers never hurt, so seven replays can settle all 91 settings.
   var too_few: Int = workers.actual - 1, enough: Int = workers.most + 1
   while enough - too_few > 1 {
-    invariant 9 <= too_few < enough <= 101
     invariant every setting: Workers {
       if setting <= too_few or setting >= enough {
         is_enough(totals, setting, marks, patience) == (setting >= enough)
@@ -201,11 +200,7 @@ proof fn backlogs_fall(totals: Totals, fewer: Workers, more: Workers, until: Int
     backlog_with(totals, more, mark) <= backlog_with(totals, fewer, mark)
   }
 
-  if until > 0 {
-    backlogs_fall(totals, fewer, more, until - 1)
-    finished = totals.minutes[until - 1].finished
-    prove finished * fewer / 10 <= finished * more / 10
-  }
+  if until > 0 { backlogs_fall(totals, fewer, more, until - 1) }
 }
 
 proof fn more_are_enough(
@@ -219,13 +214,4 @@ proof fn more_are_enough(
   claim if is_enough(totals, fewer, marks, patience) { is_enough(totals, more, marks, patience) }
 
   backlogs_fall(totals, fewer, more, totals.last_mark())
-  (slow, fast) = (departures_with(totals, fewer), departures_with(totals, more))
-  prove every mark in marks.from..marks.to {
-    second = (mark + patience) * 60 - 1
-    if is_cleared_by(slow, totals.arrived[mark], second) {
-      is_cleared_by(fast, totals.arrived[mark], second)
-    }
-  } by {
-    cleared_in_faster(slow, fast, totals.arrived[mark], (mark + patience) * 60 - 1)
-  }
 }

@@ -133,10 +133,13 @@ pub proof fn is_within(departed: [Int], place: Int, mark: Size, wait: Wait, limi
 
   end = mark * 60 + wait.seconds()
   if wait is :at_least(_) {
+    // It hadn't left by the end, so it hadn't at any time.
     stays_cleared(departed, place, mark * 60 + limit, max(end, mark * 60 + limit))
   } else if wait.seconds() <= limit {
+    // It had left when its wait ended, and so by the limit.
     stays_cleared(departed, place, end, mark * 60 + limit)
   } else {
+    // It hadn't left a second before its wait ended, and so not by the limit.
     stays_cleared(departed, place, mark * 60 + limit, end - 1)
   }
 }
