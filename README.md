@@ -3,7 +3,8 @@
 When a popular post swamps a small social server, deliveries lag for hours. This page draws the
 running totals of jobs joining and leaving the queue. The gap upward is the backlog, the gap
 sideways is how long a post waited, and each pileup is labeled as a surge, a slowdown or both,
-where the counts can show which.
+where the counts can show which. It also says when a pileup should clear, and how many workers would
+have been enough.
 
 It's written in Stet, whose pages are experimental, and has been tried only in Chromium. There's no
 server. Pasted counts are kept in the browser until others replace them.
@@ -68,8 +69,8 @@ so has a limit.
    backlog is divided by that, exactly, and rounded up to whole minutes. In its place, the page may
    say that the counts end in a stop, that it isn't clearing, or that it would take over a day.
    *Limit:* the recent rates may not last, and just after a stop they may be one minute's. A purge
-   that fills all of those minutes is expected to go on. Its time is on the first line's clock, and
-   counts from the end of the counts, not from when you read it.
+   that fills all of those minutes is expected to go on. Its length runs from the end of the
+   counts, and not from when you read it.
 5. **Adding workers now** multiplies that average finished by the setting, unrounded, and starts
    from the real final backlog. The page also gives the lowest setting that would clear it in an hour
    or less, which may be 1.0×. It gives neither if the counts end in a stop. *Limit:* the new workers
@@ -101,6 +102,7 @@ The page opens on the worst pileup of a made-up week. For your own, choose **Pas
 - Drag across the chart, or use the arrow keys, to move the caliper.
 - Pan and zoom with the strip at the bottom, or choose a pileup from the table.
 - **Tilt** takes away the average arrival rate of the time on show, which enlarges small gaps.
+- Slide **Workers**, or choose a setting that a pileup's explanation suggests, to see a replay.
 
 The header, the times and the discards are optional. Times can be ISO dates, Unix times, times of
 day or minute numbers, and are shown on the first line's clock, which is UTC for Unix times. Missing
@@ -157,6 +159,26 @@ stops.stet):
   least one job, or caught up. To catch up is to clear every job that was waiting as the minute
   began, and leave fewer new ones than that pace.
 
+**The replay,** at every setting (queue/replay.stet):
+
+- Its backlog is just as the rule above gives it, and is never negative. Its waits end as real ones
+  do, and a job that's still waiting at its end gets only a minimum.
+- At 1.0×, if the counts are consistent, its backlogs and waits are the real ones. A higher setting
+  never makes any of them larger, or turns a full wait into a minimum.
+- Given a pileup's marks, its peak is its largest backlog there, and its longest wait is its longest.
+- The setting that's called enough keeps all of those waits under the limit, with none a minimum,
+  and no lower one does. If none is given, none does.
+
+**The forecast,** given the pileup that the counts end in (queue/forecast.stet):
+
+- There's none exactly when the counts end in a stop. Otherwise it uses the real final backlog, and
+  the counts of just the minutes that the rule above gives.
+- At every setting, its length is the first whole minute by which those rates leave nothing, with no
+  other rounding. It "isn't clearing" exactly when the backlog wouldn't fall, and otherwise takes
+  "over a day" exactly when some would be left after 24 hours.
+- The setting that's suggested for now clears it in an hour or less, and no lower one does. If none
+  is given, none does.
+
 **Reading pasted text,** whenever it's accepted (input/):
 
 - Given the separator, the rows and cells are those of the CSV. Only a header and blank rows are
@@ -191,13 +213,18 @@ stops.stet):
 - **On the chart:** that the curves are tilted by that rate, that this enlarges small gaps and keeps
   them for larger totals, that the curves fit and fill the chart, that the caliper's sideways arm
   ends on the lower curve, and that a narrow chart keeps its highest and lowest backlogs.
+- **With more workers:** which pileups get a forecast, that holes and inconsistent counts are left
+  out, the forecast's time on the clock, that the replay's curve lies between the real ones, and that
+  the setting resets and changes no real figure and no summary. The code that finds the real
+  backlogs, waits, pileups and labels is never given the setting.
 - **Saving:** that the latest paste is kept, with its own starting backlog, whatever other tabs do.
-- **All that the page draws and says,** including the stops and holes in its explanations and
-  summaries. Page tests read back the figures and the drawings, and compare them with answers that
-  were worked out by hand. After each event, they check that the caliper is on show, and that the
-  view belongs to the open counts.
+- **All that the page draws and says,** including the stops, holes, suggestions and forecasts in its
+  explanations and summaries. Page tests read back the figures and the drawings, and compare them
+  with answers that were worked out by hand. After each event, they check that the caliper is on
+  show, and that the view belongs to the open counts.
 
-Waits are also compared with a queue that's run a job at a time.
+Waits and the replay are also compared with a queue that's run a job at a time, and forecasts with a
+backlog that's run on a minute at a time.
 
 ### Checked as it runs
 
@@ -244,4 +271,5 @@ None of those has vars or views. state/ has the vars, and views/ has the page.
 
 It uses Stet's look, data_table, code_view, gestures, uploads, icons, dialog, menus, range_slider,
 shortcuts, toasts and tooltips. It leaves extra/zoomable, which scales a picture in both directions,
-since these charts zoom only in time and refit their height.
+since these charts zoom only in time and refit their height. Workers has one thumb, so it's the
+browser's own slider.
