@@ -3,8 +3,8 @@
 When a popular post swamps a small social server, deliveries lag for hours. This page draws the
 running totals of jobs joining and leaving the queue. The gap upward is the backlog, the gap
 sideways is how long a post waited, and each pileup is labeled as a surge, a slowdown or both,
-where the counts can show which. It also says when a pileup should clear, and how many workers would
-have been enough.
+where the counts can show which. It also says when a pileup should clear, how many workers would
+have been enough, and what share of jobs went out on time.
 
 It's written in Stet, whose pages are experimental, and has been tried only in Chromium. There's no
 server. Pasted counts are kept in the browser until others replace them.
@@ -90,6 +90,36 @@ These must always hold:
 - A suggested setting does what the page says it would, and no lower setting does.
 - No setting or forecast changes a real backlog, wait, pileup or label. A job still waiting at the
   end keeps only its minimum wait.
+
+## The share of jobs that were on time
+
+A line under the chart names the time on show and the limit. It gives how many jobs were queued in
+that time, how many were on time, how many were late, and the share that were on time.
+
+1. **A minute's jobs all take the wait that the caliper reads at its end,** even if that wait ends
+   after the time on show. They're on time if it's less than the limit under "Count waits of at
+   least", and late if it's that long or longer. The starting backlog isn't among the jobs queued.
+   *Limit:* the waits are estimates, and a minute's first jobs may have waited more or less than its
+   last. Discards count as leaving, so a job that was soon thrown away is on time.
+2. **A job that's still waiting at the end has only a minimum wait, so it's never on time.** It's
+   late if that minimum has reached the limit. Otherwise it's neither, and the line says how many
+   came too near the end of the counts to tell. They're still among the jobs queued, so the share is
+   then given as "at least". *Limit:* one job left waiting does that to all of its minute's jobs, so
+   even a healthy server can fall short of 100.0% when the end of the counts is on show.
+3. **The share** is a percentage of the jobs queued, rounded down to a tenth, so 100.0% means every
+   one. If no jobs were queued, the line says only that, unless there's a hole on show. *Limit:* 0.0%
+   can hide a few that were on time.
+4. **Above 1.0× workers,** the line adds the replay's share, by the same rules and marked as
+   imagined. *Limit:* it has all of the replay's limits.
+5. **Counts that can't be trusted.** If any minute on show is in a hole, the line adds that its
+   figures may be off. It does so even if no jobs were queued, since a hole is unknown, and not idle.
+   Inconsistent counts get no figures until they're mended, whatever is on show, and the line says
+   why. *Limit:* a hole that isn't on show gets no warning, though it can put these waits off too.
+
+These must always hold:
+
+- A longer limit never lowers the share, and a higher setting never lowers the replay's.
+- The line changes no backlog, wait, pileup, label or summary.
 
 ## Using it
 
