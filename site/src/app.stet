@@ -9,6 +9,7 @@ import ./views/chart { Chart }
 import ./views/commands
 import ./views/diagnosis { Diagnosis }
 import ./views/guide { Guide }
+import ./views/on_time { OnTime }
 import ./views/paste_dialog { PasteDialog }
 import ./views/pileup_table { PileupTable }
 import ./views/readout { Readout }
@@ -24,6 +25,7 @@ view Page() {
         <Toolbar/>
         <WorkersSlider/>
         <Chart/>
+        <OnTime/>
       </section>
       <div class="beside">
         <Readout/>

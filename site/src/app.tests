@@ -58,4 +58,6 @@ test "the longest counts that are allowed can be opened, tilted and replayed" {
   tab.type("Workers", "100")
   expect tab.texts(css("tbody tr:first-child .imagined span")) == ["1,000 jobs", "about 9 min 6 s"]
   expect tab.has_text(css("#enough"), "No setting is enough.")
+  expect tab.texts(css("#on-time :is(strong, .imagined)"))
+    == ["50.0% of jobs were on time", "Imagined: 91.6% in the replay with 10.0× workers."]
 }

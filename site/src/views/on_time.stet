@@ -1,0 +1,60 @@
+// One line to quote, which says what share of the jobs on show went out on time.
+import ../queue/punctuality { Punctuality }
+import ../queue/spans { Span }
+import ../state/lens
+import ../state/source
+import ../state/what_if
+import ./words
+
+live shown = Span { from: lens.viewport.from, to: lens.viewport.to }
+live period = source.timeline.between(@shown.from, @shown.to)
+
+pub view OnTime() {
+  <p id="on-time">
+    if source.inconsistent_marks.is_empty() {
+      <Figures/>
+    } else {
+      "These counts are inconsistent, so there are no on-time figures until they're mended."
+    }
+  </p>
+}
+
+view Figures() {
+  live jobs = punctuality.real(source.totals, @shown, source.patience)
+  live replayed = what_if.replayed.map(it => punctuality.imagined(it, @shown, source.patience))
+  live has_hole = source.totals.minutes[@shown.from..@shown.to].any(minute => minute.is_in_hole)
+
+  if @jobs.queued() == 0 {
+    "No jobs were queued from {@period}."
+  } else {
+    <strong>"{share(@jobs, "At least")} of jobs were on time"</strong>
+    " from {@period}. {breakdown(@jobs)}"
+    if @replayed is some(imagined) {
+      <span class="imagined">
+        " Imagined: {share(imagined, "at least")} in the replay with "
+        "{words.setting(what_if.setting)} workers."
+      </span>
+    }
+  }
+
+  if @has_hole {
+    " The counts have holes in that time, so the figures may be off."
+  }
+}
+
+// Jobs that are undecided may yet have been on time, which makes the share a minimum.
+fn share(jobs: Punctuality, at_least: Str) -> Text {
+  percent = "{jobs.share() / 10}.{jobs.share() % 10}%"
+  if jobs.undecided > 0 { "{at_least} {percent}" } else { percent }
+}
+
+fn breakdown(jobs: Punctuality) -> Text {
+  decided = "Of {words.jobs(jobs.queued())} queued, {so_many_were(jobs.on_time)} on time "
+    + "(a wait of under {source.patience} minutes) and {so_many_were(jobs.late)} late."
+  if jobs.undecided == 0 { return decided }
+  "{decided} The other {jobs.undecided.with_commas()} came too near the end of the counts to tell."
+}
+
+fn so_many_were(count: Int) -> Text {
+  "{count.with_commas()} {if count == 1 { "was" } else { "were" }}"
+}

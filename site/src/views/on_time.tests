@@ -1,0 +1,176 @@
+import test_tabs { BrowserTab, css, open_tab }
+import ../queue/helpers as queue_helpers { hole, steady }
+import ../queue/totals { Minute }
+import ./helpers { drained_surge, open_from_midnight, paste_counts, set_workers }
+
+with test_tabs
+
+fn line(tab: BrowserTab) -> Text {
+  tab.texts(css("#on-time")).join("").replace("Tue 5 Jan, ", "")
+}
+
+fn shares(tab: BrowserTab) -> List<Text> { tab.texts(css("#on-time :is(strong, .imagined)")) }
+
+fn open_whole(minutes: [Minute]) -> BrowserTab {
+  tab = open_from_midnight(minutes)
+  if not tab.is_disabled("Show all") { tab.click("Show all") }
+  tab
+}
+
+fn show(tab: BrowserTab, from: Int, to: Int) {
+  tab.type("First minute on show", "0")
+  tab.type("Last minute on show", "{to}")
+  tab.type("First minute on show", "{from}")
+}
+
+test "the line gives the share, the time, the jobs and the limit, and follows the limit" {
+  tab = open_whole(drained_surge)
+  expect line(tab)
+    == "25.1% of jobs were on time from 00:00 to 03:30. Of 35,000 jobs queued, 8,800 were on time "
+      + "(a wait of under 5 minutes) and 26,200 were late."
+  tab.type("Count waits of at least", "15 minutes")
+  expect line(tab)
+    == "37.7% of jobs were on time from 00:00 to 03:30. Of 35,000 jobs queued, 13,200 were on time "
+      + "(a wait of under 15 minutes) and 21,800 were late."
+}
+
+test "above 1.0×, the line adds the replay's share, and keeps the real one" {
+  tab = open_whole(drained_surge)
+  real = line(tab)
+  for (tenths, setting, percent) in [
+    (20, "2.0", "57.7"), (32, "3.2", "97.7"), (33, "3.3", "100.0"),
+  ] {
+    set_workers(tab, tenths)
+    expect line(tab) == "{real} Imagined: {percent}% in the replay with {setting}× workers."
+  }
+
+  set_workers(tab, 10)
+  expect line(tab) == real
+}
+
+test "the line follows the time on show" {
+  tab = open_whole(drained_surge)
+  show(tab, 60, 90)
+  expect line(tab)
+    == "4.7% of jobs were on time from 01:00 to 01:30. Of 17,000 jobs queued, 800 were on time "
+      + "(a wait of under 5 minutes) and 16,200 were late."
+  show(tab, 0, 61)
+  expect line(tab)
+    == "100.0% of jobs were on time from 00:00 to 01:01. Of 6,800 jobs queued, 6,800 were on time "
+      + "(a wait of under 5 minutes) and 0 were late."
+  show(tab, 0, 62)
+  expect line(tab)
+    == "89.4% of jobs were on time from 00:00 to 01:02. Of 7,600 jobs queued, 6,800 were on time "
+      + "(a wait of under 5 minutes) and 800 were late."
+}
+
+test "on a phone, the line follows zooming and panning, and its length never moves the chart" {
+  tab = open_whole(steady(20, 0, 0) + steady(10, 100, 100) + steady(10, 100, 0))
+  tab.resize(360, 1400)
+  tab.press_in("Caliper", "home")
+  tab.press("i")
+  expect line(tab) == "No jobs were queued from 00:00 to 00:20."
+  strip = tab.bounding_box(css("#overview"))
+  tab.scroll_by("Caliper", tab.bounding_box("Caliper").width, 0.0)
+  expect line(tab).starts_with("At least 50.0% of jobs were on time from 00:20 to 00:40.")
+  expect tab.bounding_box(css("#overview")) == strip
+  expect not tab.overflows_horizontally(css("#on-time"))
+}
+
+test "the replay's share follows the time on show and the limit too" {
+  // At 2.0×, each minute of the surge adds a minute to the wait, and so 4 or 14 of them are on
+  // time.
+  tab = open_whole(drained_surge)
+  set_workers(tab, 20)
+  show(tab, 60, 80)
+  expect shares(tab)[1] == "Imagined: 20.0% in the replay with 2.0× workers."
+  tab.type("Count waits of at least", "15 minutes")
+  expect shares(tab)[1] == "Imagined: 70.0% in the replay with 2.0× workers."
+}
+
+test "one late job is enough to keep the share under 100%" {
+  straggler = steady(1, 1, 0) + steady(4, 0, 0) + steady(1, 0, 1)
+  tab = open_whole(steady(60, 1000, 1000) + straggler)
+  expect line(tab)
+    == "99.9% of jobs were on time from 00:00 to 01:06. Of 60,001 jobs queued, 60,000 were on time "
+      + "(a wait of under 5 minutes) and 1 was late."
+}
+
+test "with no jobs queued, the line says only that" {
+  tab = open_whole(steady(20, 0, 0))
+  set_workers(tab, each(10, 20))
+  expect line(tab) == "No jobs were queued from 00:00 to 00:20."
+}
+
+test "the line follows the starting backlog, and has no figures while the counts are inconsistent" {
+  refusal = "These counts are inconsistent, so there are no on-time figures until they're mended."
+  tab = open_whole(steady(20, 100, 200) + steady(10, 100, 100))
+  expect line(tab) == refusal
+  tab.click("Start with 2,000 jobs")
+  expect line(tab)
+    == "66.6% of jobs were on time from 00:00 to 00:30. Of 3,000 jobs queued, 2,000 were on time "
+      + "(a wait of under 5 minutes) and 1,000 were late."
+
+  // The backlog now goes negative only after the time on show.
+  set_workers(tab, 20)
+  show(tab, 0, 10)
+  tab.type("Starting backlog", "1999")
+  tab.press("enter")
+  expect line(tab) == refusal
+}
+
+test "jobs that are still waiting make the share a minimum, until they reach the limit" {
+  tab = open_whole(steady(60, 100, 100) + steady(10, 100, 0))
+  expect line(tab)
+    == "At least 85.7% of jobs were on time from 00:00 to 01:10. Of 7,000 jobs queued, 6,000 were "
+      + "on time (a wait of under 5 minutes) and 500 were late. The other 500 came too near the end "
+      + "of the counts to tell."
+  show(tab, 0, 65)
+  expect line(tab)
+    == "92.3% of jobs were on time from 00:00 to 01:05. Of 6,500 jobs queued, 6,000 were on time "
+      + "(a wait of under 5 minutes) and 500 were late."
+}
+
+test "the replay's share is a minimum only if its own jobs are undecided" {
+  tab = open_whole(steady(9, 100, 100) + steady(1, 100, 50))
+  real = "At least 90.0% of jobs were on time"
+  set_workers(tab, 19)
+  expect shares(tab) == [real, "Imagined: at least 90.0% in the replay with 1.9× workers."]
+  set_workers(tab, 20)
+  expect shares(tab) == [real, "Imagined: 100.0% in the replay with 2.0× workers."]
+}
+
+const warning = " The counts have holes in that time, so the figures may be off."
+
+test "the figures may be off just when a minute on show is in a hole" {
+  all_on_time = "100.0% of jobs were on time from 00:00 to 01:15. Of 7,000 jobs queued, 7,000 were "
+    + "on time (a wait of under 5 minutes) and 0 were late."
+  tab = open_whole(steady(60, 100, 100) + hole(5) + steady(10, 100, 100))
+  expect line(tab) == all_on_time + warning
+  for (from, to, is_warned) in [(0, 60, false), (0, 61, true), (64, 75, true), (65, 75, false)] {
+    show(tab, from, to)
+    expect line(tab).ends_with(warning) == is_warned
+  }
+
+  // Four missing minutes are too few to be read as a hole.
+  paste_counts(tab, steady(60, 100, 100) + hole(4) + steady(10, 100, 100), first_hour: 0)
+  expect line(tab) == all_on_time.replace("01:15", "01:14")
+}
+
+test "a hole isn't passed off as a time with no jobs" {
+  tab = open_whole(steady(10, 100, 100) + hole(20) + steady(10, 100, 100))
+  show(tab, 10, 30)
+  expect line(tab) == "No jobs were queued from 00:10 to 00:30.{warning}"
+}
+
+test "Tuesday's pileup in the sample week has a fifth of its jobs on time" {
+  tab = open_tab("/")
+  tab.click("Tue 8 Dec, 13:47")
+  real = "20.0% of jobs were on time from Tue 8 Dec, 12:09 to Wed 9 Dec, 01:18. Of 340,060 jobs "
+    + "queued, 68,072 were on time (a wait of under 5 minutes) and 271,988 were late."
+  expect line(tab) == real
+  set_workers(tab, 20)
+  expect line(tab) == "{real} Imagined: 72.3% in the replay with 2.0× workers."
+  set_workers(tab, 27)
+  expect line(tab) == "{real} Imagined: 100.0% in the replay with 2.7× workers."
+}
