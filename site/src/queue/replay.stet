@@ -7,7 +7,7 @@ import ./workers { Workers }
 
 // It isn't a Totals, since one of its minutes can finish more jobs than a real count may have.
 pub type Replay { pub readonly arrived: List<Int>, pub readonly departed: List<Int> }
-  claim @arrived.size == @departed.size and never_falls(@departed)
+  claim @arrived.size == @departed.size and never_falls(@arrived) and never_falls(@departed)
   // No more jobs leave than are there.
   claim every mark, departed in @departed { 0 <= departed <= @arrived[mark] }
 
@@ -194,7 +194,7 @@ pub proof fn more_workers_never_hurt(totals: Totals, fewer: Workers, more: Worke
   }
 }
 
-proof fn backlogs_fall(totals: Totals, fewer: Workers, more: Workers, until: Int) {
+pub proof fn backlogs_fall(totals: Totals, fewer: Workers, more: Workers, until: Int) {
   require fewer <= more and 0 <= until <= totals.last_mark()
   claim every mark in 0..=until {
     backlog_with(totals, more, mark) <= backlog_with(totals, fewer, mark)

@@ -144,7 +144,7 @@ pub proof fn is_within(departed: [Int], place: Int, mark: Size, wait: Wait, limi
   }
 }
 
-proof fn stays_cleared(departed: [Int], place: Int, second: Int, later: Int) {
+pub proof fn stays_cleared(departed: [Int], place: Int, second: Int, later: Int) {
   require departed.size > 0 and never_falls(departed) and 0 <= second <= later
   claim if is_cleared_by(departed, place, second) { is_cleared_by(departed, place, later) }
 }
