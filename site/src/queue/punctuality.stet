@@ -98,6 +98,8 @@ fn count(arrived: [Int], departed: [Int], minutes: Span, patience: Patience) -> 
   for at in minutes.from..minutes.to {
     queued = arrived[at + 1] - arrived[at]
     wait = wait_between(arrived, departed, at + 1)
+
+    // A wait is under the limit exactly when its job has left a second before it.
     prove if_on_time(queued, wait, patience) == if_gone(arrived, departed, at, patience) by {
       if wait is not :unknown {
         waits.is_within(departed, arrived[at + 1], at + 1, wait, patience * 60 - 1)
@@ -168,6 +170,7 @@ pub proof fn replayed_share_never_falls(
       if_gone(slow.arrived, slow.departed, at, short)
         <= if_gone(fast.arrived, fast.departed, at, long)
     } by {
+      // A job that had left in time has left with more workers too, and so by any later limit.
       (place, second) = (totals.arrived[at + 1], (at + 1 + short) * 60 - 1)
       waits.cleared_in_faster(slow.departed, fast.departed, place, second)
       waits.stays_cleared(fast.departed, place, second, (at + 1 + long) * 60 - 1)
