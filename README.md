@@ -133,6 +133,7 @@ The page opens on the worst pileup of a made-up week. For your own, choose **Pas
 - Pan and zoom with the strip at the bottom, or choose a pileup from the table.
 - **Tilt** takes away the average arrival rate of the time on show, which enlarges small gaps.
 - Slide **Workers**, or choose a setting that a pileup's explanation suggests, to see a replay.
+- Quote the line under the chart for the share of the jobs on show that were on time.
 
 The header, the times and the discards are optional. Times can be ISO dates, Unix times, times of
 day or minute numbers, and are shown on the first line's clock, which is UTC for Unix times. Missing
@@ -209,6 +210,17 @@ stops.stet):
 - The setting that's suggested for now clears it in an hour or less, and no lower one does. If none
   is given, none does.
 
+**The share on time,** given the minutes on show and the limit (queue/punctuality.stet):
+
+- The jobs queued are just those minutes' counts. Those on time and those late are just as the rules
+  above give them, from the caliper's waits, and the replay's jobs on time come from its own waits.
+- A minute's jobs are on time exactly when the counts show the last of them leaving before the limit,
+  so never while it's still waiting. If the counts are consistent, and run on past those minutes for
+  as long as the limit, every job is either on time or late.
+- The share is rounded down to a tenth, and is 100.0% exactly when every job was on time.
+- A longer limit never lowers the share or the replay's, and a higher setting never lowers the
+  replay's.
+
 **Reading pasted text,** whenever it's accepted (input/):
 
 - Given the separator, the rows and cells are those of the CSV. Only a header and blank rows are
@@ -247,14 +259,17 @@ stops.stet):
   out, the forecast's time on the clock, that the replay's curve lies between the real ones, and that
   the setting resets and changes no real figure and no summary. The code that finds the real
   backlogs, waits, pileups and labels is never given the setting.
+- **The on-time line:** that it's given the time on show, the limit and the setting, when it says "at
+  least", its warning about holes, and that inconsistent counts get no figures. It only reads the
+  page's state, so it has no way to change another figure.
 - **Saving:** that the latest paste is kept, with its own starting backlog, whatever other tabs do.
 - **All that the page draws and says,** including the stops, holes, suggestions and forecasts in its
   explanations and summaries. Page tests read back the figures and the drawings, and compare them
   with answers that were worked out by hand. After each event, they check that the caliper is on
   show, and that the view belongs to the open counts.
 
-Waits and the replay are also compared with a queue that's run a job at a time, and forecasts with a
-backlog that's run on a minute at a time.
+Waits, the replay and the jobs on time are also compared with a queue that's run a job at a time, and
+forecasts with a backlog that's run on a minute at a time.
 
 ### Checked as it runs
 
