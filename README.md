@@ -139,13 +139,18 @@ The header, the times and the discards are optional. Times can be ISO dates, Uni
 day or minute numbers, and are shown on the first line's clock, which is UTC for Unix times. Missing
 minutes and blank cells count as 0, and the page says so. It refuses lines that are out of order,
 counts that aren't by the minute, and more than 62 days, which take several seconds to open. If
-spaces separate the columns, the counts can't have commas.
+spaces separate the columns, the counts can't have commas. If it finds no column of times, it says
+so, and takes each line as one minute, even if the lines are really hours or days.
 
-Each tab shows its own counts, and a reload opens the latest that were pasted in any of them.
+Each tab shows its own counts, and a reload opens the latest that were pasted in any of them. Counts
+of over about 5 MB can't be saved, and the page says so.
 
 ## Its rules
 
 ### Proved
+
+Pileups, calm minutes, usual rates and the slowest stretch are defined under "Choices that the brief
+left open". A pileup's build-up is the time from its start to its peak.
 
 **The backlog and the waits,** for all counts (queue/totals.stet and waits.stet):
 
@@ -164,14 +169,19 @@ Each tab shows its own counts, and a reload opens the latest that were pasted in
 - Each one's peak is its largest backlog, and its longest wait is its longest. That wait is only a
   minimum exactly when one of its jobs is still waiting at the end.
 
+All that's proved of a pileup's peak, stop, holes and cause covers only the time between its start
+and its end. With a limit over 5 minutes, it can end while the workers are still stopped and the
+backlog is still growing. The page can then understate the peak, shorten or miss a stop, or miss a
+hole (bugs 1 and 2 in REVIEWS.md).
+
 **Their causes,** from the counts through to the label (queue/causes.stet, rates.stet and
 stops.stet):
 
-- The arrivals and the work are the averages of their minutes' counts, and no stretch of the same
-  length is slower than the slowest. The floors of 5% and 10 jobs use the exact averages, and the
-  other comparisons use whole jobs an hour, rounded down.
+- The arrivals are the average queued in the build-up. The work is the average finished in the
+  slowest stretch, and no stretch of that length is slower. The floors of 5% and 10 jobs use the exact
+  averages, and the other comparisons use whole jobs an hour, rounded down.
 - The calm minutes, the usual rates and "Began earlier" are just as described below. No minute of a
-  hole goes into a usual rate.
+  hole goes into a usual rate. The slow start of a surge can, if it comes before the pileup begins.
 - A pileup's minutes in holes are counted exactly. If it has any, neither arrivals nor workers are
   blamed, and it has no stop and no rates.
 - A pileup with a stop and no hole always reports its longest stop, and the earliest on a tie,
@@ -180,9 +190,10 @@ stops.stet):
   aren't unless they had a stop, or in the slowest stretch finished nothing or at least 5% less than
   usual.
 - Unless the pileup began earlier or has a hole, workers who had a stop or finished nothing in that
-  stretch are always named. So is a rate that passes those floors, is worse in whole jobs an hour,
-  and is either off by a factor of 1.5 or makes up a third of the two changes. Nothing else is, so
-  if it was never calm, only stopped workers are named.
+  stretch are always named.
+- With the same two exceptions, a rise in arrivals or a fall in work is named if it passes those
+  floors, shows in whole jobs an hour, and either is by a factor of 1.5 or makes up a third of the two
+  changes together. Nothing else is named, so if it was never calm, only stopped workers are.
 - If the same number of jobs is queued every minute, no pileup is called a surge, alone or with a
   slowdown.
 - Workers are judged only by minutes that ended with jobs still waiting. They aren't blamed if, in
@@ -192,18 +203,19 @@ stops.stet):
 
 **The replay,** at every setting (queue/replay.stet):
 
-- Its backlog is just as the rule above gives it, and is never negative. Its waits end as real ones
-  do, and a job that's still waiting at its end gets only a minimum.
+- Each minute, it finishes the real count times the setting, rounded down, and discards as before,
+  but never takes more jobs than are there. So its backlog is never negative.
+- Its waits end as real ones do, and a job that's still waiting at its end gets only a minimum.
 - At 1.0×, if the counts are consistent, its backlogs and waits are the real ones. A higher setting
   never makes any of them larger, or turns a full wait into a minimum.
-- Given a pileup's marks, its peak is its largest backlog there, and its longest wait is its longest.
+- Given a real pileup, the replay's figures are its largest backlog and longest wait in that time.
 - The setting that's called enough keeps all of those waits under the limit, with none a minimum,
   and no lower one does. If none is given, none does.
 
 **The forecast,** given the pileup that the counts end in (queue/forecast.stet):
 
 - There's none exactly when the counts end in a stop. Otherwise it uses the real final backlog, and
-  the counts of just the minutes that the rule above gives.
+  the pileup's last 15 minutes at most, leaving out any up to the end of its latest stop.
 - At every setting, its length is the first whole minute by which those rates leave nothing, with no
   other rounding. It "isn't clearing" exactly when the backlog wouldn't fall, and otherwise takes
   "over a day" exactly when some would be left after 24 hours.
@@ -212,11 +224,13 @@ stops.stet):
 
 **The share on time,** given the minutes on show and the limit (queue/punctuality.stet):
 
-- The jobs queued are just those minutes' counts. Those on time and those late are just as the rules
-  above give them, from the caliper's waits, and the replay's jobs on time come from its own waits.
-- A minute's jobs are on time exactly when the counts show the last of them leaving before the limit,
-  so never while it's still waiting. If the counts are consistent, and run on past those minutes for
-  as long as the limit, every job is either on time or late.
+- The jobs queued are the sum of those minutes' counts.
+- A minute's jobs are on time exactly when the last of them was finished or discarded before the
+  limit, by the caliper's estimate. So on time doesn't mean delivered. The replay's jobs on time are
+  found in the same way, from its own waits.
+- A minute's jobs are late exactly when that wait, or its minimum, reaches the limit. If the counts
+  are consistent, and run on past those minutes for as long as the limit, every job is either on time
+  or late.
 - The share is rounded down to a tenth, and is 100.0% exactly when every job was on time.
 - A longer limit never lowers the share or the replay's, and a higher setting never lowers the
   replay's.
@@ -226,24 +240,27 @@ stops.stet):
 - Given the separator, the rows and cells are those of the CSV. Only a header and blank rows are
   left out.
 - Given what each heading means, each column is read as that, and none as two things. If no heading
-  means the time, a spare column that begins with a date or a time of day is read as the time.
+  means the time, a spare column is read as the time if its first cell is one that the page knows,
+  such as 14:05 or 2027-01-05 14:05. A date alone isn't, and nor is 1/5/2027 14:05.
 - A count is the number that its digits spell, and a blank is 0. Any count up to a billion is
   accepted, with or without commas between its thousands.
 - Given each row's time, its counts go in that minute. For times of day, that's the same time on the
   clock, on the day described below. The minutes between are 0, and are a hole exactly where five or
   more run together.
 - The jobs queued, finished and discarded add up to the totals of their columns.
-- Times that have been read are accepted exactly when they're in order, fit in 62 days, and either
-  have a step of one minute or are a single row. A time of day isn't in order if it's over 12 hours
-  after the one above.
-- Given whether there's a header or a time column, a table that rule 6 describes is never accepted.
+- Times that have been read are accepted exactly when they're in order, fit in 62 days, and have at
+  least one pair of lines a minute apart, unless there's only one line. A time of day isn't in order
+  if it's over 12 hours after the one above.
+- Given that there's no header or time column, three or more lines of three numbers are never
+  accepted if the first number goes up by one on every line.
 
 **The tilt** (drawing/plot.stet):
 
 - At any tilt, the two curves' points for a minute are one above the other, and their gap is the
-  backlog, to a tenth of a job, on one scale for the whole chart. The rate that it works out is the
-  chosen share of the average arrivals on show. Both are proved for running totals of up to a
-  trillion jobs, and before a path is rounded to a tenth of a pixel.
+  backlog, to a tenth of a job, on one scale for the whole chart.
+- The rate to tilt away is the average of the arrivals on show, or a part of it as the chart swings.
+- Both are proved for running totals of up to a trillion jobs, and before a path is rounded to a
+  tenth of a pixel.
 
 ### Only tested
 
@@ -255,10 +272,11 @@ stops.stet):
 - **On the chart:** that the curves are tilted by that rate, that this enlarges small gaps and keeps
   them for larger totals, that the curves fit and fill the chart, that the caliper's sideways arm
   ends on the lower curve, and that a narrow chart keeps its highest and lowest backlogs.
-- **With more workers:** which pileups get a forecast, that holes and inconsistent counts are left
-  out, the forecast's time on the clock, that the replay's curve lies between the real ones, and that
-  the setting resets and changes no real figure and no summary. The code that finds the real
-  backlogs, waits, pileups and labels is never given the setting.
+- **With more workers:** that the figures are worked out for the right pileup and limit, which
+  pileups get a forecast, that holes and inconsistent counts are left out, the forecast's time on the
+  clock, that the replay's curve lies between the real ones, and that the setting resets and changes
+  no real figure and no summary. The code that finds the real backlogs, waits, pileups and labels is
+  never given the setting.
 - **The on-time line:** that it's given the time on show, the limit and the setting, when it says "at
   least", its warning about holes, and that inconsistent counts get no figures. It only reads the
   page's state, so it has no way to change another figure.
