@@ -39,6 +39,27 @@ test "a stall that follows a surge is seen, though the average work was above us
   expect causes_of(calm_hour + swamped + steady(80, 100, 200)) == [:both]
 }
 
+test "a surge is named however long before or after a stop it came" {
+  surge_first = steady(10, 400, 110) + steady(120, 100, 110) + steady(15, 100, 0)
+  expect stops_of(calm_hour + surge_first + steady(32, 100, 200) + calm_hour)
+    == [(:both, (190, 15))]
+  stop_first = steady(15, 100, 0) + steady(120, 100, 105) + steady(10, 400, 105)
+  expect stops_of(calm_hour + stop_first + steady(77, 100, 150)) == [(:both, (60, 15))]
+}
+
+test "a surge isn't lost because one more job makes the peak hours later" {
+  standing = steady(5, 400, 100) + steady(400, 100, 100) + steady(1, 101, 100)
+  expect causes_of(calm_hour + standing + steady(15, 100, 200) + steady(1, 100, 101) + calm_hour)
+    == [:surge]
+}
+
+test "the busiest 15 minutes need 1.5 times the usual rate, and a fifth of the peak" {
+  (queued, last_stop, cause) =
+    each((150, 25, Cause.both), (150, 26, :slowdown), (150, 20, :both), (149, 20, :slowdown))
+  minutes = calm_hour + steady(5, 100, 0) + steady(15, queued, 100) + steady(last_stop, 100, 0)
+  expect causes_of(minutes) == [cause]
+}
+
 test "mild causes are judged against each other" {
   recovery = steady(40, 100, 200)
   expect causes_of(calm_hour + steady(100, 120, 80) + recovery) == [:both]
