@@ -1,4 +1,5 @@
 // Says why each pileup happened.
+import ./bursts { has_burst }
 import ./pileups {
   Patience, Pileup, comes_before, has_jobs_waiting, has_true_figures, is_whole_pileup,
 }
@@ -315,6 +316,14 @@ pub fn explain(totals: Totals, patience: Patience) -> List<Finding> {
 
   claim every finding in result {
     if finding.stop is not none { finding.cause() is none | some(:slowdown | :both) }
+  }
+
+  // A burst always names the arrivals, wherever it is in the build-up and whatever else happened.
+  claim every finding in result {
+    if finding.evidence?.usual is some(usual)
+        and has_burst(totals, finding.pileup, usual.arrivals) {
+      finding.cause() is some(:surge | :both)
+    }
   }
 
   // If the same number of jobs is queued every minute, no pileup is called a surge.
