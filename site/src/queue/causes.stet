@@ -1,10 +1,11 @@
 // Says why each pileup happened.
-import ./bursts { has_burst }
+import ./bursts { Burst, has_burst, is_busiest }
 import ./pileups {
   Patience, Pileup, comes_before, has_jobs_waiting, has_true_figures, is_whole_pileup,
 }
 import ./rates {
-  Rate, Usual, is_level, is_rate, is_rising, is_slowest, is_usual_for, jobs_finished, jobs_queued,
+  Rate, Usual, in_same_time, is_level, is_rate, is_rising, is_slowest, is_usual_for, jobs_finished,
+  jobs_queued,
 }
 import ./spans { Span }
 import ./stops { is_longest_stop }
@@ -27,6 +28,8 @@ pub data Evidence {
   slowest: Span,
   // This is none if it was never calm.
   usual: Usual?,
+  // The build-up's busiest minutes, if they're enough to name the arrivals.
+  burst: Burst?,
 }
 
 pub data Finding {
@@ -51,7 +54,7 @@ pub fn Finding.cause(self) -> Cause? {
   claim if result is some(:surge | :both) {
     @evidence is some(given)
       and given.usual is some(usual)
-      and rose_enough(given.arrivals, usual.arrivals)
+      and (rose_enough(given.arrivals, usual.arrivals) or given.burst is not none)
   }
 
   claim if result is some(:slowdown | :both) and @stop is none {
@@ -63,6 +66,16 @@ pub fn Finding.cause(self) -> Cause? {
   if @began_earlier { return none }
   evidence = @evidence else return :unclear
   evidence.cause(@stop is not none)
+}
+
+// Returns the burst, if nothing else names the arrivals.
+pub fn Evidence.deciding_burst(self) -> Burst? {
+  claim every has_stop: Bool {
+    is_named_anyway = Evidence { ..self, burst: none }.cause(has_stop) is :surge | :both
+    result == if is_named_anyway { none } else { @burst }
+  }
+
+  if Evidence { ..self, burst: none }.cause(false) is :surge | :both { none } else { @burst }
 }
 
 fn Evidence.cause(self, has_stop: Bool) -> Cause {
@@ -78,12 +91,12 @@ fn Evidence.cause(self, has_stop: Bool) -> Cause {
   // too.
   claim if @usual is none { result is :slowdown | :unclear }
   claim if @usual is some(usual) {
-    result == compare(@arrivals, @work, usual, has_stop or @work.jobs == 0)
+    result == compare(@arrivals, @work, usual, @burst is not none, has_stop or @work.jobs == 0)
   }
 
   has_stopped = has_stop or @work.jobs == 0
   match @usual {
-    some(usual) => compare(@arrivals, @work, usual, has_stopped)
+    some(usual) => compare(@arrivals, @work, usual, @burst is not none, has_stopped)
     none => if has_stopped { :slowdown } else { :unclear }
   }
 }
@@ -100,8 +113,8 @@ pub spec fn fell_enough(work: Rate, usual: Rate) -> Bool {
 }
 
 // A side is blamed if its change isn't small, and it's either off by a factor of 1.5 or makes up a
-// third of the two sides' gap.
-fn compare(arrivals: Rate, work: Rate, usual: Usual, has_stopped: Bool) -> Cause {
+// third of the two sides' gap. A burst or a stop is blamed whatever the averages are.
+fn compare(arrivals: Rate, work: Rate, usual: Usual, had_burst: Bool, has_stopped: Bool) -> Cause {
   spec rise = max(arrivals.hourly() - usual.arrivals.hourly(), 0)
   spec fall = max(usual.work.hourly() - work.hourly(), 0)
   spec rose = rise > 0 and rose_enough(arrivals, usual.arrivals)
@@ -109,7 +122,7 @@ fn compare(arrivals: Rate, work: Rate, usual: Usual, has_stopped: Bool) -> Cause
 
   // Traffic isn't blamed unless it rose, and workers that kept their pace aren't blamed for a
   // surge.
-  claim if not rose { result is :slowdown | :unclear }
+  claim if not rose and not had_burst { result is :slowdown | :unclear }
   claim if not fell and not has_stopped { result is :surge | :unclear }
   claim if rose and fall == 0 and not has_stopped { result == :surge }
 
@@ -119,11 +132,14 @@ fn compare(arrivals: Rate, work: Rate, usual: Usual, has_stopped: Bool) -> Cause
   // However large one cause is, it never hides the other.
   spec is_steep_rise = arrivals.hourly() * 2 >= usual.arrivals.hourly() * 3
   spec is_steep_fall = work.hourly() * 3 <= usual.work.hourly() * 2
-  claim if rose and is_steep_rise { result is :surge | :both }
+  claim if had_burst or (rose and is_steep_rise) { result is :surge | :both }
   claim if has_stopped or (fell and is_steep_fall) { result is :slowdown | :both }
 
   // A milder cause is named exactly when it makes up a third of the two changes.
-  claim if rose and not is_steep_rise { (result is :surge | :both) == (rise * 3 >= rise + fall) }
+  claim if rose and not is_steep_rise and not had_burst {
+    (result is :surge | :both) == (rise * 3 >= rise + fall)
+  }
+
   claim if fell and not is_steep_fall and not has_stopped {
     (result is :slowdown | :both) == (fall * 3 >= rise + fall)
   }
@@ -136,7 +152,7 @@ fn compare(arrivals: Rate, work: Rate, usual: Usual, has_stopped: Bool) -> Cause
   is_slow = lost > 0
     and is_well_below(work, usual.work)
     and (lost * 3 >= usual.work.hourly() or lost * 2 >= extra)
-  match (is_surge, has_stopped or is_slow) {
+  match (had_burst or is_surge, has_stopped or is_slow) {
     (true, true) => :both
     (true, false) => :surge
     (false, true) => :slowdown
@@ -154,11 +170,6 @@ fn is_well_above(rate: Rate, usual: Rate) -> Bool {
 fn is_well_below(rate: Rate, usual: Rate) -> Bool {
   (given, expected) = in_same_time(rate, usual)
   (expected - given) * 100 >= expected * least_percent
-}
-
-// Returns the jobs that each rate would bring in the product of their two lengths.
-fn in_same_time(one: Rate, other: Rate) -> (i128, i128) {
-  (i128(one.jobs) * other.minutes, i128(other.jobs) * one.minutes)
 }
 
 // Whether the pileup was there from the start, and grew by no more than a tenth.
@@ -245,6 +256,13 @@ pub spec fn has_true_usual(totals: Totals, calm: [Size], evidence: Evidence) -> 
   is_usual_for(totals, calm, evidence.build_up, usual)
 }
 
+// Whether the evidence has a burst exactly when the build-up did, and gives its busiest minutes.
+pub spec fn has_true_burst(totals: Totals, pileup: Pileup, evidence: Evidence) -> Bool {
+  usual = evidence.usual else return evidence.burst is none
+  (evidence.burst is not none) == has_burst(totals, pileup, usual.arrivals)
+    and if evidence.burst is some(burst) { is_busiest(totals, pileup, burst) }
+}
+
 // Returns the list that the page shows.
 pub fn explain(totals: Totals, patience: Patience) -> List<Finding> {
   // Every wait that reaches the limit is in a pileup, and every pileup has such a wait.
@@ -286,6 +304,10 @@ pub fn explain(totals: Totals, patience: Patience) -> List<Finding> {
 
   claim every finding in result {
     if finding.evidence is some(evidence) { has_true_rates(totals, finding.pileup, evidence) }
+  }
+
+  claim every finding in result {
+    if finding.evidence is some(evidence) { has_true_burst(totals, finding.pileup, evidence) }
   }
 
   // Workers are judged only by minutes that ended with jobs still waiting for them.
@@ -391,6 +413,7 @@ fn evidence_for(totals: Totals, calm: [Size], pileup: Pileup) -> Evidence? {
   claim (result is none) == began_earlier(totals, pileup)
   claim if result is some(evidence) { has_true_usual(totals, calm, evidence) }
   claim if result is some(evidence) { has_true_rates(totals, pileup, evidence) }
+  claim if result is some(evidence) { has_true_burst(totals, pileup, evidence) }
   claim if result is some(evidence) { never_ran_dry(totals, evidence.slowest) }
   claim every pace: Count {
     if kept_pace(totals, pileup, pace) and result is some(evidence) {
@@ -407,7 +430,7 @@ fn evidence_for(totals: Totals, calm: [Size], pileup: Pileup) -> Evidence? {
   }
 
   claim if is_level(totals.minutes) and result is some(evidence) and evidence.usual is some(usual) {
-    evidence.arrivals.hourly() == usual.arrivals.hourly()
+    evidence.arrivals.hourly() == usual.arrivals.hourly() and evidence.burst is none
   }
 
   if is_inherited(totals, pileup) { return none }
@@ -416,12 +439,14 @@ fn evidence_for(totals: Totals, calm: [Size], pileup: Pileup) -> Evidence? {
   // An average would let an hour of running flat out hide a stall.
   busy = busy_minutes(totals, pileup)
   slowest = rates.slowest(totals, busy, min(build_up.length().clamp(5, 15), busy.length()))
+  usual = rates.usual(totals, calm, build_up)
   Evidence {
     arrivals: rates.arrivals_in(totals.minutes[build_up.from..build_up.to]),
     build_up,
     work: rates.work_in(totals.minutes[slowest.from..slowest.to]),
     slowest,
-    usual: rates.usual(totals, calm, build_up),
+    usual,
+    burst: if usual is some(known) { bursts.find(totals, pileup, known.arrivals) } else { none },
   }
 }
 

@@ -60,6 +60,17 @@ test "the busiest 15 minutes need 1.5 times the usual rate, and a fifth of the p
   expect causes_of(minutes) == [cause]
 }
 
+test "a burst doesn't outrank a hole, an earlier start, or counts that were never calm" {
+  (burst, standing) = (steady(15, 400, 100), steady(60, 101, 100))
+  expect causes_of(calm_hour + burst + standing) == [:surge]
+  expect causes_of(calm_hour + burst + hole(5) + standing) == [:unclear]
+  expect causes_of(burst + standing, starting_backlog: 500) == [:unclear]
+  expect causes_of(
+    steady(40, 100, 200) + burst + steady(55, 100, 200) + calm_hour,
+    starting_backlog: 5000,
+  ) == [none]
+}
+
 test "mild causes are judged against each other" {
   recovery = steady(40, 100, 200)
   expect causes_of(calm_hour + steady(100, 120, 80) + recovery) == [:both]
@@ -145,7 +156,7 @@ test "a small change isn't blamed because its rates were rounded" {
   // One job in 7 minutes is 8.6 an hour, which is under 5% short of 9, though it rounds to 8.
   usual = Rate { jobs: 9, minutes: 60 }
   work = Rate { jobs: 1, minutes: 7 }
-  expect compare(usual, work, Usual { arrivals: usual, work: usual, basis: :nearby }, false)
+  expect compare(usual, work, Usual { arrivals: usual, work: usual, basis: :nearby }, false, false)
     == :unclear
 }
 

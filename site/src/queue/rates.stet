@@ -17,6 +17,11 @@ pub fn Rate.hourly(self) -> Int {
   @jobs * 60 / @minutes
 }
 
+// Returns the jobs that each rate would bring in the product of their two lengths.
+pub fn in_same_time(one: Rate, other: Rate) -> (i128, i128) {
+  (i128(one.jobs) * other.minutes, i128(other.jobs) * one.minutes)
+}
+
 // Whether the same number of jobs was queued every minute.
 pub spec fn is_level(minutes: [Minute]) -> Bool {
   every minute in minutes { minute.queued == minutes[0].queued }
