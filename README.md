@@ -19,33 +19,46 @@ server. Pasted counts are kept in the browser until others replace them.
 A summary shouldn't give a cause that the counts don't support. Each of these rules is simple, and
 so has a limit.
 
-1. **A small change isn't a cause.** Arrivals are named only if they're at least 5% above usual, and
-   the build-up had at least 10 jobs more than the usual rate would bring. Workers that didn't stop
-   are named only if their work is at least 5% below usual. *Limit:* these are fixed floors, and not
-   a test of chance. A long 4% overload is "Cause unclear", and 10 chance jobs can be a "Surge".
-2. **A stop names the workers,** even if it was never calm. A stop is five or more minutes running
+1. **A small change isn't a cause.** Without a burst, arrivals are named only if they're at least 5%
+   above usual, and the build-up had at least 10 jobs more than the usual rate would bring. Workers
+   that didn't stop are named only if their work is at least 5% below usual. *Limit:* these are fixed
+   floors, and not a test of chance. A long 4% overload is "Cause unclear", and 10 chance jobs can be
+   a "Surge".
+2. **A burst names the arrivals,** whatever the floors say of the whole build-up. Take the build-up's
+   15 minutes running with the most jobs queued, the earliest on a tie, or all of it if it's shorter.
+   They're a burst if they had at least 1.5 times the usual rate, and their jobs above that rate come
+   to at least 10, and at least a fifth of the pileup's peak backlog. Nothing is rounded. If only this
+   rule names the arrivals, the explanation adds those minutes' rate and start. Holes, "Began earlier"
+   and counts that were never calm come first. *Limit:* a surge that's spread more thinly, or is small
+   beside a long stop, can still be missed, and one after the peak isn't looked at. The usual rate is
+   the whole build-up's, so in a long one, a rush that comes every day can be a burst.
+3. **A stop names the workers,** even if it was never calm. A stop is five or more minutes running
    in a pileup, each with nothing finished and jobs left waiting, whatever limit you choose. The
    explanation and the summary give the longest, or the earliest on a tie. *Limit:* four minutes
    aren't a stop, and one finished job ends one.
-3. **"Began earlier" comes first,** and its stop is given in the same way. *Limit:* a later surge
+4. **"Began earlier" comes first,** and its stop is given in the same way. *Limit:* a later surge
    or slowdown in that pileup isn't named.
-4. **A hole is unknown, and not idle.** A hole is five or more minutes running with no line. Its
+5. **A hole is unknown, and not idle.** A hole is five or more minutes running with no line. Its
    minutes count as 0 in the totals, backlogs and waits, but are never calm. A pileup that has any
    is "Cause unclear", unless it began earlier, and gets no stop and no rates. Its explanation and
    summary say how many of its minutes are in holes, and that its figures may be off. The advice is
    to supply those lines, as zeros if the server was really idle. *Limit:* shorter gaps and blank
    cells are idle, so they can be part of a stop. An export that leaves out a real stop's minutes
    gets no cause, and the hour that clocks skip in spring is a hole if the times have no offset.
-5. **A time of day can't go forward by more than 12 hours** from the line above. That line is
+6. **A time of day can't go forward by more than 12 hours** from the line above. That line is
    refused, as either out of order or in need of a date. *Limit:* a longer gap needs its dates in
    the same cells as its times, since a column of dates is ignored.
-6. **Three plain numbers that may be minute numbers are refused,** with a request for a header.
+7. **Three plain numbers that may be minute numbers are refused,** with a request for a header.
    That's a table with no header and at least three lines, whose first number goes up by exactly one
    on every line. A blank cell is 0 here too. *Limit:* minute numbers that skip one, or that have
    only two lines, are still read as jobs queued.
-7. **Running totals get a warning** when the queued counts rise at least ten times, and at least ten
+8. **Running totals get a warning** when the queued counts rise at least ten times, and at least ten
    times as often as they fall. Zeros are passed over. *Limit:* a counter that's reset more often
    gets none, and a real, steady climb gets one too.
+
+These must always hold:
+
+- Arrivals that pass rule 2 are always named, and steady arrivals are never a surge.
 
 ## When it will clear, and how many workers it takes
 
@@ -174,8 +187,8 @@ and its end. With a limit over 5 minutes, it can end while the workers are still
 backlog is still growing. The page can then understate the peak, shorten or miss a stop, or miss a
 hole (bugs 1 and 2 in REVIEWS.md).
 
-**Their causes,** from the counts through to the label (queue/causes.stet, rates.stet and
-stops.stet):
+**Their causes,** from the counts through to the label (queue/causes.stet, rates.stet,
+bursts.stet and stops.stet):
 
 - The arrivals are the average queued in the build-up. The work is the average finished in the
   slowest stretch, and no stretch of that length is slower. The floors of 5% and 10 jobs use the exact
@@ -186,12 +199,15 @@ stops.stet):
   blamed, and it has no stop and no rates.
 - A pileup with a stop and no hole always reports its longest stop, and the earliest on a tie,
   whatever its label. No stop is reported that didn't happen.
-- Arrivals aren't blamed unless the build-up's were at least 5% and 10 jobs above usual. Workers
-  aren't unless they had a stop, or in the slowest stretch finished nothing or at least 5% less than
-  usual.
+- Arrivals aren't blamed unless the build-up had a burst, or was at least 5% and 10 jobs above usual.
+  Workers aren't unless they had a stop, or in the slowest stretch finished nothing or at least 5%
+  less than usual.
 - Unless the pileup began earlier or has a hole, workers who had a stop or finished nothing in that
   stretch are always named.
-- With the same two exceptions, a rise in arrivals or a fall in work is named if it passes those
+- With the same two exceptions, and unless it was never calm, a burst anywhere in the build-up always
+  names the arrivals. The one that's found has the busiest minutes, and the earliest on a tie. It's
+  picked for the explanation exactly when nothing else names the arrivals.
+- With those three exceptions, a rise in arrivals or a fall in work is also named if it passes the
   floors, shows in whole jobs an hour, and either is by a factor of 1.5 or makes up a third of the two
   changes together. Nothing else is named, so if it was never calm, only stopped workers are.
 - If the same number of jobs is queued every minute, no pileup is called a surge, alone or with a
@@ -281,9 +297,9 @@ stops.stet):
   least", its warning about holes, and that inconsistent counts get no figures. It only reads the
   page's state, so it has no way to change another figure.
 - **Saving:** that the latest paste is kept, with its own starting backlog, whatever other tabs do.
-- **All that the page draws and says,** including the stops, holes, suggestions and forecasts in its
-  explanations and summaries. Page tests read back the figures and the drawings, and compare them
-  with answers that were worked out by hand. After each event, they check that the caliper is on
+- **All that the page draws and says,** including the bursts, stops, holes, suggestions and forecasts
+  in its explanations and summaries. Page tests read back the figures and the drawings, and compare
+  them with answers that were worked out by hand. After each event, they check that the caliper is on
   show, and that the view belongs to the open counts.
 
 Waits, the replay and the jobs on time are also compared with a queue that's run a job at a time, and
@@ -304,7 +320,7 @@ page runs, and stops that action if it fails. That no input causes this is only 
 - **Its cause** compares the arrivals up to its peak, and the work in its slowest stretch, with the
   usual rates. Each is named if it passes the floors in rule 1, and either is worse by a factor of
   1.5 or makes up a third of the two changes. Workers that had a stop, or finished nothing in that
-  stretch, are named too.
+  stretch, are named too, and so are arrivals that had a burst.
 - **The slowest stretch** is as long as the build-up to the peak, but from 5 to 15 minutes if they
   fit. It leaves out the pileup's last minute, when the workers may just have run out of jobs,
   unless the counts end with a job that has waited right through that minute.

@@ -3,7 +3,7 @@
 header { --gap: 0.25rem }
 h2 { flex: 1 }
 p { margin: 0 }
-.advice, .holes, .stop { font-size: 0.85rem }
+.advice, .burst, .holes, .stop { font-size: 0.85rem }
 
 blockquote {
   margin: auto 0 0;

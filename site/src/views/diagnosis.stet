@@ -1,6 +1,7 @@
 // Explains the pileup that the caliper is in.
 import icons { Icon }
 import widgets/toasts
+import ../queue/bursts { Burst }
 import ../queue/causes { Evidence, Finding }
 import ../queue/pileups { Pileup }
 import ../queue/rates { Basis }
@@ -65,6 +66,7 @@ view Explanation(finding: Finding) {
     <p class="muted">"It had built up before the counts began, so they can't show its cause."</p>
   }
 
+  if finding.evidence?.deciding_burst() is some(burst) { <p class="burst">{burst_note(burst)}</p> }
   if stop_note(finding) is some(note) { <p class="stop">{note}</p> }
   if hole_note(finding) is some(note) {
     <p class="holes">{note}</p>
@@ -154,6 +156,12 @@ fn hole_note(finding: Finding) -> Text? {
   if finding.minutes_in_holes == 0 { return none }
   "The counts have holes for {finding.minutes_in_holes.with_noun("minute", "minutes")} of this pileup, "
     + "so its figures may be off."
+}
+
+fn burst_note(burst: Burst) -> Text {
+  rate = words.rate(F64(burst.arrivals.jobs) / F64(burst.arrivals.minutes))
+  "At their busiest, arrivals averaged {rate} for {words.duration(burst.arrivals.minutes * 60)} "
+    + "from {source.timeline.moment(burst.from)}."
 }
 
 fn stop_note(finding: Finding) -> Text? {

@@ -1,6 +1,6 @@
 import test_tabs { css, open_tab }
 import ../queue/helpers as queue_helpers { hole, steady }
-import ./helpers { extent, morning, open_with, paste_counts, reading }
+import ./helpers { extent, morning, open_from_midnight, open_with, paste_counts, reading }
 
 with test_tabs
 
@@ -144,6 +144,43 @@ test "a stop is given in the explanation and the summary" {
   paste_counts(tab, surge + steady(4, 100, 0) + recovery)
   expect tab.texts(css("#diagnosis .badge")) == ["Surge"]
   expect not tab.has_text(css("#diagnosis"), "stopped")
+}
+
+const calm_hour = steady(60, 100, 100)
+
+test "a surge that only its busiest minutes show is given in the explanation, and named to post" {
+  surge = steady(10, 400, 110) + steady(120, 100, 110)
+  tab = open_from_midnight(
+    calm_hour + surge + steady(15, 100, 0) + steady(32, 100, 200) + calm_hour
+  )
+  expect tab.texts(css("#diagnosis :is(.badge, .burst, .stop, blockquote)")) == [
+    "Surge + slowdown",
+    "At their busiest, arrivals averaged 300 a minute for 15 min from Tue 5 Jan, 01:00.",
+    "The workers stopped for 15 min from Tue 5 Jan, 03:10.",
+    "Deliveries lagged from Tue 5 Jan, 01:00 to 03:56, "
+      + "probably because more jobs arrived than usual, and the workers slowed down. "
+      + "The backlog reached 3,200 jobs, and the longest wait was about 31 min. "
+      + "The workers stopped for 15 min from Tue 5 Jan, 03:10.",
+  ]
+}
+
+test "the busiest minutes are given only when nothing else names the arrivals" {
+  shown = css("#diagnosis :is(.badge, .burst)")
+  stop = steady(15, 100, 0) + steady(120, 100, 105)
+  tab = open_from_midnight(calm_hour + stop + steady(10, 400, 105) + steady(77, 100, 150))
+  expect tab.texts(shown) == [
+    "Surge + slowdown",
+    "At their busiest, arrivals averaged 300 a minute for 15 min from Tue 5 Jan, 03:10.",
+  ]
+  standing = steady(5, 400, 100) + steady(400, 100, 100) + steady(1, 101, 100)
+  recovery = steady(15, 100, 200) + steady(1, 100, 101)
+  paste_counts(tab, calm_hour + standing + recovery + calm_hour, first_hour: 0)
+  expect tab.texts(shown) == [
+    "Surge",
+    "At their busiest, arrivals averaged 200 a minute for 15 min from Tue 5 Jan, 01:00.",
+  ]
+  paste_counts(tab, calm_hour + steady(20, 400, 100))
+  expect tab.texts(shown) == ["Surge"]
 }
 
 test "a pileup that began earlier still gives its stop" {

@@ -33,6 +33,10 @@ pub view Guide() {
         "surge of under 10 jobs."
       </p>
       <p>
+        "Arrivals are also named if the busiest 15 minutes before the peak had 1.5 times the usual "
+        "rate, and their extra jobs come to at least 10 and a fifth of the peak backlog."
+      </p>
+      <p>
         "Workers who finish nothing for 5 minutes while jobs wait are named too. The cause is "
         "unclear if neither is named, or if the pileup has a hole of 5 or more minutes with no line."
       </p>
