@@ -198,6 +198,14 @@ test "five minutes' stop after a surge is named whatever the limit, and four are
   expect stops_of(surge + steady(4, 100, 0) + recovery, patience: limit) == [(:surge, none)]
 }
 
+test "a long stop has the same times, peak and length at every limit" {
+  totals = Totals(0, calm_hour + steady(70, 100, 0) + steady(1, 100, 7100) + calm_hour)
+  [finding] = explain(totals, each(5, 15, 30, 60)) else panic("there's one pileup")
+  pileup = finding.pileup
+  expect (pileup.start(), pileup.end(), totals.backlog(pileup.peak)) == (60, 131, 7000)
+  expect finding.stop == Span { from: 60, to: 130 }
+}
+
 test "a pileup that began earlier keeps that label, and reports its stop" {
   minutes = steady(47, 100, 200) + steady(45, 100, 0) + steady(48, 100, 200)
   expect stops_of(minutes, starting_backlog: 5000) == [(none, (47, 45))]

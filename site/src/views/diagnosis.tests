@@ -234,6 +234,30 @@ test "a pileup that began earlier and has a hole says both, and gives no stop" {
   expect not tab.has_text(css("blockquote"), "stopped")
 }
 
+test "with a longer limit, a pileup still has the stop and the purge that ended it" {
+  purge = steady(10, 100, 0) + steady(1, 100, 100, discarded: 25_000)
+  tab = open_from_midnight(calm_hour + steady(120, 300, 100) + purge + calm_hour)
+  tab.type("Count waits of at least", "60 minutes")
+  expect tab.texts(css("tbody :is(td, th)")) == [
+    "Tue 5 Jan, 01:06", "Surge + slowdown", "2 h 5 min", "25,000 jobs", "about 1 h 29 min",
+    "25,000",
+  ]
+  expect tab.texts(css(".stop")) == ["The workers stopped for 10 min from Tue 5 Jan, 03:00."]
+}
+
+test "with a longer limit, waits that run through a hole aren't blamed on the workers" {
+  calm = steady(60, 10, 10)
+  tab = open_from_midnight(calm + steady(55, 10, 0) + hole(10) + steady(1, 10, 560) + calm)
+  tab.type("Count waits of at least", "60 minutes")
+  warning = "The counts have holes for 10 minutes of this pileup, so its figures may be off."
+  expect tab.texts(css("#diagnosis :is(.badge, .stop, .holes, blockquote)")) == [
+    "Cause unclear",
+    warning,
+    "Deliveries lagged from Tue 5 Jan, 01:00 to 02:06. "
+      + "The backlog reached 550 jobs, and the longest wait was about 1 h 4 min. {warning}",
+  ]
+}
+
 test "a hole isn't taken for the usual traffic" {
   tab = open_with(steady(60, 100, 100) + hole(50) + steady(10, 100, 100) + steady(60, 100, 25))
   expect tab.texts(css("#diagnosis :is(.badge, .arrivals small, .holes)"))
