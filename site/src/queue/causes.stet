@@ -2,6 +2,7 @@
 import ./bursts { Burst, has_burst, is_busiest }
 import ./pileups {
   Patience, Pileup, comes_before, has_jobs_waiting, has_true_figures, is_whole_pileup,
+  outlasts_its_waits,
 }
 import ./rates {
   Rate, Usual, in_same_time, is_level, is_rate, is_rising, is_slowest, is_usual_for, jobs_finished,
@@ -224,6 +225,12 @@ pub spec fn has_hole(totals: Totals, pileup: Pileup) -> Bool {
   any at in pileup.start()..min(pileup.end(), totals.last_mark()) { totals.minutes[at].is_in_hole }
 }
 
+spec fn waits_through_hole(totals: Totals, mark: Size) -> Bool {
+  any at in mark..totals.last_mark() {
+    totals.minutes[at].is_in_hole and (at - mark) * 60 < wait_at(totals, mark).seconds()
+  }
+}
+
 // A minute is calm if it's in no pileup or hole, and doesn't end with a negative backlog.
 spec fn is_calm(totals: Totals, found: [Pileup], at: Size) -> Bool {
   at < totals.last_mark()
@@ -277,6 +284,18 @@ pub fn explain(totals: Totals, patience: Patience) -> List<Finding> {
   claim every finding in result { is_whole_pileup(totals, finding.pileup.marks, patience) }
   claim every later in 0..result.size {
     every earlier in 0..later { comes_before(result[earlier].pileup, result[later].pileup) }
+  }
+
+  // A pileup never ends while a job that it held up is still waiting.
+  claim every finding in result { outlasts_its_waits(totals, finding.pileup, patience) }
+
+  // So a wait that reaches the limit, and runs through a hole, is never blamed on anyone.
+  claim every finding in result {
+    every mark in finding.pileup.marks.from..finding.pileup.marks.to {
+      if wait_at(totals, mark).seconds() >= patience * 60 and waits_through_hole(totals, mark) {
+        finding.minutes_in_holes > 0 and finding.cause() is none | some(:unclear)
+      }
+    }
   }
 
   // "Began earlier" comes before any other label.

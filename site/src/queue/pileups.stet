@@ -70,6 +70,16 @@ pub spec fn is_whole_pileup(totals: Totals, marks: Span, patience: Patience) -> 
   }
 }
 
+// Whether every job that the pileup held up had left by its end, or else the counts end in it.
+pub spec fn outlasts_its_waits(totals: Totals, pileup: Pileup, patience: Patience) -> Bool {
+  every mark in pileup.marks.from..pileup.marks.to {
+    if is_late(totals, mark, patience) {
+      wait = wait_at(totals, mark)
+      mark * 60 + wait.seconds() <= pileup.end() * 60 and (wait is :about(_) or pileup.is_open)
+    }
+  }
+}
+
 // Whether the pileup's figures are the ones that its marks have.
 pub spec fn has_true_figures(totals: Totals, pileup: Pileup) -> Bool {
   opaque

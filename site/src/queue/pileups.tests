@@ -1,4 +1,4 @@
-import ./helpers { steady }
+import ./helpers { Stretches, steady, totals_of }
 
 test "a pileup has its times, its peak and its longest wait" {
   totals = Totals(0, steady(5, 10, 10) + steady(2, 70, 10) + steady(12, 0, 10) + steady(5, 10, 10))
@@ -32,4 +32,32 @@ test "a pileup that outlasts the counts has only a minimum for its longest wait"
 
 test "a few jobs in flight at the end aren't a pileup" {
   expect find(Totals(3, steady(20, 10, 10)), 5).is_empty()
+}
+
+test "pileups match the waits of held-up jobs, laid over each other" (
+  start: u8,
+  stretches: Stretches,
+  later: Stretches,
+) {
+  // Few generated pileups would ever end, so the queue is emptied between the two parts.
+  first = totals_of(start, stretches)
+  emptied = steady(1, 0, first.backlog(first.last_mark()))
+  totals = Totals(start, first.minutes + emptied + totals_of(0, later).minutes)
+  patience = each(5, 6, 15, 30, 60)
+  var is_covered = List.filled(totals.last_mark() + 1, false)
+  for mark in 0..=totals.last_mark() {
+    marks_waited = match wait_at(totals, mark) {
+      :at_least(_) => is_covered.size - mark
+      :about(seconds) if seconds * 5 > patience * 60 => seconds.ceil_div(60)
+      else => 0
+    }
+
+    for waited in 0..marks_waited { is_covered[mark + waited] = true }
+  }
+
+  long_waits = List
+    .filled_by(is_covered.size, mark => mark)
+    .filter(mark => wait_at(totals, mark).seconds() >= patience * 60)
+  expect find(totals, patience).map(pileup => pileup.marks)
+    == spans.runs(is_covered).filter(marks => long_waits.any(mark => marks.has(mark)))
 }
