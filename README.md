@@ -55,9 +55,17 @@ so has a limit.
 8. **Running totals get a warning** when the queued counts rise at least ten times, and at least ten
    times as often as they fall. Zeros are passed over. *Limit:* a counter that's reset more often
    gets none, and a real, steady climb gets one too.
+9. **A pileup lasts until all the jobs that it held up have left,** at every limit. A job is held up
+   if it waits over a fifth of the limit, or is still waiting at the end. Stretches that meet are one,
+   even if only one of them has a wait that reaches the limit. So a stop, a purge or a hole that those
+   jobs wait through is in the pileup. *Limit:* it starts with its first held-up job, which can come
+   later with a longer limit. A hole or part of a stop before that isn't in it, though what such a
+   hole hides can put its waits off. Stretches stay apart if no held-up job is waiting at the end of
+   even one minute between them, so one pileup can begin at the time that another ends.
 
 These must always hold:
 
+- A pileup never ends while a job that it held up is still waiting.
 - Arrivals that pass rule 2 are always named, and steady arrivals are never a surge.
 
 ## When it will clear, and how many workers it takes
@@ -179,13 +187,13 @@ left open". A pileup's build-up is the time from its start to its peak.
 
 - Every wait that reaches the chosen limit is inside a pileup, and every pileup has such a wait.
 - They're in order, share no minute, and start and end as described below.
+- None ends while a job that it held up is still waiting, at any limit.
+- At a limit of 5 minutes, that's the same as lasting while jobs are held up, and one minute more.
 - Each one's peak is its largest backlog, and its longest wait is its longest. That wait is only a
   minimum exactly when one of its jobs is still waiting at the end.
 
 All that's proved of a pileup's peak, stop, holes and cause covers only the time between its start
-and its end. With a limit over 5 minutes, it can end while the workers are still stopped and the
-backlog is still growing. The page can then understate the peak, shorten or miss a stop, or miss a
-hole (bugs 1 and 2 in REVIEWS.md).
+and its end.
 
 **Their causes,** from the counts through to the label (queue/causes.stet, rates.stet,
 bursts.stet and stops.stet):
@@ -196,7 +204,8 @@ bursts.stet and stops.stet):
 - The calm minutes, the usual rates and "Began earlier" are just as described below. No minute of a
   hole goes into a usual rate. The slow start of a surge can, if it comes before the pileup begins.
 - A pileup's minutes in holes are counted exactly. If it has any, neither arrivals nor workers are
-  blamed, and it has no stop and no rates.
+  blamed, and it has no stop and no rates. That's so whenever a wait that reaches the limit runs
+  through a hole.
 - A pileup with a stop and no hole always reports its longest stop, and the earliest on a tie,
   whatever its label. No stop is reported that didn't happen.
 - Arrivals aren't blamed unless the build-up had a burst, or was at least 5% and 10 jobs above usual.
@@ -302,8 +311,8 @@ bursts.stet and stops.stet):
   them with answers that were worked out by hand. After each event, they check that the caliper is on
   show, and that the view belongs to the open counts.
 
-Waits, the replay and the jobs on time are also compared with a queue that's run a job at a time, and
-forecasts with a backlog that's run on a minute at a time.
+Waits, the replay and the jobs on time are also compared with a queue that's run a job at a time,
+pileups with their held-up jobs' waits, and forecasts with a backlog that's run on a minute at a time.
 
 ### Checked as it runs
 
@@ -314,9 +323,9 @@ page runs, and stops that action if it fails. That no input causes this is only 
 
 - **Waits are estimates.** They assume that jobs leave oldest first, evenly through each minute.
   Discards count as leaving, so the lower curve is finished plus discarded.
-- **A pileup** has a wait of at least 5 minutes, or the limit that you choose. It lasts while waits
-  are over a fifth of that, or are still going when the counts end, and for one minute more. Its
-  times run from the last moment before that to the first one after.
+- **A pileup** has a wait of at least 5 minutes, or the limit that you choose. It lasts while any
+  job that was held up is still waiting, as in rule 9. Its times run from the last moment before that
+  to the first one after.
 - **Its cause** compares the arrivals up to its peak, and the work in its slowest stretch, with the
   usual rates. Each is named if it passes the floors in rule 1, and either is worse by a factor of
   1.5 or makes up a third of the two changes. Workers that had a stop, or finished nothing in that

@@ -30,16 +30,29 @@ pub fn Pileup.end(self) -> Size {
   if @is_open { @marks.to - 1 } else { @marks.to }
 }
 
-// A job that was held up a minute ago is still in the queue, so the queue is still behind.
-fn is_behind(totals: Totals, mark: Size, patience: Patience) -> Bool {
-  require mark <= totals.last_mark()
-  claim result == (is_late(totals, mark, patience) or is_late(totals, mark - 1, patience))
-  claim if result { totals.backlog(mark) > 0 }
-  claim if result {
-    stays_a_minute(totals, mark) or stays_a_minute(totals, mark - 1)
+// Returns whether the queue was behind at each mark.
+fn marks_behind(totals: Totals, patience: Patience) -> List<Bool> {
+  claim result.size == totals.last_mark() + 1
+  claim every mark, flag in result { flag == is_behind(totals, mark, patience) }
+
+  var flags = List<Bool>()
+
+  // Jobs leave oldest first, so the latest to be held up is the last of them to leave.
+  var place = 0
+  for mark in 0..=totals.last_mark() {
+    invariant place == 0 or any came in 0..mark {
+      is_late(totals, came, patience) and totals.arrived[came] == place
+    }
+
+    invariant every came in 0..mark {
+      if is_late(totals, came, patience) { totals.arrived[came] <= place }
+    }
+
+    if is_held_up(totals, mark, patience) { place = totals.arrived[mark] }
+    flags.push(totals.departed[mark] < place)
   }
 
-  is_held_up(totals, mark, patience) or (mark > 0 and is_held_up(totals, mark - 1, patience))
+  flags
 }
 
 // A job counts as held up at a fifth of the wait that makes a pileup. Otherwise a wait that hovered
@@ -61,12 +74,24 @@ spec fn is_late(totals: Totals, mark: Int, patience: Patience) -> Bool {
   wait is :at_least(_) or wait.seconds() > patience * 12
 }
 
-// Whether `marks` run from a late job to a minute after the last one, with no break, and couldn't
-// be extended.
+// Whether a job that was held up, at this mark or an earlier one, is still in the queue.
+spec fn is_behind(totals: Totals, mark: Int, patience: Patience) -> Bool {
+  0 <= mark <= totals.last_mark() and any came in 0..=mark {
+    is_late(totals, came, patience) and totals.departed[mark] < totals.arrived[came]
+  }
+}
+
+// With a limit of 5, that's just when a job was held up at this mark or the one before.
+pub proof fn five_minutes_look_back_one_mark(totals: Totals, mark: Size) {
+  require mark <= totals.last_mark()
+  claim is_behind(totals, mark, 5) == (is_late(totals, mark, 5) or is_late(totals, mark - 1, 5))
+}
+
+// Whether the queue was behind at all of `marks`, and they couldn't be extended.
 pub spec fn is_whole_pileup(totals: Totals, marks: Span, patience: Patience) -> Bool {
   opaque
   every mark in max(marks.from - 1, 0)..=min(marks.to, totals.last_mark()) {
-    marks.has(mark) == (is_late(totals, mark, patience) or is_late(totals, mark - 1, patience))
+    marks.has(mark) == is_behind(totals, mark, patience)
   }
 }
 
@@ -120,6 +145,7 @@ pub fn find(totals: Totals, patience: Patience) -> List<Pileup> {
   claim every pileup in result { has_true_figures(totals, pileup) }
   claim every pileup in result { has_jobs_waiting(totals, pileup.marks) }
   claim every pileup in result { is_whole_pileup(totals, pileup.marks, patience) }
+  claim every pileup in result { outlasts_its_waits(totals, pileup, patience) }
   claim every later in 0..result.size {
     every earlier in 0..later { comes_before(result[earlier], result[later]) }
   }
@@ -156,7 +182,7 @@ fn stretches_behind(totals: Totals, patience: Patience) -> List<Span> {
     if wait_at(totals, mark).seconds() >= patience * 60 { result.any(marks => marks.has(mark)) }
   }
 
-  spans.runs(List.filled_by(totals.last_mark() + 1, mark => is_behind(totals, mark, patience)))
+  spans.runs(marks_behind(totals, patience))
 }
 
 fn measure(totals: Totals, marks: Span) -> Pileup {

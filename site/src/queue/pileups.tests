@@ -24,6 +24,18 @@ test "a wait that dips under the limit and comes back is one pileup" {
   expect find(Totals(60, wave + wave + steady(6, 0, 10)), 5).size == 1
 }
 
+test "stretches that meet are one, though the first has no wait that reaches the limit" {
+  // The first job waits 14 minutes, and the others, which come as it leaves, wait 60.
+  first = steady(1, 1, 0) + steady(12, 0, 0)
+  rest = steady(59, 0, 0) + steady(1, 0, 100)
+  met = Totals(0, first + steady(1, 0, 0) + steady(1, 100, 1) + rest)
+  expect find(met, 60).map(it => (it.start(), it.end())) == [(0, 75)]
+
+  // With a mark between them at which no held-up job is waiting, they stay apart.
+  apart = Totals(0, first + steady(1, 0, 1) + steady(1, 100, 0) + rest)
+  expect find(apart, 60).map(it => (it.start(), it.end())) == [(14, 75)]
+}
+
 test "a pileup that outlasts the counts has only a minimum for its longest wait" {
   [pileup] = find(Totals(0, steady(20, 20, 10)), 5) else panic("there's one pileup")
   expect pileup.is_open and pileup.end() == 20
