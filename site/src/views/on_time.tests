@@ -140,6 +140,27 @@ test "the replay's share is a minimum only if its own jobs are undecided" {
   expect shares(tab) == [real, "Imagined: 100.0% in the replay with 2.0× workers."]
 }
 
+fn discard_note(count: Str) -> Text {
+  " In that time, {count} discarded. Discards count as leaving, so on time doesn't mean delivered."
+}
+
+test "the line keeps its figures, and adds the discards that are on show" {
+  tab = open_whole(steady(60, 100, 100) + steady(30, 100, 0, discarded: 100) + steady(20, 100, 100))
+  expect line(tab)
+    == "100.0% of jobs were on time from 00:00 to 01:50. Of 11,000 jobs queued, 11,000 were on time "
+      + "(a wait of under 5 minutes) and 0 were late.{discard_note("3,000 jobs were")}"
+  show(tab, 0, 70)
+  expect line(tab).ends_with(discard_note("1,000 jobs were"))
+  show(tab, 0, 60)
+  expect line(tab).ends_with("and 0 were late.")
+}
+
+test "the sample week opens on a time with discards" {
+  text = line(open_tab("/"))
+  expect text.starts_with("20.3% of jobs were on time from Fri 11 Dec, 15:43 to Sat 12 Dec, 05:36.")
+  expect text.ends_with(discard_note("26,237 jobs were"))
+}
+
 const warning = " The counts have holes in that time, so the figures may be off."
 
 test "the figures may be off just when a minute on show is in a hole" {
