@@ -1,3 +1,4 @@
+import random
 import test_tabs { BrowserTab, css, open_tab }
 import ../queue/helpers as queue_helpers { hole, steady }
 import ../queue/totals { Minute }
@@ -159,6 +160,37 @@ test "the sample week opens on a time with discards" {
   text = line(open_tab("/"))
   expect text.starts_with("20.3% of jobs were on time from Fri 11 Dec, 15:43 to Sat 12 Dec, 05:36.")
   expect text.ends_with(discard_note("26,237 jobs were"))
+}
+
+// It's one long session, since opening a tab for each of many short ones takes minutes.
+test "no share is ever given without the discards on show, and none are made up" {
+  set_time_limit(2m)
+
+  var rng = random.new(1)
+  tab = open_tab("/")
+  for _ in 0..4 {
+    // Each block of minutes has jobs queued or doesn't, and has discards or doesn't.
+    var minutes = List<Minute>()
+    for _ in 0..8 {
+      (queued, discarded) = (rng.below(2) * 100, rng.below(2) * (1 + rng.below(200)))
+      minutes.extend(steady(1 + rng.below(20), queued, queued / 2, discarded: discarded))
+    }
+
+    paste_counts(tab, minutes, starting_backlog: 32_000, first_hour: 0)
+    for _ in 0..10 {
+      from = rng.below(minutes.size - 10)
+      to = min(from + 10 + rng.below(15), minutes.size)
+      show(tab, from, to)
+      set_workers(tab, 10 + rng.below(2))
+      discarded = minutes[from..to].sum(minute => minute.discarded)
+      text = line(tab)
+      if text.contains("%") and discarded > 0 {
+        expect text.contains(discard_note("{discarded.with_commas()} jobs were"))
+      } else {
+        expect not text.contains("discarded")
+      }
+    }
+  }
 }
 
 const warning = " The counts have holes in that time, so the figures may be off."
