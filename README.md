@@ -121,7 +121,8 @@ that time, how many were on time, how many were late, and the share that were on
    after the time on show. They're on time if it's less than the limit under "Count waits of at
    least", and late if it's that long or longer. The starting backlog isn't among the jobs queued.
    *Limit:* the waits are estimates, and a minute's first jobs may have waited more or less than its
-   last. Discards count as leaving, so a job that was soon thrown away is on time.
+   last. Discards count as leaving, so a job that was soon thrown away is on time, and rule 6 warns of
+   that.
 2. **A job that's still waiting at the end has only a minimum wait, so it's never on time.** It's
    late if that minimum has reached the limit. Otherwise it's neither, and the line says how many
    came too near the end of the counts to tell. They're still among the jobs queued, so the share is
@@ -136,6 +137,11 @@ that time, how many were on time, how many were late, and the share that were on
    figures may be off. It does so even if no jobs were queued, since a hole is unknown, and not idle.
    Inconsistent counts get no figures until they're mended, whatever is on show, and the line says
    why. *Limit:* a hole that isn't on show gets no warning, though it can put these waits off too.
+6. **Discards are given.** Whenever the line gives figures and any jobs were discarded in the time on
+   show, it adds how many, and that discards count as leaving, so on time doesn't mean delivered.
+   "No jobs were queued" isn't a figure, so it gets no such note. *Limit:* the counts can't tell which
+   jobs those were, so the share doesn't change. They may have been queued earlier, and a job on show
+   that's discarded later isn't mentioned.
 
 These must always hold:
 
@@ -303,8 +309,8 @@ bursts.stet and stops.stet):
   no real figure and no summary. The code that finds the real backlogs, waits, pileups and labels is
   never given the setting.
 - **The on-time line:** that it's given the time on show, the limit and the setting, when it says "at
-  least", its warning about holes, and that inconsistent counts get no figures. It only reads the
-  page's state, so it has no way to change another figure.
+  least", its count of discards, its warning about holes, and that inconsistent counts get no figures.
+  It only reads the page's state, so it has no way to change another figure.
 - **Saving:** that the latest paste is kept, with its own starting backlog, whatever other tabs do.
 - **All that the page draws and says,** including the bursts, stops, holes, suggestions and forecasts
   in its explanations and summaries. Page tests read back the figures and the drawings, and compare

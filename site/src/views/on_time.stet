@@ -1,6 +1,7 @@
 // One line to quote, which says what share of the jobs on show went out on time.
 import ../queue/punctuality { Punctuality }
 import ../queue/spans { Span }
+import ../queue/totals { tally }
 import ../state/lens
 import ../state/source
 import ../state/what_if
@@ -22,6 +23,7 @@ pub view OnTime() {
 view Figures() {
   live jobs = punctuality.real(source.totals, @shown, source.patience)
   live replayed = what_if.replayed.map(it => punctuality.imagined(it, @shown, source.patience))
+  live discarded = tally(source.totals.minutes[@shown.from..@shown.to]).discarded
   live has_hole = source.totals.minutes[@shown.from..@shown.to].any(minute => minute.is_in_hole)
 
   if @jobs.queued() == 0 {
@@ -29,6 +31,7 @@ view Figures() {
   } else {
     <strong>"{share(@jobs, "At least")} of jobs were on time"</strong>
     " from {@period}. {breakdown(@jobs)}"
+    if @discarded > 0 { " {discards_sentence(@discarded)}" }
     if @replayed is some(imagined) {
       <span class="imagined">
         " Imagined: {share(imagined, "at least")} in the replay with "
@@ -53,6 +56,11 @@ fn breakdown(jobs: Punctuality) -> Text {
     + "(a wait of under {source.patience} minutes) and {so_many_were(jobs.late)} late."
   if jobs.undecided == 0 { return decided }
   "{decided} The other {jobs.undecided.with_commas()} came too near the end of the counts to tell."
+}
+
+fn discards_sentence(count: Int) -> Text {
+  "In that time, {words.jobs(count)} {if count == 1 { "was" } else { "were" }} discarded. "
+    + "Discards count as leaving, so on time doesn't mean delivered."
 }
 
 fn so_many_were(count: Int) -> Text {

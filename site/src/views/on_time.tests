@@ -156,6 +156,13 @@ test "the line keeps its figures, and adds the discards that are on show" {
   expect line(tab).ends_with("and 0 were late.")
 }
 
+test "one discard is enough to be mentioned, but not where the line has no figures" {
+  tab = open_whole(steady(10, 1, 0) + steady(1, 0, 9, discarded: 1) + steady(10, 0, 0))
+  expect line(tab).ends_with(discard_note("1 job was"))
+  show(tab, 10, 21)
+  expect line(tab) == "No jobs were queued from 00:10 to 00:21."
+}
+
 test "the sample week opens on a time with discards" {
   text = line(open_tab("/"))
   expect text.starts_with("20.3% of jobs were on time from Fri 11 Dec, 15:43 to Sat 12 Dec, 05:36.")
@@ -221,6 +228,7 @@ test "Tuesday's pileup in the sample week has a fifth of its jobs on time" {
   tab.click("Tue 8 Dec, 13:47")
   real = "20.0% of jobs were on time from Tue 8 Dec, 12:09 to Wed 9 Dec, 01:18. Of 340,060 jobs "
     + "queued, 68,072 were on time (a wait of under 5 minutes) and 271,988 were late."
+    + discard_note("1,167 jobs were")
   expect line(tab) == real
   set_workers(tab, 20)
   expect line(tab) == "{real} Imagined: 72.3% in the replay with 2.0× workers."
