@@ -1,5 +1,6 @@
+import random
 import test_tabs { BrowserTab, css, open_blank_tab }
-import ./helpers { reading }
+import ./helpers { reading, workers_shown }
 
 with test_tabs
 
@@ -29,6 +30,30 @@ test "a swipe up from the strip or the chart scrolls the page, and changes nothi
       tab.finger_up()
       expect top(tab) < before - 50.0
       expect place(tab) == opening
+    }
+  }
+}
+
+test "no swipe that scrolls the page changes what's being read, wherever and however it begins" {
+  set_time_limit(3m)
+
+  var rng = random.new(1)
+  tab = open_on_phone()
+  for selector in ["#workers input", "#flags", "#curves", "#rates", "#overview", ".ends"] {
+    target = css(selector)
+    for _ in 0..4 {
+      box = tab.bounding_box(target)
+      (x, y) = (box.width * (0.05 + 0.9 * rng.float()), box.height / 2.0)
+      tab.finger_down(target, x, y)
+      before = top(tab)
+
+      // A thumb can roll sideways before it sets off, up or down the page.
+      tab.finger_move(target, x + F64(rng.below(25) - 12), y)
+      way = if before < -100.0 and rng.below(2) == 0 { 1.0 } else { -1.0 }
+      tab.finger_move(target, x + F64(rng.below(61) - 30), y + 100.0 * way)
+      tab.finger_up()
+      expect (top(tab) - before) * way > 50.0
+      expect place(tab) == opening and workers_shown(tab) == "1.0×"
     }
   }
 }
