@@ -162,6 +162,11 @@ The page opens on the worst pileup of a made-up week. For your own, choose **Pas
 - Slide **Workers**, or choose a setting that a pileup's explanation suggests, to see a replay.
 - Quote the line under the chart for the share of the jobs on show that were on time.
 
+On a touch screen, a swipe that scrolls the page changes neither the time on show nor the caliper,
+nor Workers. A tap, a sideways drag or a pinch does. *Limit:* the browser decides what scrolls, and a
+swipe that sets off more sideways than up or down is a drag. A slider jumps to the finger until the
+page starts to scroll, and is then put back. So is a drag that's interrupted, as by a call.
+
 The header, the times and the discards are optional. Times can be ISO dates, Unix times, times of
 day or minute numbers, and are shown on the first line's clock, which is UTC for Unix times. Missing
 minutes and blank cells count as 0, and the page says so. It refuses lines that are out of order,
@@ -311,6 +316,9 @@ bursts.stet and stops.stet):
 - **The on-time line:** that it's given the time on show, the limit and the setting, when it says "at
   least", its count of discards, its warning about holes, and that inconsistent counts get no figures.
   It only reads the page's state, so it has no way to change another figure.
+- **Touch:** that a swipe which scrolls changes nothing, and that taps, drags and pinches still work.
+  That's with Chromium's emulated fingers, and not on a real phone. A pen is handled as a finger is,
+  which isn't tested.
 - **Saving:** that the latest paste is kept, with its own starting backlog, whatever other tabs do.
 - **All that the page draws and says,** including the bursts, stops, holes, suggestions and forecasts
   in its explanations and summaries. Page tests read back the figures and the drawings, and compare

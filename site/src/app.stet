@@ -13,6 +13,7 @@ import ./views/on_time { OnTime }
 import ./views/paste_dialog { PasteDialog }
 import ./views/pileup_table { PileupTable }
 import ./views/readout { Readout }
+import ./views/swipes
 import ./views/toolbar { Toolbar }
 import ./views/workers_slider { WorkersSlider }
 
@@ -21,7 +22,13 @@ view Page() {
     <Masthead/>
     <Inconsistency/>
     <div id="bench" class="bench">
-      <section class="panel" aria-label="Curves">
+      <section
+        class="panel"
+        aria-label="Curves"
+        on.pointerdown={swipes.press(event)}
+        on.pointerup={swipes.lift()}
+        on.pointercancel={swipes.cancel()}
+      >
         <Toolbar/>
         <WorkersSlider/>
         <Chart/>

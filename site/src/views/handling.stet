@@ -1,6 +1,7 @@
 // What the pointer and the keys do on the main chart.
 import extra/gestures
 import ../state/lens
+import ./swipes
 
 var pointers = gestures.Pointers.new()
 
@@ -14,16 +15,22 @@ pub fn press(event: PointerEvent) {
   @pointers.press(event)
 
   // A finger may be about to scroll, so it moves nothing until it's dragged or lifted.
-  if not event.touch { place_caliper(event) }
+  if not swipes.can_scroll(event) { place_caliper(event) }
 }
 
 pub fn move(event: PointerEvent) {
   motion = @pointers.move(event) else return
-  if motion.pointer_count > 1 { follow(motion, event.width) } else { place_caliper(event) }
+  if motion.pointer_count > 1 {
+    follow(motion, event.width)
+  } else if swipes.is_dragging(event) {
+    place_caliper(event)
+  }
 }
 
 pub fn lift(event: PointerEvent) {
-  if @pointers.lift(event) { place_caliper(event) }
+  // A finger that slipped a little, but neither dragged nor scrolled, was a tap too.
+  has_slipped = @pointers.count() == 1 and not swipes.is_dragging(event)
+  if @pointers.lift(event) or has_slipped { place_caliper(event) }
 }
 
 pub fn cancel(event: PointerEvent) { @pointers.cancel(event) }

@@ -1,6 +1,7 @@
 import random
 import test_tabs { BrowserTab, css, open_blank_tab }
-import ./helpers { reading, workers_shown }
+import ../queue/helpers as queue_helpers { steady }
+import ./helpers { paste_counts, reading, workers_shown }
 
 with test_tabs
 
@@ -19,10 +20,19 @@ const opening: (Text, Text) = ("Fri 11 Dec, 15:43 to Sat 12 Dec, 05:36", "Fri 11
 
 fn top(tab: BrowserTab) -> F64 { tab.bounding_box(css("main")).y }
 
+// Scrolls an element to the middle of the window, which leaves a finger room to swipe from it.
+fn center(tab: BrowserTab, selector: Str) {
+  tab.hover(css(selector))
+  tab.scroll_by(css(selector), 0.0, tab.bounding_box(css(selector)).y - 400.0)
+}
+
 test "a swipe up from the strip or the chart scrolls the page, and changes nothing" {
+  set_time_limit(2m)
+
   tab = open_on_phone()
   for (selector, across) in [("#overview", 0.3), ("#curves", 0.95)] {
     for drift in [0.0, -10.0] {
+      center(tab, selector)
       x = tab.bounding_box(css(selector)).width * across
       tab.finger_down(css(selector), x, 40.0)
       before = top(tab)
@@ -42,18 +52,74 @@ test "no swipe that scrolls the page changes what's being read, wherever and how
   for selector in ["#workers input", "#flags", "#curves", "#rates", "#overview", ".ends"] {
     target = css(selector)
     for _ in 0..4 {
+      center(tab, selector)
       box = tab.bounding_box(target)
       (x, y) = (box.width * (0.05 + 0.9 * rng.float()), box.height / 2.0)
       tab.finger_down(target, x, y)
       before = top(tab)
 
-      // A thumb can roll sideways before it sets off, up or down the page.
-      tab.finger_move(target, x + F64(rng.below(25) - 12), y)
+      // A thumb can roll sideways before it sets off. Much further, and the browser won't scroll.
+      tab.finger_move(target, x + F64(rng.below(23) - 11), y)
       way = if before < -100.0 and rng.below(2) == 0 { 1.0 } else { -1.0 }
-      tab.finger_move(target, x + F64(rng.below(61) - 30), y + 100.0 * way)
+      tab.finger_move(target, x + F64(rng.below(41) - 20), y + 100.0 * way)
       tab.finger_up()
       expect (top(tab) - before) * way > 50.0
       expect place(tab) == opening and workers_shown(tab) == "1.0×"
     }
   }
+}
+
+test "nothing jumps while a finger on the strip or the chart may yet scroll" {
+  tab = open_on_phone()
+  for target in [css("#overview"), css("#curves")] {
+    tab.finger_down(target, 100.0, 30.0)
+    tab.finger_move(target, 104.0, 30.0)
+    tab.finger_move(target, 104.0, 18.0)
+    expect place(tab) == opening
+    tab.cancel_touch()
+  }
+}
+
+// Puts a finger down this fraction of the way across an element, and slides it to each of the rest.
+fn slide(tab: BrowserTab, selector: Str, fractions: [F64]) {
+  box = tab.bounding_box(css(selector))
+  tab.finger_down(css(selector), box.width * fractions[0], box.height / 2.0)
+  for fraction in fractions[1..] {
+    tab.finger_move(css(selector), box.width * fraction, box.height / 2.0)
+  }
+}
+
+test "a tap or a sideways drag still moves the caliper, the time on show and the sliders" {
+  tab = open_on_phone()
+  paste_counts(tab, steady(40, 100, 100))
+  tab.click("Zoom in")
+  expect place(tab) == ("Tue 5 Jan, 09:10 to 09:30", "Tue 5 Jan, 09:20")
+  slide(tab, "#curves", [0.25])
+  tab.finger_up()
+  expect place(tab).1 == "Tue 5 Jan, 09:15"
+
+  // A drag is followed as it goes, even back to where it began.
+  slide(tab, "#curves", [0.5, 0.75, 0.5])
+  expect place(tab).1 == "Tue 5 Jan, 09:20"
+  tab.finger_up()
+  slide(tab, "#overview", [0.4, 0.5])
+  expect place(tab).0 == "Tue 5 Jan, 09:14 to 09:34"
+  tab.finger_up()
+  slide(tab, "#overview", [0.3])
+  tab.finger_up()
+  expect place(tab).0 == "Tue 5 Jan, 09:02 to 09:22"
+  slide(tab, ".ends", [0.7, 1.0])
+  tab.finger_up()
+  slide(tab, "#workers input", [0.5, 1.0])
+  tab.finger_up()
+  expect place(tab).0 == "Tue 5 Jan, 09:02 to 09:40" and workers_shown(tab) == "10.0×"
+}
+
+test "a tap that slips a little up the chart still moves the caliper" {
+  tab = open_on_phone()
+  x = tab.bounding_box(css("#curves")).width * 0.95
+  tab.finger_down(css("#curves"), x, 40.0)
+  tab.finger_move(css("#curves"), x, 27.0)
+  tab.finger_up()
+  expect place(tab).1 == "Sat 12 Dec, 04:54"
 }

@@ -8,6 +8,7 @@ import ../drawing/viewport { Viewport }
 import ../state/lens
 import ../state/source
 import ./curves { NegativeZones }
+import ./swipes
 import ./time_labels { TimeLabels }
 import ./words
 
@@ -26,12 +27,17 @@ pub view Overview(width: F64) {
     if event.button != 0 { return }
     into = @axis.viewport.mark_at(event.x / event.width) - lens.viewport.from
     @grip = if 0 <= into <= lens.viewport.length() { into } else { lens.viewport.length() / 2 }
-    drag(event)
+    if not swipes.can_scroll(event) { drag(event) }
   }
 
   fn drag(event: PointerEvent) {
     into = @grip else return
     lens.pan(@axis.viewport.mark_at(event.x / event.width) - into - lens.viewport.from)
+  }
+
+  fn let_go(event: PointerEvent) {
+    if not swipes.is_dragging(event) { drag(event) }
+    @grip = none
   }
 
   <div class="row">
@@ -44,8 +50,8 @@ pub view Overview(width: F64) {
     role="img"
     aria-labelledby="peak"
     on.pointerdown={take_hold(event)}
-    on.pointermove={drag(event)}
-    on.pointerup={@grip = none}
+    on.pointermove={if swipes.is_dragging(event) { drag(event) }}
+    on.pointerup={let_go(event)}
     on.pointercancel={@grip = none}
   >
     <NegativeZones axis={@axis} height={height}/>
