@@ -1,4 +1,4 @@
-import test_tabs { css, open_tab }
+import test_tabs { BrowserTab, css, open_tab }
 import ../queue/helpers as queue_helpers { hole, steady }
 import ./helpers { extent, morning, open_from_midnight, open_with, paste_counts, reading }
 
@@ -207,7 +207,7 @@ test "a pileup with a hole says so, and has no cause, stop or rates until the li
   expect tab.texts(css("#diagnosis :is(.badge, p)")) == [
     "Cause unclear",
     "The counts have holes for 60 minutes of this pileup, so its figures may be off.",
-    "Supply the missing lines, as zeros if the server was really idle.",
+    hole_advice,
     "Because of its holes, this pileup gets no replay figures, suggested setting or forecast.",
   ]
   tab.click("Copy a summary to post")
@@ -227,7 +227,7 @@ test "a pileup that began earlier and has a hole says both, and gives no stop" {
     "Began earlier",
     "It had built up before the counts began, so they can't show its cause.",
     "The counts have holes for 7 minutes of this pileup, so its figures may be off.",
-    "Supply the missing lines, as zeros if the server was really idle.",
+    hole_advice,
     "Because of its holes, this pileup gets no replay figures, suggested setting or forecast.",
   ]
   expect tab.has_text(css("blockquote"), "holes for 7 minutes")
@@ -256,6 +256,34 @@ test "with a longer limit, waits that run through a hole aren't blamed on the wo
     "Deliveries lagged from Tue 5 Jan, 01:00 to 02:06. "
       + "The backlog reached 550 jobs, and the longest wait was about 1 h 4 min. {warning}",
   ]
+}
+
+const hole_advice = "Supply the missing lines, as zeros if the server was really idle. "
+  + "If the clocks changed, no lines are missing: give the times in UTC or with their offsets."
+
+// The night that clocks go forward from 02:00 to 03:00, with these offsets before and after.
+fn paste_spring_night(tab: BrowserTab, winter: Str, summer: Str) {
+  var text = "time,queued,finished\n"
+  for at in 0..180 {
+    (hour, offset) = if at < 120 { (at / 60, winter) } else { (3, summer) }
+    (queued, finished) = (if at == 119 { 120 } else { 100 }, if at == 120 { 120 } else { 100 })
+    text.add("2027-03-28T0{hour}:{(at % 60).zero_pad(2)}{offset},{queued},{finished}\n")
+  }
+
+  tab.click("Paste counts")
+  tab.click("Clear")
+  tab.paste("Counts", text)
+  tab.click("Draw the curves")
+}
+
+test "the hour that clocks skip is a hole, and following the advice removes it" {
+  tab = open_tab("/")
+  paste_spring_night(tab, "", "")
+  expect tab.texts(css("#diagnosis :is(.badge, .advice)")) == ["Cause unclear", hole_advice]
+  expect tab.has_text(css("main"), "missing minutes")
+  paste_spring_night(tab, "+01:00", "+02:00")
+  expect tab.texts(css("#pileups h2")) == ["0 pileups"]
+  expect not tab.has_text(css("main"), "missing minutes")
 }
 
 test "a hole isn't taken for the usual traffic" {
