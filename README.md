@@ -42,9 +42,11 @@ so has a limit.
    minutes count as 0 in the totals, backlogs and waits, but are never calm. A pileup that has any
    is "Cause unclear", unless it began earlier, and gets no stop and no rates. Its explanation and
    summary say how many of its minutes are in holes, and that its figures may be off. The advice is
-   to supply those lines, as zeros if the server was really idle. *Limit:* shorter gaps and blank
-   cells are idle, so they can be part of a stop. An export that leaves out a real stop's minutes
-   gets no cause, and the hour that clocks skip in spring is a hole if the times have no offset.
+   to supply those lines, as zeros if the server was really idle, or if the clocks changed, to give
+   the times in UTC or with their offsets. *Limit:* shorter gaps and blank cells are idle, so they
+   can be part of a stop. An export that leaves out a real stop's minutes gets no cause. The hour
+   that clocks skip in spring is a hole if the times have no offset, and the page can't tell it from
+   any other, so the advice always mentions both.
 6. **A time of day can't go forward by more than 12 hours** from the line above. That line is
    refused, as either out of order or in need of a date. *Limit:* a longer gap needs its dates in
    the same cells as its times, since a column of dates is ignored.

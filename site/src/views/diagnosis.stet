@@ -70,7 +70,10 @@ view Explanation(finding: Finding) {
   if stop_note(finding) is some(note) { <p class="stop">{note}</p> }
   if hole_note(finding) is some(note) {
     <p class="holes">{note}</p>
-    <p class="advice">"Supply the missing lines, as zeros if the server was really idle."</p>
+    <p class="advice">
+      "Supply the missing lines, as zeros if the server was really idle. "
+      "If the clocks changed, no lines are missing: give the times in UTC or with their offsets."
+    </p>
   } else if finding.cause() == :unclear {
     <p class="advice">
       "These counts can't settle the cause. Try counts that begin before the trouble, or a longer "
