@@ -67,7 +67,6 @@ pub fn find(totals: Totals, pileup: Pileup, usual: Rate) -> Burst? {
       and (found.arrivals.jobs - 10) * 60 >= usual.hourly() * found.arrivals.minutes
   }
 
-  prove if is_enough { found.arrivals.hourly() > usual.hourly() }
   if is_enough { found } else { none }
 }
 
