@@ -72,7 +72,7 @@ view Explanation(finding: Finding) {
     <p class="holes">{note}</p>
     <p class="advice">
       "Supply the missing lines, as zeros if the server was really idle. "
-      "If the clocks changed, no lines are missing: give the times in UTC or with their offsets."
+      "If the clocks changed, give the times in UTC or with their offsets instead."
     </p>
   } else if finding.cause() == :unclear {
     <p class="advice">

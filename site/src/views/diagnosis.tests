@@ -259,7 +259,7 @@ test "with a longer limit, waits that run through a hole aren't blamed on the wo
 }
 
 const hole_advice = "Supply the missing lines, as zeros if the server was really idle. "
-  + "If the clocks changed, no lines are missing: give the times in UTC or with their offsets."
+  + "If the clocks changed, give the times in UTC or with their offsets instead."
 
 // The night that clocks go forward from 02:00 to 03:00, with these offsets before and after.
 fn paste_spring_night(tab: BrowserTab, winter: Str, summer: Str) {
