@@ -1,5 +1,8 @@
 # Reviews
 
+Bugs 1 to 4 have since been mended, and the on-time line now gives its discards (question 1). The
+owner settled the other questions as the page had them. README.md says what holds today.
+
 ## 8 January 2027, at e35c11d
 
 Tried on the built page, in Chromium:
