@@ -176,8 +176,32 @@ counts that aren't by the minute, and more than 62 days, which take several seco
 spaces separate the columns, the counts can't have commas. If it finds no column of times, it says
 so, and takes each line as one minute, even if the lines are really hours or days.
 
+A heading is known by any of these words, in capitals or not. It means the first row that has one
+of its words, and a column with any other heading is ignored.
+
+| Column | Words |
+|-|-|
+| Queued | queued, enqueued, arrived, arrivals, added |
+| Finished | finished, processed, completed, done, delivered |
+| Discarded | discarded, dropped, dead, deleted, purged |
+| Time | time, timestamp, datetime, minute |
+
+*Limit:* one word is enough, so "not delivered" is read as finished, and "wait time" as the time. The
+dialog names the columns that it ignored, but doesn't say which heading it took for what.
+
+The dialog also opens a file, or takes one that's dropped on it. *Limit:* of two that are dropped
+together, only the first is read, with no word of the other.
+
+The dialog opens with the last counts that you gave, and their starting backlog. *Limit:* only "Clear"
+resets that backlog. Opening a file or pasting over the text doesn't, so healthy counts can show a
+pileup that "Began earlier".
+
+For inconsistent counts, the page offers the least starting backlog that would mend them. *Limit:* it
+does so however late the shortfall comes. If the real fault is one miscounted minute, that turns all
+the time before it into a pileup that "Began earlier".
+
 Each tab shows its own counts, and a reload opens the latest that were pasted in any of them. Counts
-of over about 5 MB can't be saved, and the page says so.
+of over about 5 MB can't be saved, and the page says so. A reload then brings back the ones before.
 
 ## Its rules
 
