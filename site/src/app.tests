@@ -1,4 +1,6 @@
 import test_tabs { css, open_tab }
+import ./queue/helpers as queue_helpers { steady }
+import ./views/helpers { as_table, move_caliper, paste_table, reading, two_pileups }
 
 with test_tabs
 
@@ -6,6 +8,29 @@ test "the page opens on the sample week's worst pileup" {
   tab = open_tab("/")
   expect tab.texts(css("#curves + .times .day")) == ["Sat 12 Dec"]
   expect tab.count(css(".curve")) == 3
+}
+
+// The views' own tests begin at midnight, where a mark's number is also its time of day.
+test "every time on the page runs from the first line's" {
+  tab = open_tab("/")
+  paste_table(tab, as_table(two_pileups + steady(5, 100, 0) + steady(5, 100, 400), first_hour: 9))
+  expect tab.texts(css("tbody button")) == ["Tue 5 Jan, 10:00", "Tue 5 Jan, 12:30"]
+  expect tab.texts(css("#forecast h3")) == ["Forecast, as of Tue 5 Jan, 13:10"]
+  summary = tab.texts(css("blockquote"))[0]
+  expect summary.starts_with("Deliveries lagged from Tue 5 Jan, 12:30 onward,")
+  expect summary.ends_with(
+    "The workers stopped for 5 min from Tue 5 Jan, 13:00. "
+      + "The backlog should clear in 5 min, around 13:15, at the recent rates."
+  )
+  tab.click("Show all")
+  expect tab.texts(css("#period")) == ["Tue 5 Jan, 09:00 to 13:10"]
+  move_caliper(tab, 65)
+  expect reading(tab)[0] == "Tue 5 Jan, 10:05"
+  expect tab.is_visible("A post queued then left the queue around 10:12.")
+  expect tab.is_visible("Jobs a minute, at 10:05")
+  expect tab.has_text(css("blockquote"), "from Tue 5 Jan, 10:00 to 10:31,")
+  paste_table(tab, as_table(steady(12, 9, 9) + steady(1, 6, 9), first_hour: 9))
+  expect tab.has_text(css("#shortfall"), "negative by Tue 5 Jan, 09:13,")
 }
 
 test "the shortcuts do what the guide says, but not while counts are being typed" {

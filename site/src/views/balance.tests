@@ -1,14 +1,14 @@
 import test_tabs { css }
 import ../queue/helpers as queue_helpers { steady }
-import ./helpers { extent, morning, open_with, reading }
+import ./helpers { extent, two_pileups, open_with, reading }
 
 with test_tabs
 
-// The backlog changes by -3 a minute from 09:10 to 09:15, and then by +5 a minute.
+// The backlog changes by -3 a minute from 00:10 to 00:15, and then by +5 a minute.
 const short = steady(10, 9, 9) + steady(5, 6, 7, discarded: 2) + steady(5, 14, 9)
 
 test "the balance adds up, and follows the starting backlog, which is kept" {
-  tab = open_with(morning)
+  tab = open_with(two_pileups)
   expect tab.texts(css(".term strong")) == ["28,000", "24,600", "1,000", "2,400"]
   expect tab.is_visible("The oldest job that's still in the queue has waited at least 23 min.")
   tab.type("Starting backlog", "50")
@@ -23,12 +23,12 @@ test "the balance adds up, and follows the starting backlog, which is kept" {
 test "counts that make the backlog negative are flagged, there and in a warning" {
   tab = open_with(short, starting_backlog: 6)
   expect tab.texts(css("#shortfall"))
-    == ["The backlog is negative by Tue 5 Jan, 09:13, and falls as low as -9 jobs."]
+    == ["The backlog is negative by Tue 5 Jan, 00:13, and falls as low as -9 jobs."]
   tab.click("Show where")
-  expect reading(tab) == ["Tue 5 Jan, 09:13", "-3 jobs", "unknown"]
+  expect reading(tab) == ["Tue 5 Jan, 00:13", "-3 jobs", "unknown"]
   expect tab.texts(css(".sum dd")) == ["6", "108", "111", "6"]
 
-  // The chart is shaded from the last good mark to the next, which is 09:12 to 09:17.
+  // The chart is shaded from the last good mark to the next, which is 00:12 to 00:17.
   expect extent(tab, "#curves .negative", 20.0) == [12.0, 17.0]
 }
 

@@ -1,11 +1,11 @@
 import test_tabs { BrowserTab, css, open_tab }
 import ../queue/helpers as queue_helpers { hole, steady }
-import ./helpers { extent, morning, open_from_midnight, open_with, paste_counts, reading }
+import ./helpers { extent, two_pileups, open_with, paste_counts, paste_table, reading }
 
 with test_tabs
 
 test "the arrows step through the pileups, and each shows the rates behind its label" {
-  tab = open_with(morning)
+  tab = open_with(two_pileups)
   expect tab.texts(css("#diagnosis :is(h2, .badge)")) == ["Pileup 2 of 2", "Slowdown"]
   expect tab.texts(css(".work :is(strong, small)"))
     == ["20 a minute", "0.2× the usual 100 a minute"]
@@ -14,7 +14,7 @@ test "the arrows step through the pileups, and each shows the rates behind its l
   expect tab.texts(css("#diagnosis :is(h2, .badge)")) == ["Pileup 1 of 2", "Surge"]
   expect tab.texts(css(".gauge strong")) == ["500 a minute", "200 a minute"]
   expect tab.attribute(css(".work .bar"), "style") == "width: 40%;"
-  expect reading(tab) == ["Tue 5 Jan, 10:10", "3,000 jobs", "about 15 min"]
+  expect reading(tab) == ["Tue 5 Jan, 01:10", "3,000 jobs", "about 15 min"]
   tab.click("Show all")
   expect extent(tab, "#flags .cause-surge rect", 240.0) == [60.0, 91.0]
 }
@@ -44,7 +44,7 @@ test "a steady overload shows that both rates were as usual" {
   expect tab.texts(css("#diagnosis :is(.badge, .gauge small)"))
     == ["Cause unclear", "1.0× the usual 120 a minute", "1.0× the usual 100 a minute"]
   expect tab.texts(css("blockquote"))[0]
-    == "Deliveries lagged from Tue 5 Jan, 09:05 onward. "
+    == "Deliveries lagged from Tue 5 Jan, 00:05 onward. "
       + "The backlog reached 1,200 jobs, and the longest wait was at least 10 min. "
       + "The backlog isn't clearing at the recent rates."
 }
@@ -58,10 +58,10 @@ test "the page names a change of 5%, but not one of 4%" {
 }
 
 test "a summary gives the pileup's times, cause, peak and wait" {
-  tab = open_with(morning)
+  tab = open_with(two_pileups)
   tab.click("Copy a summary to post")
   expect tab.copied()
-    == "Deliveries lagged from Tue 5 Jan, 12:30 onward, probably because the workers slowed down. "
+    == "Deliveries lagged from Tue 5 Jan, 03:30 onward, probably because the workers slowed down. "
       + "The backlog reached 2,400 jobs, and the longest wait was at least 24 min. "
       + "The backlog isn't clearing at the recent rates."
 }
@@ -90,7 +90,7 @@ test "an unclear pileup keeps its place, says what would help, and has no cause 
   expect tab.has_text(css(".advice"), "counts that begin before the trouble, or a longer limit")
   tab.click("Copy a summary to post")
   expect tab.copied()
-    == "Deliveries lagged from Tue 5 Jan, 10:01 to 10:36. "
+    == "Deliveries lagged from Tue 5 Jan, 01:01 to 01:36. "
       + "The backlog reached 800 jobs, and the longest wait was about 16 min."
 }
 
@@ -101,7 +101,7 @@ test "an hour from the middle of an outage has no cause, and no usual figures" {
   expect not tab.has_text(css("#diagnosis"), "usual") and tab.count(css(".notch")) == 0
   expect tab.is_visible(css(".advice"))
   expect tab.texts(css("blockquote"))[0]
-    == "Deliveries lagged from Tue 5 Jan, 09:00 onward. "
+    == "Deliveries lagged from Tue 5 Jan, 00:00 onward. "
       + "The backlog reached 2,900 jobs, and the longest wait was at least 41 min. "
       + "The backlog isn't clearing at the recent rates."
 }
@@ -109,10 +109,10 @@ test "an hour from the middle of an outage has no cause, and no usual figures" {
 test "if it was never calm, stopped workers are named but slow ones aren't" {
   tab = open_with(steady(60, 100, 25))
   expect tab.texts(css("tbody :is(td, th)"))
-    == ["Tue 5 Jan, 09:00", "Cause unclear", "1 h so far", "4,500 jobs", "at least 45 min", "0"]
+    == ["Tue 5 Jan, 00:00", "Cause unclear", "1 h so far", "4,500 jobs", "at least 45 min", "0"]
   paste_counts(tab, steady(60, 100, 0))
   expect tab.texts(css("tbody :is(td, th)"))
-    == ["Tue 5 Jan, 09:00", "Slowdown", "1 h so far", "6,000 jobs", "at least 59 min", "0"]
+    == ["Tue 5 Jan, 00:00", "Slowdown", "1 h so far", "6,000 jobs", "at least 59 min", "0"]
   expect not tab.has_text(css("#diagnosis"), "usual") and tab.count(css(".notch, .advice")) == 0
 }
 
@@ -133,14 +133,14 @@ test "a stop is given in the explanation and the summary" {
   (surge, recovery) = (steady(60, 100, 100) + steady(30, 400, 200), steady(60, 100, 200))
   tab = open_with(surge + steady(5, 100, 0) + recovery)
   expect tab.texts(css("#diagnosis :is(.badge, .stop)"))
-    == ["Surge + slowdown", "The workers stopped for 5 min from Tue 5 Jan, 10:30."]
+    == ["Surge + slowdown", "The workers stopped for 5 min from Tue 5 Jan, 01:30."]
   tab.click("Copy a summary to post")
   expect tab.copied()
-    == "Deliveries lagged from Tue 5 Jan, 10:01 onward, "
+    == "Deliveries lagged from Tue 5 Jan, 01:01 onward, "
       + "probably because more jobs arrived than usual, and the workers slowed down. "
       + "The backlog reached 6,500 jobs, and the longest wait was at least 35 min. "
-      + "The workers stopped for 5 min from Tue 5 Jan, 10:30. "
-      + "The backlog should clear in 5 min, around 11:40, at the recent rates."
+      + "The workers stopped for 5 min from Tue 5 Jan, 01:30. "
+      + "The backlog should clear in 5 min, around 02:40, at the recent rates."
   paste_counts(tab, surge + steady(4, 100, 0) + recovery)
   expect tab.texts(css("#diagnosis .badge")) == ["Surge"]
   expect not tab.has_text(css("#diagnosis"), "stopped")
@@ -150,9 +150,7 @@ const calm_hour = steady(60, 100, 100)
 
 test "a surge that only its busiest minutes show is given in the explanation, and named to post" {
   surge = steady(10, 400, 110) + steady(120, 100, 110)
-  tab = open_from_midnight(
-    calm_hour + surge + steady(15, 100, 0) + steady(32, 100, 200) + calm_hour
-  )
+  tab = open_with(calm_hour + surge + steady(15, 100, 0) + steady(32, 100, 200) + calm_hour)
   expect tab.texts(css("#diagnosis :is(.badge, .burst, .stop, blockquote)")) == [
     "Surge + slowdown",
     "At their busiest, arrivals averaged 300 a minute for 15 min from Tue 5 Jan, 01:00.",
@@ -167,14 +165,14 @@ test "a surge that only its busiest minutes show is given in the explanation, an
 test "the busiest minutes are given only when nothing else names the arrivals" {
   shown = css("#diagnosis :is(.badge, .burst)")
   stop = steady(15, 100, 0) + steady(120, 100, 105)
-  tab = open_from_midnight(calm_hour + stop + steady(10, 400, 105) + steady(77, 100, 150))
+  tab = open_with(calm_hour + stop + steady(10, 400, 105) + steady(77, 100, 150))
   expect tab.texts(shown) == [
     "Surge + slowdown",
     "At their busiest, arrivals averaged 300 a minute for 15 min from Tue 5 Jan, 03:10.",
   ]
   standing = steady(5, 400, 100) + steady(400, 100, 100) + steady(1, 101, 100)
   recovery = steady(15, 100, 200) + steady(1, 100, 101)
-  paste_counts(tab, calm_hour + standing + recovery + calm_hour, first_hour: 0)
+  paste_counts(tab, calm_hour + standing + recovery + calm_hour)
   expect tab.texts(shown) == [
     "Surge",
     "At their busiest, arrivals averaged 200 a minute for 15 min from Tue 5 Jan, 01:00.",
@@ -188,17 +186,17 @@ test "a pileup that began earlier still gives its stop" {
   tab = open_with(minutes, starting_backlog: 5000)
   expect tab.texts(css("#diagnosis :is(.badge, .stop, blockquote)")) == [
     "Began earlier",
-    "The workers stopped for 45 min from Tue 5 Jan, 09:47.",
-    "Deliveries lagged from Tue 5 Jan, 09:00 to 11:19, "
+    "The workers stopped for 45 min from Tue 5 Jan, 00:47.",
+    "Deliveries lagged from Tue 5 Jan, 00:00 to 02:19, "
       + "probably because jobs had piled up before the counts began. "
       + "The backlog reached 5,000 jobs, and the longest wait was about 47 min. "
-      + "The workers stopped for 45 min from Tue 5 Jan, 09:47.",
+      + "The workers stopped for 45 min from Tue 5 Jan, 00:47.",
   ]
 }
 
 test "a stop that outlasts the counts isn't said to be over" {
   expect open_with(steady(60, 100, 0)).texts(css(".stop"))
-    == ["The workers stopped for 1 h from Tue 5 Jan, 09:00, until the counts end."]
+    == ["The workers stopped for 1 h from Tue 5 Jan, 00:00, until the counts end."]
 }
 
 test "a pileup with a hole says so, and has no cause, stop or rates until the lines are given" {
@@ -212,12 +210,12 @@ test "a pileup with a hole says so, and has no cause, stop or rates until the li
   ]
   tab.click("Copy a summary to post")
   expect tab.copied()
-    == "Deliveries lagged from Tue 5 Jan, 10:59 to 12:01. "
+    == "Deliveries lagged from Tue 5 Jan, 01:59 to 03:01. "
       + "The backlog reached 20 jobs, and the longest wait was about 1 h. "
       + "The counts have holes for 60 minutes of this pileup, so its figures may be off."
   paste_counts(tab, before + steady(60, 0, 0) + after, starting_backlog: 20)
   expect tab.texts(css("#diagnosis :is(.badge, .stop, .holes, .advice)"))
-    == ["Slowdown", "The workers stopped for 1 h from Tue 5 Jan, 11:00."]
+    == ["Slowdown", "The workers stopped for 1 h from Tue 5 Jan, 02:00."]
 }
 
 test "a pileup that began earlier and has a hole says both, and gives no stop" {
@@ -236,7 +234,7 @@ test "a pileup that began earlier and has a hole says both, and gives no stop" {
 
 test "with a longer limit, a pileup still has the stop and the purge that ended it" {
   purge = steady(10, 100, 0) + steady(1, 100, 100, discarded: 25_000)
-  tab = open_from_midnight(calm_hour + steady(120, 300, 100) + purge + calm_hour)
+  tab = open_with(calm_hour + steady(120, 300, 100) + purge + calm_hour)
   tab.type("Count waits of at least", "60 minutes")
   expect tab.texts(css("tbody :is(td, th)")) == [
     "Tue 5 Jan, 01:06", "Surge + slowdown", "2 h 5 min", "25,000 jobs", "about 1 h 29 min",
@@ -247,7 +245,7 @@ test "with a longer limit, a pileup still has the stop and the purge that ended 
 
 test "with a longer limit, waits that run through a hole aren't blamed on the workers" {
   calm = steady(60, 10, 10)
-  tab = open_from_midnight(calm + steady(55, 10, 0) + hole(10) + steady(1, 10, 560) + calm)
+  tab = open_with(calm + steady(55, 10, 0) + hole(10) + steady(1, 10, 560) + calm)
   tab.type("Count waits of at least", "60 minutes")
   warning = "The counts have holes for 10 minutes of this pileup, so its figures may be off."
   expect tab.texts(css("#diagnosis :is(.badge, .stop, .holes, blockquote)")) == [
@@ -262,7 +260,7 @@ const hole_advice = "Supply the missing lines, as zeros if the server was really
   + "If the clocks changed, give the times in UTC or with their offsets instead."
 
 // The night that clocks go forward from 02:00 to 03:00, with these offsets before and after.
-fn paste_spring_night(tab: BrowserTab, winter: Str, summer: Str) {
+fn spring_night(winter: Str, summer: Str) -> Text {
   var text = "time,queued,finished\n"
   for at in 0..180 {
     (hour, offset) = if at < 120 { (at / 60, winter) } else { (3, summer) }
@@ -270,18 +268,15 @@ fn paste_spring_night(tab: BrowserTab, winter: Str, summer: Str) {
     text.add("2027-03-28T0{hour}:{(at % 60).zero_pad(2)}{offset},{queued},{finished}\n")
   }
 
-  tab.click("Paste counts")
-  tab.click("Clear")
-  tab.paste("Counts", text)
-  tab.click("Draw the curves")
+  text
 }
 
 test "the hour that clocks skip is a hole, and following the advice removes it" {
   tab = open_tab("/")
-  paste_spring_night(tab, "", "")
+  paste_table(tab, spring_night("", ""))
   expect tab.texts(css("#diagnosis :is(.badge, .advice)")) == ["Cause unclear", hole_advice]
   expect tab.has_text(css("main"), "missing minutes")
-  paste_spring_night(tab, "+01:00", "+02:00")
+  paste_table(tab, spring_night("+01:00", "+02:00"))
   expect tab.texts(css("#pileups h2")) == ["0 pileups"]
   expect not tab.has_text(css("main"), "missing minutes")
 }

@@ -93,26 +93,26 @@ test "a tap or a sideways drag still moves the caliper, the time on show and the
   tab = open_on_phone()
   paste_counts(tab, steady(40, 100, 100))
   tab.click("Zoom in")
-  expect place(tab) == ("Tue 5 Jan, 09:10 to 09:30", "Tue 5 Jan, 09:20")
+  expect place(tab) == ("Tue 5 Jan, 00:10 to 00:30", "Tue 5 Jan, 00:20")
   slide(tab, "#curves", [0.25])
   tab.finger_up()
-  expect place(tab).1 == "Tue 5 Jan, 09:15"
+  expect place(tab).1 == "Tue 5 Jan, 00:15"
 
   // A drag is followed as it goes, even back to where it began.
   slide(tab, "#curves", [0.5, 0.75, 0.5])
-  expect place(tab).1 == "Tue 5 Jan, 09:20"
+  expect place(tab).1 == "Tue 5 Jan, 00:20"
   tab.finger_up()
   slide(tab, "#overview", [0.4, 0.5])
-  expect place(tab).0 == "Tue 5 Jan, 09:14 to 09:34"
+  expect place(tab).0 == "Tue 5 Jan, 00:14 to 00:34"
   tab.finger_up()
   slide(tab, "#overview", [0.3])
   tab.finger_up()
-  expect place(tab).0 == "Tue 5 Jan, 09:02 to 09:22"
+  expect place(tab).0 == "Tue 5 Jan, 00:02 to 00:22"
   slide(tab, ".ends", [0.7, 1.0])
   tab.finger_up()
   slide(tab, "#workers input", [0.5, 1.0])
   tab.finger_up()
-  expect place(tab).0 == "Tue 5 Jan, 09:02 to 09:40" and workers_shown(tab) == "10.0×"
+  expect place(tab).0 == "Tue 5 Jan, 00:02 to 00:40" and workers_shown(tab) == "10.0×"
 }
 
 test "a tap that slips a little up the chart still moves the caliper" {

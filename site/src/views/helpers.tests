@@ -3,15 +3,15 @@ import ../drawing/paths { Point }
 import ../queue/helpers { steady, the_surge }
 import ../queue/totals { Minute }
 
-// Four hours from 09:00, which are simple enough to work out by hand.
+// Four hours that are simple enough to work out by hand.
 //
-//   09:00  calm, at 100 jobs a minute
-//   10:00  a surge builds a backlog of 3,000
-//   10:10  it drains by 100 a minute
-//   10:30  the last 1,000 are discarded
-//   10:31  calm
-//   12:30  the workers slow down, and 2,400 are waiting at the end
-pub const morning = steady(60, 100, 100)
+//   00:00  calm, at 100 jobs a minute
+//   01:00  a surge builds a backlog of 3,000
+//   01:10  it drains by 100 a minute
+//   01:30  the last 1,000 are discarded
+//   01:31  calm
+//   03:30  the workers slow down, and 2,400 are waiting at the end
+pub const two_pileups = steady(60, 100, 100)
   + steady(10, 500, 200)
   + steady(20, 100, 200)
   + steady(1, 100, 100, discarded: 1000)
@@ -24,11 +24,13 @@ pub const drained_surge = the_surge + steady(120, 100, 200) + steady(10, 100, 10
 // The counts end at 01:50, with 9,000 of the surge's jobs still waiting.
 pub const draining_surge = the_surge + steady(30, 100, 200)
 
-pub fn as_table(minutes: [Minute], first_hour: Int = 9) -> Text {
+// The first line is on Tuesday 5 January, at midnight unless another hour is given.
+pub fn as_table(minutes: [Minute], first_hour: Int = 0) -> Text {
   var text = "time,queued,finished,discarded\n"
   for at, minute in minutes {
     if minute.is_in_hole { continue }
-    text.add("2027-01-05 {first_hour + at / 60}:{(at % 60).zero_pad(2)},")
+    hour = first_hour + at / 60
+    text.add("2027-01-{(5 + hour / 24).zero_pad(2)} {hour % 24}:{(at % 60).zero_pad(2)},")
     text.add("{minute.queued},{minute.finished},{minute.discarded}\n")
   }
 
@@ -41,23 +43,20 @@ pub fn open_with(minutes: [Minute], starting_backlog: Int = 0) -> BrowserTab {
   tab
 }
 
-pub fn open_from_midnight(minutes: [Minute]) -> BrowserTab {
-  tab = open_tab("/")
-  paste_counts(tab, minutes, first_hour: 0)
-  tab
+pub fn paste_counts(tab: BrowserTab, minutes: [Minute], starting_backlog: Int = 0) {
+  paste_table(tab, as_table(minutes), starting_backlog)
 }
 
-pub fn paste_counts(
-  tab: BrowserTab,
-  minutes: [Minute],
-  starting_backlog: Int = 0,
-  first_hour: Int = 9,
-) {
+pub fn paste_table(tab: BrowserTab, text: Str, starting_backlog: Int = 0) {
   tab.click("Paste counts")
   tab.click("Clear")
-  tab.paste("Counts", as_table(minutes, first_hour))
+  tab.paste("Counts", text)
   tab.type("Jobs already waiting before the first line", "{starting_backlog}")
   tab.click("Draw the curves")
+}
+
+pub fn show_all(tab: BrowserTab) {
+  if not tab.is_disabled("Show all") { tab.click("Show all") }
 }
 
 pub fn set_workers(tab: BrowserTab, tenths: Int) { tab.type("Workers", "{tenths}") }

@@ -2,7 +2,7 @@ import random
 import test_tabs { BrowserTab, css, open_tab }
 import ../queue/helpers as queue_helpers { hole, steady }
 import ../queue/totals { Minute }
-import ./helpers { drained_surge, open_from_midnight, paste_counts, set_workers }
+import ./helpers { drained_surge, open_with, paste_counts, set_workers, show_all }
 
 with test_tabs
 
@@ -12,12 +12,6 @@ fn line(tab: BrowserTab) -> Text {
 
 fn shares(tab: BrowserTab) -> List<Text> { tab.texts(css("#on-time :is(strong, .imagined)")) }
 
-fn open_whole(minutes: [Minute]) -> BrowserTab {
-  tab = open_from_midnight(minutes)
-  if not tab.is_disabled("Show all") { tab.click("Show all") }
-  tab
-}
-
 fn show(tab: BrowserTab, from: Int, to: Int) {
   tab.type("First minute on show", "0")
   tab.type("Last minute on show", "{to}")
@@ -25,7 +19,8 @@ fn show(tab: BrowserTab, from: Int, to: Int) {
 }
 
 test "the line gives the share, the time, the jobs and the limit, and follows the limit" {
-  tab = open_whole(drained_surge)
+  tab = open_with(drained_surge)
+  show_all(tab)
   expect line(tab)
     == "25.1% of jobs were on time from 00:00 to 03:30. Of 35,000 jobs queued, 8,800 were on time "
       + "(a wait of under 5 minutes) and 26,200 were late."
@@ -36,7 +31,8 @@ test "the line gives the share, the time, the jobs and the limit, and follows th
 }
 
 test "above 1.0×, the line adds the replay's share, and keeps the real one" {
-  tab = open_whole(drained_surge)
+  tab = open_with(drained_surge)
+  show_all(tab)
   real = line(tab)
   for (tenths, setting, percent) in [
     (20, "2.0", "57.7"), (32, "3.2", "97.7"), (33, "3.3", "100.0"),
@@ -50,7 +46,8 @@ test "above 1.0×, the line adds the replay's share, and keeps the real one" {
 }
 
 test "the line follows the time on show" {
-  tab = open_whole(drained_surge)
+  tab = open_with(drained_surge)
+  show_all(tab)
   show(tab, 60, 90)
   expect line(tab)
     == "4.7% of jobs were on time from 01:00 to 01:30. Of 17,000 jobs queued, 800 were on time "
@@ -66,7 +63,8 @@ test "the line follows the time on show" {
 }
 
 test "on a phone, the line follows zooming and panning, and its length never moves the chart" {
-  tab = open_whole(steady(20, 0, 0) + steady(10, 100, 100) + steady(10, 100, 0))
+  tab = open_with(steady(20, 0, 0) + steady(10, 100, 100) + steady(10, 100, 0))
+  show_all(tab)
   tab.resize(360, 1400)
   tab.press_in("Caliper", "home")
   tab.press("i")
@@ -81,7 +79,8 @@ test "on a phone, the line follows zooming and panning, and its length never mov
 test "the replay's share follows the time on show and the limit too" {
   // At 2.0×, each minute of the surge adds a minute to the wait, and so 4 or 14 of them are on
   // time.
-  tab = open_whole(drained_surge)
+  tab = open_with(drained_surge)
+  show_all(tab)
   set_workers(tab, 20)
   show(tab, 60, 80)
   expect shares(tab)[1] == "Imagined: 20.0% in the replay with 2.0× workers."
@@ -91,21 +90,24 @@ test "the replay's share follows the time on show and the limit too" {
 
 test "one late job is enough to keep the share under 100%" {
   straggler = steady(1, 1, 0) + steady(4, 0, 0) + steady(1, 0, 1)
-  tab = open_whole(steady(60, 1000, 1000) + straggler)
+  tab = open_with(steady(60, 1000, 1000) + straggler)
+  show_all(tab)
   expect line(tab)
     == "99.9% of jobs were on time from 00:00 to 01:06. Of 60,001 jobs queued, 60,000 were on time "
       + "(a wait of under 5 minutes) and 1 was late."
 }
 
 test "with no jobs queued, the line says only that" {
-  tab = open_whole(steady(20, 0, 0))
+  tab = open_with(steady(20, 0, 0))
+  show_all(tab)
   set_workers(tab, each(10, 20))
   expect line(tab) == "No jobs were queued from 00:00 to 00:20."
 }
 
 test "the line follows the starting backlog, and has no figures while the counts are inconsistent" {
   refusal = "These counts are inconsistent, so there are no on-time figures until they're mended."
-  tab = open_whole(steady(20, 100, 200) + steady(10, 100, 100))
+  tab = open_with(steady(20, 100, 200) + steady(10, 100, 100))
+  show_all(tab)
   expect line(tab) == refusal
   tab.click("Start with 2,000 jobs")
   expect line(tab)
@@ -121,7 +123,8 @@ test "the line follows the starting backlog, and has no figures while the counts
 }
 
 test "jobs that are still waiting make the share a minimum, until they reach the limit" {
-  tab = open_whole(steady(60, 100, 100) + steady(10, 100, 0))
+  tab = open_with(steady(60, 100, 100) + steady(10, 100, 0))
+  show_all(tab)
   expect line(tab)
     == "At least 85.7% of jobs were on time from 00:00 to 01:10. Of 7,000 jobs queued, 6,000 were "
       + "on time (a wait of under 5 minutes) and 500 were late. The other 500 came too near the end "
@@ -133,7 +136,8 @@ test "jobs that are still waiting make the share a minimum, until they reach the
 }
 
 test "the replay's share is a minimum only if its own jobs are undecided" {
-  tab = open_whole(steady(9, 100, 100) + steady(1, 100, 50))
+  tab = open_with(steady(9, 100, 100) + steady(1, 100, 50))
+  show_all(tab)
   real = "At least 90.0% of jobs were on time"
   set_workers(tab, 19)
   expect shares(tab) == [real, "Imagined: at least 90.0% in the replay with 1.9× workers."]
@@ -146,7 +150,8 @@ fn discard_note(count: Str) -> Text {
 }
 
 test "the line keeps its figures, and adds the discards that are on show" {
-  tab = open_whole(steady(60, 100, 100) + steady(30, 100, 0, discarded: 100) + steady(20, 100, 100))
+  tab = open_with(steady(60, 100, 100) + steady(30, 100, 0, discarded: 100) + steady(20, 100, 100))
+  show_all(tab)
   expect line(tab)
     == "100.0% of jobs were on time from 00:00 to 01:50. Of 11,000 jobs queued, 11,000 were on time "
       + "(a wait of under 5 minutes) and 0 were late.{discard_note("3,000 jobs were")}"
@@ -157,7 +162,8 @@ test "the line keeps its figures, and adds the discards that are on show" {
 }
 
 test "one discard is enough to be mentioned, but not where the line has no figures" {
-  tab = open_whole(steady(10, 1, 0) + steady(1, 0, 9, discarded: 1) + steady(10, 0, 0))
+  tab = open_with(steady(10, 1, 0) + steady(1, 0, 9, discarded: 1) + steady(10, 0, 0))
+  show_all(tab)
   expect line(tab).ends_with(discard_note("1 job was"))
   show(tab, 10, 21)
   expect line(tab) == "No jobs were queued from 00:10 to 00:21."
@@ -183,7 +189,7 @@ test "no share is ever given without the discards on show, and none are made up"
       minutes.extend(steady(1 + rng.below(20), queued, queued / 2, discarded: discarded))
     }
 
-    paste_counts(tab, minutes, starting_backlog: 32_000, first_hour: 0)
+    paste_counts(tab, minutes, starting_backlog: 32_000)
     for _ in 0..10 {
       from = rng.below(minutes.size - 10)
       to = min(from + 10 + rng.below(15), minutes.size)
@@ -205,7 +211,8 @@ const warning = " The counts have holes in that time, so the figures may be off.
 test "the figures may be off just when a minute on show is in a hole" {
   all_on_time = "100.0% of jobs were on time from 00:00 to 01:15. Of 7,000 jobs queued, 7,000 were "
     + "on time (a wait of under 5 minutes) and 0 were late."
-  tab = open_whole(steady(60, 100, 100) + hole(5) + steady(10, 100, 100))
+  tab = open_with(steady(60, 100, 100) + hole(5) + steady(10, 100, 100))
+  show_all(tab)
   expect line(tab) == all_on_time + warning
   for (from, to, is_warned) in [(0, 60, false), (0, 61, true), (64, 75, true), (65, 75, false)] {
     show(tab, from, to)
@@ -213,12 +220,13 @@ test "the figures may be off just when a minute on show is in a hole" {
   }
 
   // Four missing minutes are too few to be read as a hole.
-  paste_counts(tab, steady(60, 100, 100) + hole(4) + steady(10, 100, 100), first_hour: 0)
+  paste_counts(tab, steady(60, 100, 100) + hole(4) + steady(10, 100, 100))
   expect line(tab) == all_on_time.replace("01:15", "01:14")
 }
 
 test "a hole isn't passed off as a time with no jobs" {
-  tab = open_whole(steady(10, 100, 100) + hole(20) + steady(10, 100, 100))
+  tab = open_with(steady(10, 100, 100) + hole(20) + steady(10, 100, 100))
+  show_all(tab)
   show(tab, 10, 30)
   expect line(tab) == "No jobs were queued from 00:10 to 00:30.{warning}"
 }

@@ -1,7 +1,7 @@
 import test_tabs { BrowserTab, css, open_tab }
 import ../queue/helpers as queue_helpers { hole, steady, the_surge }
 import ./helpers {
-  drained_surge, draining_surge, open_from_midnight, paste_counts, set_workers, workers_shown,
+  drained_surge, draining_surge, open_with, paste_counts, set_workers, workers_shown,
 }
 
 with test_tabs
@@ -15,7 +15,7 @@ fn expect_forecast(tab: BrowserTab, sentence: Str) {
 }
 
 test "the explanation gives the lowest setting that's enough for the limit, and can choose it" {
-  tab = open_from_midnight(drained_surge)
+  tab = open_with(drained_surge)
   expect said(tab, "#enough")
     == "3.3× is the lowest setting whose replay keeps all of this pileup's waits under 5 minutes."
   tab.click("Set workers to 3.3×")
@@ -40,7 +40,7 @@ test "each pileup of the sample week has its own setting, or none" {
 }
 
 test "inconsistent counts get no suggestion or forecast until they're mended" {
-  tab = open_from_midnight(steady(1, 100, 101) + draining_surge[1..])
+  tab = open_with(steady(1, 100, 101) + draining_surge[1..])
   expect tab.texts(css("#outlook")) == [
     "These counts are inconsistent, so there's no replay, suggested setting or forecast until "
       + "they're mended.",
@@ -51,14 +51,14 @@ test "inconsistent counts get no suggestion or forecast until they're mended" {
 }
 
 test "a pileup that's over has no forecast" {
-  tab = open_from_midnight(drained_surge)
+  tab = open_with(drained_surge)
   set_workers(tab, 20)
   expect tab.count(css("#forecast, #adding-now")) == 0
   expect tab.texts(css("blockquote"))[0].ends_with("the longest wait was about 1 h.")
 }
 
 test "the forecast ends the summary, which no setting changes" {
-  tab = open_from_midnight(draining_surge)
+  tab = open_with(draining_surge)
   sentence = "The backlog should clear in 1 h 30 min, around 03:20, at the recent rates."
   set_workers(tab, each(10, 20, 100))
   expect_forecast(tab, sentence)
@@ -69,7 +69,7 @@ test "the forecast ends the summary, which no setting changes" {
 }
 
 test "adding workers now starts from the real backlog, and is kept apart from the replay" {
-  tab = open_from_midnight(draining_surge)
+  tab = open_with(draining_surge)
   lowest = "1.3× from now is the lowest setting to clear it in an hour or less: "
     + "it should clear in 57 min, around 02:47."
   expect said(tab, "#adding-now") == lowest
@@ -83,7 +83,7 @@ test "adding workers now starts from the real backlog, and is kept apart from th
 }
 
 test "a backlog may not be clearing, or may take over a day" {
-  tab = open_from_midnight(the_surge)
+  tab = open_with(the_surge)
   expect_forecast(tab, "The backlog isn't clearing at the recent rates.")
   expect tab.texts(css("#outlook button")) == ["Set workers to 5.0×", "Set workers to 4.0×"]
   set_workers(tab, 40)
@@ -98,26 +98,26 @@ test "a backlog may not be clearing, or may take over a day" {
 
 test "counts that end in a stop have no forecast at any setting, until the workers run again" {
   stop = steady(60, 100, 100) + steady(20, 100, 0)
-  tab = open_from_midnight(stop)
+  tab = open_with(stop)
   for setting in [10, 100] {
     set_workers(tab, setting)
     expect_forecast(tab, "There's no forecast until the workers run again.")
     expect tab.count(css("#adding-now")) == 0
   }
 
-  paste_counts(tab, stop + steady(5, 100, 200), first_hour: 0)
+  paste_counts(tab, stop + steady(5, 100, 200))
   expect_forecast(tab, "The backlog should clear in 15 min, around 01:40, at the recent rates.")
 }
 
 test "a purge isn't expected to go on" {
-  tab = open_from_midnight(the_surge + steady(29, 100, 200) + steady(1, 100, 200, discarded: 3000))
+  tab = open_with(the_surge + steady(29, 100, 200) + steady(1, 100, 200, discarded: 3000))
   expect_forecast(tab, "The backlog should clear in 1 h, around 02:50, at the recent rates.")
   expect said(tab, "#adding-now").starts_with("1.0× from now is the lowest")
 }
 
 test "a pileup with a hole has no suggestion or forecast, and says why" {
   rest = steady(10, 800, 200) + steady(30, 100, 200)
-  tab = open_from_midnight(the_surge[..70] + steady(4, 0, 0) + rest)
+  tab = open_with(the_surge[..70] + steady(4, 0, 0) + rest)
   expect_forecast(tab, "The backlog should clear in 1 h 30 min, around 03:24, at the recent rates.")
   paste_counts(tab, the_surge[..70] + hole(5) + rest)
   set_workers(tab, 20)

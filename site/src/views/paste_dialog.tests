@@ -1,6 +1,6 @@
 import test_tabs { css, open_tab }
 import ../queue/helpers as queue_helpers { steady }
-import ./helpers { as_table, morning, open_with, paste_counts }
+import ./helpers { as_table, two_pileups, open_with, paste_counts }
 
 with test_tabs
 
@@ -22,21 +22,21 @@ test "a mistake is pointed out, and the counts can be drawn once it's mended" {
 }
 
 test "a negative starting backlog is refused, and Cancel changes nothing" {
-  tab = open_with(morning, starting_backlog: -5)
+  tab = open_with(two_pileups, starting_backlog: -5)
   tab.click("Cancel")
   expect tab.texts(css("#title")) == ["Sample week"]
   expect tab.stored(:local, "pasted") is none
 }
 
 test "pasted counts outlast a look at a sample, and a reload" {
-  tab = open_with(morning, starting_backlog: 7)
+  tab = open_with(two_pileups, starting_backlog: 7)
   tab.click("Samples")
   tab.click("Sample week")
   expect tab.texts(css("#title")) == ["Sample week"]
   tab.reload()
   expect tab.texts(css("#title")) == ["Your counts"]
   tab.click("Paste counts")
-  expect tab.value("Counts") == as_table(morning)
+  expect tab.value("Counts") == as_table(two_pileups)
   expect tab.value("Jobs already waiting before the first line") == "7"
   tab.click("Clear")
   expect tab.value("Counts") == ""
@@ -44,7 +44,7 @@ test "pasted counts outlast a look at a sample, and a reload" {
 }
 
 test "a starting backlog that's changed in an older tab doesn't replace newer counts" {
-  older = open_with(morning)
+  older = open_with(two_pileups)
   newer = open_tab("/")
   paste_counts(newer, steady(5, 7, 6), starting_backlog: 3)
   older.type("Starting backlog", "50")

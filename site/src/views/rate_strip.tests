@@ -1,15 +1,15 @@
 import test_tabs { css }
 import ../queue/helpers as queue_helpers { steady }
-import ./helpers { morning, move_caliper, open_with, points_of }
+import ./helpers { two_pileups, move_caliper, open_with, points_of }
 
 with test_tabs
 
 test "the strip draws each count to scale, and reads out the caliper's minute" {
-  tab = open_with(morning)
+  tab = open_with(two_pileups)
   tab.click("Show all")
   move_caliper(tab, 60)
   expect tab.texts(css("#minute li"))
-    == ["Jobs a minute, at 10:00", "500 queued", "200 finished", "0 discarded"]
+    == ["Jobs a minute, at 01:00", "500 queued", "200 finished", "0 discarded"]
 
   // Each minute has two points, and the 1,000 discards are 60 pixels tall.
   expect points_of(tab, "#rates .queued")[120].y == 34.0
@@ -18,7 +18,7 @@ test "the strip draws each count to scale, and reads out the caliper's minute" {
 }
 
 test "a purge is picked out on the lower curve" {
-  tab = open_with(morning)
+  tab = open_with(two_pileups)
   tab.click("Show all")
   expect points_of(tab, ".curve.purged") == points_of(tab, ".curve.departed")[90..92]
 }

@@ -22,7 +22,7 @@ test "tilting enlarges the gap, and the caliper still reads the same and ends on
   wait(1s)
   expect tab.texts(css("#tilt-caption")) == ["Tilted by 100 a minute. Gaps are 20.0× as tall."]
   expect (arm_height(tab) / level_height).round() == 20.0
-  expect reading(tab) == ["Tue 5 Jan, 09:22", "200 jobs", "about 1 min"]
+  expect reading(tab) == ["Tue 5 Jan, 00:22", "200 jobs", "about 1 min"]
   (arrived, departed) = (points_of(tab, ".curve.arrived"), points_of(tab, ".curve.departed"))
   expect arrived.all(point => point.y == arrived[0].y)
   expect points_of(tab, "#backlog-arm") == [departed[22], arrived[22]]

@@ -1,8 +1,8 @@
 import test_tabs { BrowserTab, css, wait }
 import ../queue/helpers as queue_helpers { steady }
 import ./helpers {
-  drained_surge, draining_surge, morning, move_caliper, open_from_midnight, open_with, paste_counts,
-  point_across, points_of, reading, set_workers, workers_shown,
+  drained_surge, draining_surge, two_pileups, move_caliper, open_with, paste_counts, point_across,
+  points_of, reading, set_workers, workers_shown,
 }
 
 with test_tabs
@@ -12,7 +12,7 @@ fn parts_of_replay(tab: BrowserTab) -> Int {
 }
 
 test "the setting goes from 1.0× to 10.0× in tenths, by keyboard or mouse" {
-  tab = open_with(morning)
+  tab = open_with(two_pileups)
   expect workers_shown(tab) == "1.0×" and tab.has_text(css("#workers"), "a struggling database")
   for (key, shown) in [("left", "1.0×"), ("right", "1.1×"), ("end", "10.0×"), ("left", "9.9×")] {
     tab.press_in("Workers", key)
@@ -25,7 +25,7 @@ test "the setting goes from 1.0× to 10.0× in tenths, by keyboard or mouse" {
 }
 
 test "the setting returns to 1.0× when other counts open, and isn't saved" {
-  tab = open_with(morning)
+  tab = open_with(two_pileups)
   set_workers(tab, 20)
   tab.type("Count waits of at least", "15 minutes")
   expect workers_shown(tab) == "2.0×"
@@ -41,7 +41,7 @@ test "the setting returns to 1.0× when other counts open, and isn't saved" {
 }
 
 test "above 1.0×, the caliper reads the replay beside the real counts" {
-  tab = open_from_midnight(drained_surge)
+  tab = open_with(drained_surge)
   move_caliper(tab, 70)
   expect parts_of_replay(tab) == 0
   set_workers(tab, 20)
@@ -55,7 +55,7 @@ test "above 1.0×, the caliper reads the replay beside the real counts" {
 
 test "the replay's curve is marked as imagined, follows the tilt, and moves no real curve" {
   // All of these 40 minutes are on show. At mark 15, 3,000 jobs wait, or 1,000 in the replay.
-  tab = open_with(morning[55..95])
+  tab = open_with(two_pileups[55..95])
   for _ in 0..2 {
     set_workers(tab, 10)
     (arrived, departed) = (points_of(tab, ".curve.arrived"), points_of(tab, ".curve.departed"))
