@@ -1,7 +1,5 @@
-import ./helpers { hole, steady }
+import ./helpers { calm_hour, hole, steady }
 import ./totals { Backlog, Minute }
-
-const calm_hour = steady(60, 100, 100)
 
 fn causes_of(minutes: [Minute], starting_backlog: Backlog = 0) -> List<Cause?> {
   explain(Totals(starting_backlog, minutes), 5).map(finding => finding.cause())

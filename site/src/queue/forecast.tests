@@ -1,7 +1,5 @@
-import ./helpers { Stretches, only_pileup, steady, the_surge, totals_of }
+import ./helpers { Stretches, calm_hour, draining_surge, only_pileup, steady, the_surge, totals_of }
 import ./totals { Minute, max_count }
-
-const calm_hour = steady(60, 100, 100)
 
 fn trend_of(minutes: [Minute]) -> Trend? {
   totals = Totals(0, minutes)
@@ -13,7 +11,7 @@ fn forecast_of(minutes: [Minute], setting: Workers = 10) -> Forecast? {
 }
 
 test "a draining backlog clears at the recent rates, and sooner with more workers" {
-  minutes = the_surge + steady(30, 100, 200)
+  minutes = draining_surge
   expect forecast_of(minutes) == :clears_in(90)
   expect forecast_of(minutes, 20) == :clears_in(30)
   expect forecast_of(minutes, 13) == :clears_in(57)

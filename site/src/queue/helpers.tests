@@ -9,8 +9,16 @@ pub fn steady(length: Size, queued: Count, finished: Count, discarded: Count = 0
   List.filled(length, Minute { queued, finished, discarded })
 }
 
+pub const calm_hour = steady(60, 100, 100)
+
 // A calm hour, and then 20 minutes that build a backlog of 12,000 jobs.
-pub const the_surge = steady(60, 100, 100) + steady(20, 800, 200)
+pub const the_surge = calm_hour + steady(20, 800, 200)
+
+// The counts end at 01:50, with 9,000 of the surge's jobs still waiting.
+pub const draining_surge = the_surge + steady(30, 100, 200)
+
+// The surge drains by 100 jobs a minute, and is gone by 03:20.
+pub const drained_surge = the_surge + steady(120, 100, 200) + steady(10, 100, 100)
 
 pub fn only_pileup(totals: Totals, patience: Patience = 5) -> Pileup {
   [pileup] = pileups.find(totals, patience) else panic("there's one pileup")

@@ -1,8 +1,8 @@
-import ./helpers { Stretches, steady, the_surge, totals_of }
+import ./helpers { Stretches, calm_hour, drained_surge, steady, the_surge, totals_of }
 import ./totals { max_count }
 import ./workers { Workers }
 
-const drained = Totals(0, the_surge + steady(120, 100, 200) + steady(10, 100, 100))
+const drained = Totals(0, drained_surge)
 
 fn all_of(totals: Totals) -> Span { Span { from: 0, to: totals.last_mark() } }
 
@@ -56,7 +56,7 @@ test "discards count as leaving" {
 
 test "a job that's still waiting is late once it reaches the limit, and undecided until then" {
   // The last ten minutes' jobs have waited at least 9, 8 and so on down to 0 minutes.
-  totals = Totals(0, steady(60, 100, 100) + steady(10, 100, 0))
+  totals = Totals(0, calm_hour + steady(10, 100, 0))
   expect real(totals, all_of(totals), 5) == Punctuality { on_time: 6000, late: 500, undecided: 500 }
   expect real(totals, all_of(totals), 15) == Punctuality { on_time: 6000, undecided: 1000 }
   expect figures(totals) == (7000, 6000, 500, 857)

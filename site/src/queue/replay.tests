@@ -1,10 +1,10 @@
-import ./helpers { Stretches, only_pileup, steady, the_surge, totals_of }
+import ./helpers { Stretches, calm_hour, drained_surge, only_pileup, steady, the_surge, totals_of }
 import ./totals { max_count }
 
-const drained = Totals(0, the_surge + steady(120, 100, 200) + steady(10, 100, 100))
+const drained = Totals(0, drained_surge)
 
 const stopped =
-  Totals(0, steady(60, 100, 100) + steady(20, 100, 0) + steady(20, 100, 200) + steady(10, 100, 100))
+  Totals(0, calm_hour + steady(20, 100, 0) + steady(20, 100, 200) + steady(10, 100, 100))
 
 fn figures_at(totals: Totals, setting: Workers) -> (Int, Wait) {
   figures = Replay(totals, setting).figures(only_pileup(totals).marks)

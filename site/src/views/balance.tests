@@ -1,6 +1,6 @@
 import test_tabs { css }
 import ../queue/helpers as queue_helpers { steady }
-import ./helpers { extent, two_pileups, open_with, reading }
+import ./helpers { extent, open_with, reading, two_pileups }
 
 with test_tabs
 

@@ -1,5 +1,5 @@
 import test_tabs { css }
-import ./helpers { two_pileups, move_caliper, open_with, point_across, points_of, reading }
+import ./helpers { move_caliper, open_with, point_across, points_of, reading, two_pileups }
 
 with test_tabs
 

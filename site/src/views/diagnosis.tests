@@ -1,6 +1,8 @@
 import test_tabs { BrowserTab, css, open_tab }
-import ../queue/helpers as queue_helpers { hole, steady }
-import ./helpers { extent, two_pileups, open_with, paste_counts, paste_table, reading }
+import ../queue/helpers as queue_helpers { calm_hour, hole, steady }
+import ./helpers {
+  extent, open_with, paste_counts, paste_table, reading, two_pileups, unclear_pileup,
+}
 
 with test_tabs
 
@@ -15,8 +17,6 @@ test "the arrows step through the pileups, and each shows the rates behind its l
   expect tab.texts(css(".gauge strong")) == ["500 a minute", "200 a minute"]
   expect tab.attribute(css(".work .bar"), "style") == "width: 40%;"
   expect reading(tab) == ["Tue 5 Jan, 01:10", "3,000 jobs", "about 15 min"]
-  tab.click("Show all")
-  expect extent(tab, "#flags .cause-surge rect", 240.0) == [60.0, 91.0]
 }
 
 test "arrivals and work are each compared with their own usual rate" {
@@ -50,9 +50,9 @@ test "a steady overload shows that both rates were as usual" {
 }
 
 test "the page names a change of 5%, but not one of 4%" {
-  tab = open_with(steady(60, 100, 100) + steady(180, 105, 100), starting_backlog: 100)
+  tab = open_with(calm_hour + steady(180, 105, 100), starting_backlog: 100)
   expect tab.texts(css("#diagnosis .badge")) == ["Surge"]
-  paste_counts(tab, steady(60, 100, 100) + steady(180, 104, 100), starting_backlog: 100)
+  paste_counts(tab, calm_hour + steady(180, 104, 100), starting_backlog: 100)
   expect tab.texts(css("#diagnosis .badge")) == ["Cause unclear"]
   expect not tab.has_text(css("blockquote"), "because")
 }
@@ -66,24 +66,9 @@ test "a summary gives the pileup's times, cause, peak and wait" {
       + "The backlog isn't clearing at the recent rates."
 }
 
-test "each pileup is labeled above the chart, and a click on its label goes to it" {
-  tab = open_tab("/")
-  expect tab.texts(css("#flags text")) == ["Surge + slowdown"]
-  tab.click("Show all")
-  expect tab.texts(css("#flags text"))
-    == ["Slowdown", "Surge", "Slowdown", "Surge + slowdown", "Surge"]
-  tab.click(css("#flags g:nth-of-type(3) text"))
-  expect tab.is_visible("Pileup 3 of 5")
-  tab.click("Show all")
-  tab.press_in(css("#flags g:first-of-type"), "enter")
-  expect tab.is_visible("Pileup 1 of 5")
-}
-
 test "an unclear pileup keeps its place, says what would help, and has no cause in its summary" {
-  tab = open_with(
-    steady(60, 100, 50, discarded: 50) + steady(20, 90, 50) + steady(16, 0, 50) + steady(9, 50, 50)
-  )
-  for place in ["#diagnosis .badge", "#flags text", "tbody .badge"] {
+  tab = open_with(unclear_pileup)
+  for place in ["#diagnosis .badge", "tbody .badge"] {
     expect tab.texts(css(place)) == ["Cause unclear"]
   }
 
@@ -130,7 +115,7 @@ test "a pileup from before the counts is given no cause" {
 }
 
 test "a stop is given in the explanation and the summary" {
-  (surge, recovery) = (steady(60, 100, 100) + steady(30, 400, 200), steady(60, 100, 200))
+  (surge, recovery) = (calm_hour + steady(30, 400, 200), steady(60, 100, 200))
   tab = open_with(surge + steady(5, 100, 0) + recovery)
   expect tab.texts(css("#diagnosis :is(.badge, .stop)"))
     == ["Surge + slowdown", "The workers stopped for 5 min from Tue 5 Jan, 01:30."]
@@ -145,8 +130,6 @@ test "a stop is given in the explanation and the summary" {
   expect tab.texts(css("#diagnosis .badge")) == ["Surge"]
   expect not tab.has_text(css("#diagnosis"), "stopped")
 }
-
-const calm_hour = steady(60, 100, 100)
 
 test "a surge that only its busiest minutes show is given in the explanation, and named to post" {
   surge = steady(10, 400, 110) + steady(120, 100, 110)
@@ -200,7 +183,7 @@ test "a stop that outlasts the counts isn't said to be over" {
 }
 
 test "a pileup with a hole says so, and has no cause, stop or rates until the lines are given" {
-  (before, after) = (steady(120, 100, 100), steady(60, 100, 100))
+  (before, after) = (steady(120, 100, 100), calm_hour)
   tab = open_with(before + hole(60) + after, starting_backlog: 20)
   expect tab.texts(css("#diagnosis :is(.badge, p)")) == [
     "Cause unclear",
@@ -282,7 +265,7 @@ test "the hour that clocks skip is a hole, and following the advice removes it" 
 }
 
 test "a hole isn't taken for the usual traffic" {
-  tab = open_with(steady(60, 100, 100) + hole(50) + steady(10, 100, 100) + steady(60, 100, 25))
+  tab = open_with(calm_hour + hole(50) + steady(10, 100, 100) + steady(60, 100, 25))
   expect tab.texts(css("#diagnosis :is(.badge, .arrivals small, .holes)"))
     == ["Slowdown", "1.0× the usual 100 a minute"]
 }

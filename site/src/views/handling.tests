@@ -1,7 +1,7 @@
 import random
 import test_tabs { BrowserTab, css, open_blank_tab }
 import ../queue/helpers as queue_helpers { steady }
-import ./helpers { paste_counts, reading, workers_shown }
+import ./helpers { paste_counts, reading, two_pileups, workers_shown }
 
 with test_tabs
 
@@ -122,4 +122,21 @@ test "a tap that slips a little up the chart still moves the caliper" {
   tab.finger_move(css("#curves"), x, 27.0)
   tab.finger_up()
   expect place(tab).1 == "Sat 12 Dec, 04:54"
+}
+
+test "two fingers zoom, and a touch that's taken over for scrolling moves nothing" {
+  tab = open_blank_tab()
+  tab.add_touch_screen()
+  tab.visit("/")
+  paste_counts(tab, two_pileups)
+  tab.click("Show all")
+  before = reading(tab)
+  tab.finger_down("Caliper", 100.0, 100.0)
+  tab.cancel_touch()
+  expect reading(tab) == before
+  tab.finger_down("Caliper", 300.0, 100.0)
+  tab.finger_down("Caliper", 400.0, 100.0, finger: 2)
+  tab.finger_move("Caliper", 500.0, 100.0, finger: 2)
+  ends = ["First minute on show", "Last minute on show"].filter_map(end => tab.value(end).to_int())
+  expect ends[1] - ends[0] == 120
 }

@@ -1,6 +1,6 @@
 import test_tabs { BrowserTab, css, open_tab }
 import ../drawing/paths { Point }
-import ../queue/helpers { steady, the_surge }
+import ../queue/helpers { calm_hour, steady }
 import ../queue/totals { Minute }
 
 // Four hours that are simple enough to work out by hand.
@@ -11,18 +11,16 @@ import ../queue/totals { Minute }
 //   01:30  the last 1,000 are discarded
 //   01:31  calm
 //   03:30  the workers slow down, and 2,400 are waiting at the end
-pub const two_pileups = steady(60, 100, 100)
+pub const two_pileups = calm_hour
   + steady(10, 500, 200)
   + steady(20, 100, 200)
   + steady(1, 100, 100, discarded: 1000)
   + steady(119, 100, 100)
   + steady(30, 100, 20)
 
-// The surge drains by 100 jobs a minute, and is gone by 03:20.
-pub const drained_surge = the_surge + steady(120, 100, 200) + steady(10, 100, 100)
-
-// The counts end at 01:50, with 9,000 of the surge's jobs still waiting.
-pub const draining_surge = the_surge + steady(30, 100, 200)
+// Jobs pile up because the discards stop, though no more arrive and no fewer are finished.
+pub const unclear_pileup =
+  steady(60, 100, 50, discarded: 50) + steady(20, 90, 50) + steady(16, 0, 50) + steady(9, 50, 50)
 
 // The first line is on Tuesday 5 January, at midnight unless another hour is given.
 pub fn as_table(minutes: [Minute], first_hour: Int = 0) -> Text {

@@ -1,8 +1,8 @@
 import random
 import test_tabs { BrowserTab, css, open_tab }
-import ../queue/helpers as queue_helpers { hole, steady }
+import ../queue/helpers as queue_helpers { calm_hour, drained_surge, hole, steady }
 import ../queue/totals { Minute }
-import ./helpers { drained_surge, open_with, paste_counts, set_workers, show_all }
+import ./helpers { open_with, paste_counts, set_workers, show_all }
 
 with test_tabs
 
@@ -123,7 +123,7 @@ test "the line follows the starting backlog, and has no figures while the counts
 }
 
 test "jobs that are still waiting make the share a minimum, until they reach the limit" {
-  tab = open_with(steady(60, 100, 100) + steady(10, 100, 0))
+  tab = open_with(calm_hour + steady(10, 100, 0))
   show_all(tab)
   expect line(tab)
     == "At least 85.7% of jobs were on time from 00:00 to 01:10. Of 7,000 jobs queued, 6,000 were "
@@ -150,7 +150,7 @@ fn discard_note(count: Str) -> Text {
 }
 
 test "the line keeps its figures, and adds the discards that are on show" {
-  tab = open_with(steady(60, 100, 100) + steady(30, 100, 0, discarded: 100) + steady(20, 100, 100))
+  tab = open_with(calm_hour + steady(30, 100, 0, discarded: 100) + steady(20, 100, 100))
   show_all(tab)
   expect line(tab)
     == "100.0% of jobs were on time from 00:00 to 01:50. Of 11,000 jobs queued, 11,000 were on time "
@@ -211,7 +211,7 @@ const warning = " The counts have holes in that time, so the figures may be off.
 test "the figures may be off just when a minute on show is in a hole" {
   all_on_time = "100.0% of jobs were on time from 00:00 to 01:15. Of 7,000 jobs queued, 7,000 were "
     + "on time (a wait of under 5 minutes) and 0 were late."
-  tab = open_with(steady(60, 100, 100) + hole(5) + steady(10, 100, 100))
+  tab = open_with(calm_hour + hole(5) + steady(10, 100, 100))
   show_all(tab)
   expect line(tab) == all_on_time + warning
   for (from, to, is_warned) in [(0, 60, false), (0, 61, true), (64, 75, true), (65, 75, false)] {
@@ -220,7 +220,7 @@ test "the figures may be off just when a minute on show is in a hole" {
   }
 
   // Four missing minutes are too few to be read as a hole.
-  paste_counts(tab, steady(60, 100, 100) + hole(4) + steady(10, 100, 100))
+  paste_counts(tab, calm_hour + hole(4) + steady(10, 100, 100))
   expect line(tab) == all_on_time.replace("01:15", "01:14")
 }
 

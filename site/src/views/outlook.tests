@@ -1,8 +1,8 @@
 import test_tabs { BrowserTab, css, open_tab }
-import ../queue/helpers as queue_helpers { hole, steady, the_surge }
-import ./helpers {
-  drained_surge, draining_surge, open_with, paste_counts, set_workers, workers_shown,
+import ../queue/helpers as queue_helpers {
+  calm_hour, drained_surge, draining_surge, hole, steady, the_surge,
 }
+import ./helpers { open_with, paste_counts, set_workers, workers_shown }
 
 with test_tabs
 
@@ -92,12 +92,12 @@ test "a backlog may not be clearing, or may take over a day" {
   expect tab.has_text(css("#at-setting"), "should clear in 10 h, around 11:20.")
   paste_counts(tab, the_surge + steady(15, 199, 200))
   expect_forecast(tab, "The backlog would take over a day to clear at the recent rates.")
-  paste_counts(tab, steady(60, 100, 100) + steady(20, 2000, 200))
+  paste_counts(tab, calm_hour + steady(20, 2000, 200))
   expect said(tab, "#adding-now") == "No setting up to 10.0× would clear it in an hour or less."
 }
 
 test "counts that end in a stop have no forecast at any setting, until the workers run again" {
-  stop = steady(60, 100, 100) + steady(20, 100, 0)
+  stop = calm_hour + steady(20, 100, 0)
   tab = open_with(stop)
   for setting in [10, 100] {
     set_workers(tab, setting)

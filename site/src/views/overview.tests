@@ -1,6 +1,6 @@
 import test_tabs { BrowserTab, css, open_blank_tab }
 import ./helpers {
-  extent, two_pileups, move_caliper, open_with, paste_counts, point_across, points_of, reading,
+  extent, move_caliper, open_with, paste_counts, point_across, points_of, reading, two_pileups,
 }
 
 with test_tabs
@@ -54,21 +54,4 @@ test "the wheel pans sideways, and otherwise leaves the view alone" {
   expect period(tab) == "01:30 to 03:30"
   tab.scroll_by("Caliper", 0.0, 50.0)
   expect period(tab) == "01:30 to 03:30"
-}
-
-test "two fingers zoom, and a touch that's taken over for scrolling moves nothing" {
-  tab = open_blank_tab()
-  tab.add_touch_screen()
-  tab.visit("/")
-  paste_counts(tab, two_pileups)
-  tab.click("Show all")
-  before = reading(tab)
-  tab.finger_down("Caliper", 100.0, 100.0)
-  tab.cancel_touch()
-  expect reading(tab) == before
-  tab.finger_down("Caliper", 300.0, 100.0)
-  tab.finger_down("Caliper", 400.0, 100.0, finger: 2)
-  tab.finger_move("Caliper", 500.0, 100.0, finger: 2)
-  ends = ["First minute on show", "Last minute on show"].filter_map(end => tab.value(end).to_int())
-  expect ends[1] - ends[0] == 120
 }

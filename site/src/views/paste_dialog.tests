@@ -1,6 +1,6 @@
 import test_tabs { css, open_tab }
 import ../queue/helpers as queue_helpers { steady }
-import ./helpers { as_table, two_pileups, open_with, paste_counts }
+import ./helpers { as_table, open_with, paste_counts, two_pileups }
 
 with test_tabs
 

@@ -1,6 +1,6 @@
 import test_tabs { css, open_tab }
 import ../queue/helpers as queue_helpers { hole, steady, the_surge }
-import ./helpers { two_pileups, open_with, paste_counts, reading, set_workers }
+import ./helpers { open_with, paste_counts, reading, set_workers, two_pileups }
 
 with test_tabs
 

@@ -1,6 +1,6 @@
 import test_tabs { css }
 import ../queue/helpers as queue_helpers { steady }
-import ./helpers { two_pileups, move_caliper, open_with, points_of }
+import ./helpers { move_caliper, open_with, points_of, two_pileups }
 
 with test_tabs
 

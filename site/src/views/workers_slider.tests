@@ -1,8 +1,8 @@
 import test_tabs { BrowserTab, css, wait }
-import ../queue/helpers as queue_helpers { steady }
+import ../queue/helpers as queue_helpers { drained_surge, draining_surge, steady }
 import ./helpers {
-  drained_surge, draining_surge, two_pileups, move_caliper, open_with, paste_counts, point_across,
-  points_of, reading, set_workers, workers_shown,
+  move_caliper, open_with, paste_counts, point_across, points_of, reading, set_workers, two_pileups,
+  workers_shown,
 }
 
 with test_tabs
