@@ -1,6 +1,6 @@
 import test_tabs { css }
-import ../queue/helpers as queue_helpers { steady }
-import ./helpers { extent, open_with, reading, two_pileups }
+import ../queue/helpers as queue_helpers { calm_hour, steady }
+import ./helpers { extent, open_with, reading, show_all, two_pileups }
 
 with test_tabs
 
@@ -49,4 +49,15 @@ test "mending a sample leaves the person's own counts alone" {
   expect tab.is_visible("Copy a summary to post")
   tab.reload()
   expect tab.value("Starting backlog") == "20"
+}
+
+test "a starting backlog is offered even for a shortfall that comes a day in" {
+  tab = open_with(steady(1440, 100, 100) + steady(1, 100, 700) + calm_hour)
+  expect tab.texts(css("#shortfall"))
+    == ["The backlog is negative by Wed 6 Jan, 00:01, and falls as low as -600 jobs."]
+  tab.click("Start with 600 jobs")
+  expect tab.texts(css("tbody :is(td, th)"))
+    == ["Tue 5 Jan, 00:00", "Began earlier", "24 h 1 min", "600 jobs", "about 6 min", "0"]
+  show_all(tab)
+  expect tab.texts(css("#on-time strong")) == ["4.3% of jobs were on time"]
 }

@@ -1,4 +1,5 @@
 import test_tabs { css }
+import ../queue/helpers as queue_helpers { steady }
 import ./helpers { move_caliper, open_with, point_across, points_of, reading, two_pileups }
 
 with test_tabs
@@ -12,6 +13,14 @@ test "the caliper reads the backlog and the wait, and shows its sum" {
   move_caliper(tab, 120)
   expect reading(tab) == ["Tue 5 Jan, 02:00", "0 jobs", "no wait"]
   expect tab.texts(css(".sum dd")) == ["0", "16,000", "15,000", "1,000"]
+}
+
+test "a post that leaves after midnight is given its day" {
+  surge = steady(20, 800, 200) + steady(120, 100, 200)
+  tab = open_with(steady(1410, 100, 100) + surge + steady(10, 100, 100))
+  move_caliper(tab, 1430)
+  expect reading(tab) == ["Tue 5 Jan, 23:50", "12,000 jobs", "about 1 h"]
+  expect tab.is_visible("A post queued then left the queue around Wed 6 Jan, 00:50.")
 }
 
 test "a post that's still waiting at the end gets only a minimum" {

@@ -177,6 +177,13 @@ test "a pileup that began earlier still gives its stop" {
   ]
 }
 
+test "a stop is timed from its pileup's start, even if the work ceased before that" {
+  tab = open_with(calm_hour + steady(60, 100, 0, discarded: 80) + steady(12, 100, 200) + calm_hour)
+  expect tab.texts(css("#diagnosis :is(h2, .badge, .stop)"))
+    == ["Pileup 1 of 1", "Slowdown", "The workers stopped for 56 min from Tue 5 Jan, 01:04."]
+  expect tab.has_text(css("blockquote"), "lagged from Tue 5 Jan, 01:04 to 02:11,")
+}
+
 test "a stop that outlasts the counts isn't said to be over" {
   expect open_with(steady(60, 100, 0)).texts(css(".stop"))
     == ["The workers stopped for 1 h from Tue 5 Jan, 00:00, until the counts end."]
@@ -237,6 +244,23 @@ test "with a longer limit, waits that run through a hole aren't blamed on the wo
     "Deliveries lagged from Tue 5 Jan, 01:00 to 02:06. "
       + "The backlog reached 550 jobs, and the longest wait was about 1 h 4 min. {warning}",
   ]
+}
+
+test "a pileup can begin as another ends, and says nothing of that one's hole" {
+  with_hole = steady(1, 120, 100) + hole(5) + steady(1, 100, 120)
+  tab = open_with(calm_hour + with_hole + steady(70, 100, 0) + steady(1, 100, 7100) + calm_hour)
+  shown = css("#diagnosis :is(h2, .badge, blockquote)")
+  summary = "Deliveries lagged from Tue 5 Jan, 01:07 to 02:18, "
+    + "probably because the workers slowed down. "
+    + "The backlog reached 7,000 jobs, and the longest wait was about 1 h 9 min. "
+    + "The workers stopped for 1 h 10 min from Tue 5 Jan, 01:07."
+  expect tab.texts(shown) == ["Pileup 2 of 2", "Slowdown", summary]
+  tab.click("Previous pileup")
+  expect tab.texts(css("#diagnosis .badge")) == ["Cause unclear"]
+  expect tab.has_text(css("blockquote"), "lagged from Tue 5 Jan, 01:00 to 01:07.")
+  tab.type("Count waits of at least", "60 minutes")
+  tab.click("Next pileup")
+  expect tab.texts(shown) == ["Pileup 1 of 1", "Slowdown", summary]
 }
 
 const hole_advice = "Supply the missing lines, as zeros if the server was really idle. "

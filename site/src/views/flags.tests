@@ -1,4 +1,4 @@
-import test_tabs { css, open_tab }
+import test_tabs { becomes_true, css, open_tab }
 import ./helpers { extent, open_with, two_pileups, unclear_pileup }
 
 with test_tabs
@@ -24,4 +24,13 @@ test "a pileup's bar runs from its start to its end" {
 
 test "a pileup whose cause is unclear is labeled too" {
   expect open_with(unclear_pileup).texts(css("#flags text")) == ["Cause unclear"]
+}
+
+test "a narrow chart shortens the longest label, but the explanation doesn't" {
+  tab = open_tab("/")
+  for (width, label) in [(390, "Both"), (1200, "Surge + slowdown")] {
+    tab.resize(width, 800)
+    expect becomes_true(5s, () => tab.texts(css("#flags text")) == [label])
+    expect tab.texts(css("#diagnosis .badge")) == ["Surge + slowdown"]
+  }
 }

@@ -1,5 +1,5 @@
 import test_tabs { css, open_tab }
-import ../queue/helpers as queue_helpers { steady }
+import ../queue/helpers as queue_helpers { calm_hour, steady }
 import ./helpers { as_table, open_with, paste_counts, two_pileups }
 
 with test_tabs
@@ -81,4 +81,36 @@ test "the keyboard can leave the field without losing the counts" {
   expect tab.is_focused("Open a CSV file") and tab.value("Counts") == "3,2,1"
   tab.press("escape")
   expect tab.is_focused("Paste counts")
+}
+
+test "a file keeps the last counts' starting backlog" {
+  tab = open_with(steady(20, 100, 200), starting_backlog: 2000)
+  tab.click("Paste counts")
+  tab.add_file("calm.csv", "text/csv", as_table(calm_hour).bytes)
+  tab.drop_files(css(".drop-zone"), ["calm.csv"])
+  expect tab.value("Jobs already waiting before the first line") == "2000"
+  tab.click("Draw the curves")
+  expect tab.texts(css("tbody :is(td, th)"))
+    == ["Tue 5 Jan, 00:00", "Began earlier", "1 h so far", "2,000 jobs", "at least 20 min", "0"]
+}
+
+test "of two files that are dropped together, only the first is read" {
+  tab = open_tab("/")
+  tab.click("Paste counts")
+  tab.add_file("first.csv", "text/csv", "3,2,1".bytes)
+  tab.add_file("second.csv", "text/csv", "9,8,0".bytes)
+  tab.drop_files(css(".drop-zone"), ["first.csv", "second.csv"])
+  expect tab.texts(css(".preview .success"))
+    == ["Read 1 minute: 3 queued, 2 finished and 1 discarded."]
+}
+
+test "one known word decides what a heading means, and the notes name only what's ignored" {
+  tab = open_tab("/")
+  tab.click("Paste counts")
+  tab.paste("Counts", "time,queued,sent,not delivered\n14:00,100,90,3\n14:01,100,95,4")
+  expect tab.texts(css(".preview p")) == [
+    "Read 2 minutes: 200 queued, 7 finished and 0 discarded.",
+    "There's no discarded column, so none are counted.",
+    "Ignored: sent.",
+  ]
 }
