@@ -1,7 +1,7 @@
 // Says why each pileup happened.
 import ./bursts { Burst, has_burst, is_busiest }
 import ./pileups {
-  Patience, Pileup, comes_before, has_jobs_waiting, has_true_figures, is_whole_pileup,
+  Limit, Pileup, comes_before, has_jobs_waiting, has_true_figures, is_whole_pileup,
   outlasts_its_waits,
 }
 import ./rates {
@@ -271,28 +271,26 @@ pub spec fn has_true_burst(totals: Totals, pileup: Pileup, evidence: Evidence) -
 }
 
 // Returns the list that the page shows.
-pub fn explain(totals: Totals, patience: Patience) -> List<Finding> {
+pub fn explain(totals: Totals, limit: Limit) -> List<Finding> {
   // Every wait that reaches the limit is in a pileup, and every pileup has such a wait.
   claim every mark in 0..=totals.last_mark() {
-    if wait_at(totals, mark).seconds() >= patience * 60 {
-      result.any(it => it.pileup.marks.has(mark))
-    }
+    if wait_at(totals, mark).seconds() >= limit * 60 { result.any(it => it.pileup.marks.has(mark)) }
   }
 
-  claim every finding in result { finding.pileup.longest_wait.seconds() >= patience * 60 }
+  claim every finding in result { finding.pileup.longest_wait.seconds() >= limit * 60 }
   claim every finding in result { has_true_figures(totals, finding.pileup) }
-  claim every finding in result { is_whole_pileup(totals, finding.pileup.marks, patience) }
+  claim every finding in result { is_whole_pileup(totals, finding.pileup.marks, limit) }
   claim every later in 0..result.size {
     every earlier in 0..later { comes_before(result[earlier].pileup, result[later].pileup) }
   }
 
   // A pileup never ends while a job that it held up is still waiting.
-  claim every finding in result { outlasts_its_waits(totals, finding.pileup, patience) }
+  claim every finding in result { outlasts_its_waits(totals, finding.pileup, limit) }
 
   // So a wait that reaches the limit, and runs through a hole, is never blamed on anyone.
   claim every finding in result {
     every mark in finding.pileup.marks.from..finding.pileup.marks.to {
-      if wait_at(totals, mark).seconds() >= patience * 60 and waits_through_hole(totals, mark) {
+      if wait_at(totals, mark).seconds() >= limit * 60 and waits_through_hole(totals, mark) {
         finding.minutes_in_holes > 0 and finding.cause() is none | some(:unclear)
       }
     }
@@ -372,7 +370,7 @@ pub fn explain(totals: Totals, patience: Patience) -> List<Finding> {
     every finding in result { finding.cause() != :surge and finding.cause() != :both }
   }
 
-  found = pileups.find(totals, patience)
+  found = pileups.find(totals, limit)
   calm = calm_minutes(totals, found)
   found.map(pileup => {
     minutes_in_holes = totals.minutes[pileup.start()..pileup.end()].count(it => it.is_in_hole)

@@ -9,9 +9,9 @@ fn causes_of(minutes: [Minute], starting_backlog: Backlog = 0) -> List<Cause?> {
 fn stops_of(
   minutes: [Minute],
   starting_backlog: Backlog = 0,
-  patience: Patience = 5,
+  limit: Limit = 5,
 ) -> List<(Cause?, (Int, Int)?)> {
-  explain(Totals(starting_backlog, minutes), patience)
+  explain(Totals(starting_backlog, minutes), limit)
     .map(finding => (finding.cause(), finding.stop.map(stop => (stop.from, stop.length()))))
 }
 
@@ -192,8 +192,8 @@ test "a stop names the workers, even if it was never calm" {
 test "five minutes' stop after a surge is named whatever the limit, and four aren't" {
   (surge, recovery) = (calm_hour + steady(30, 400, 200), steady(60, 100, 200))
   limit = each(5, 15, 30)
-  expect stops_of(surge + steady(5, 100, 0) + recovery, patience: limit) == [(:both, (90, 5))]
-  expect stops_of(surge + steady(4, 100, 0) + recovery, patience: limit) == [(:surge, none)]
+  expect stops_of(surge + steady(5, 100, 0) + recovery, limit: limit) == [(:both, (90, 5))]
+  expect stops_of(surge + steady(4, 100, 0) + recovery, limit: limit) == [(:surge, none)]
 }
 
 test "a long stop has the same times, peak and length at every limit" {

@@ -1,4 +1,4 @@
-import ./pileups { Patience, Pileup }
+import ./pileups { Limit, Pileup }
 import ./totals { Count, Minute, Totals }
 
 // Returns the minutes that a long gap between two lines is read as.
@@ -20,8 +20,8 @@ pub const draining_surge = the_surge + steady(30, 100, 200)
 // The surge drains by 100 jobs a minute, and is gone by 03:20.
 pub const drained_surge = the_surge + steady(120, 100, 200) + steady(10, 100, 100)
 
-pub fn only_pileup(totals: Totals, patience: Patience = 5) -> Pileup {
-  [pileup] = pileups.find(totals, patience) else panic("there's one pileup")
+pub fn only_pileup(totals: Totals, limit: Limit = 5) -> Pileup {
+  [pileup] = pileups.find(totals, limit) else panic("there's one pileup")
   pileup
 }
 

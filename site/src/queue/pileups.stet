@@ -3,8 +3,8 @@ import ./spans { Span }
 import ./totals { Totals }
 import ./waits { Wait, wait_at }
 
-// How long a wait has to be, in minutes, to make a pileup.
-pub type Patience = Int where 5 <= it <= 60
+// The minutes under “Count waits of at least”. A wait that reaches it is late, and makes a pileup.
+pub type Limit = Int where 5 <= it <= 60
 
 pub data Pileup {
   // The marks at which the queue was behind.
@@ -31,9 +31,9 @@ pub fn Pileup.end(self) -> Size {
 }
 
 // Returns whether the queue was behind at each mark.
-fn marks_behind(totals: Totals, patience: Patience) -> List<Bool> {
+fn marks_behind(totals: Totals, limit: Limit) -> List<Bool> {
   claim result.size == totals.last_mark() + 1
-  claim every mark, flag in result { flag == is_behind(totals, mark, patience) }
+  claim every mark, flag in result { flag == is_behind(totals, mark, limit) }
 
   var flags = List<Bool>()
 
@@ -41,14 +41,14 @@ fn marks_behind(totals: Totals, patience: Patience) -> List<Bool> {
   var place = 0
   for mark in 0..=totals.last_mark() {
     invariant place == 0 or any came in 0..mark {
-      is_late(totals, came, patience) and totals.arrived[came] == place
+      is_late(totals, came, limit) and totals.arrived[came] == place
     }
 
     invariant every came in 0..mark {
-      if is_late(totals, came, patience) { totals.arrived[came] <= place }
+      if is_late(totals, came, limit) { totals.arrived[came] <= place }
     }
 
-    if is_held_up(totals, mark, patience) { place = totals.arrived[mark] }
+    if is_held_up(totals, mark, limit) { place = totals.arrived[mark] }
     flags.push(totals.departed[mark] < place)
   }
 
@@ -57,27 +57,27 @@ fn marks_behind(totals: Totals, patience: Patience) -> List<Bool> {
 
 // A job counts as held up at a fifth of the wait that makes a pileup. Otherwise a wait that hovered
 // around the limit would be cut into many pileups.
-fn is_held_up(totals: Totals, mark: Size, patience: Patience) -> Bool {
+fn is_held_up(totals: Totals, mark: Size, limit: Limit) -> Bool {
   require mark <= totals.last_mark()
 
   match wait_at(totals, mark) {
-    :about(seconds) => seconds * 5 > patience * 60
+    :about(seconds) => seconds * 5 > limit * 60
     :at_least(_) => true
     :unknown => false
   }
 }
 
 // Whether the job at `mark` waited over a fifth of the limit, or was still waiting at the end.
-spec fn is_late(totals: Totals, mark: Int, patience: Patience) -> Bool {
+spec fn is_late(totals: Totals, mark: Int, limit: Limit) -> Bool {
   if mark < 0 or mark > totals.last_mark() { return false }
   wait = wait_at(totals, mark)
-  wait is :at_least(_) or wait.seconds() > patience * 12
+  wait is :at_least(_) or wait.seconds() > limit * 12
 }
 
 // Whether a job that was held up, at this mark or an earlier one, is still in the queue.
-spec fn is_behind(totals: Totals, mark: Int, patience: Patience) -> Bool {
+spec fn is_behind(totals: Totals, mark: Int, limit: Limit) -> Bool {
   0 <= mark <= totals.last_mark() and any came in 0..=mark {
-    is_late(totals, came, patience) and totals.departed[mark] < totals.arrived[came]
+    is_late(totals, came, limit) and totals.departed[mark] < totals.arrived[came]
   }
 }
 
@@ -88,17 +88,17 @@ pub proof fn five_minutes_look_back_one_mark(totals: Totals, mark: Size) {
 }
 
 // Whether the queue was behind at all of `marks`, and they couldn't be extended.
-pub spec fn is_whole_pileup(totals: Totals, marks: Span, patience: Patience) -> Bool {
+pub spec fn is_whole_pileup(totals: Totals, marks: Span, limit: Limit) -> Bool {
   opaque
   every mark in max(marks.from - 1, 0)..=min(marks.to, totals.last_mark()) {
-    marks.has(mark) == is_behind(totals, mark, patience)
+    marks.has(mark) == is_behind(totals, mark, limit)
   }
 }
 
 // Whether every job that the pileup held up had left by its end, or else the counts end in it.
-pub spec fn outlasts_its_waits(totals: Totals, pileup: Pileup, patience: Patience) -> Bool {
+pub spec fn outlasts_its_waits(totals: Totals, pileup: Pileup, limit: Limit) -> Bool {
   every mark in pileup.marks.from..pileup.marks.to {
-    if is_late(totals, mark, patience) {
+    if is_late(totals, mark, limit) {
       wait = wait_at(totals, mark)
       mark * 60 + wait.seconds() <= pileup.end() * 60 and (wait is :about(_) or pileup.is_open)
     }
@@ -141,21 +141,21 @@ pub spec fn comes_before(earlier: Pileup, later: Pileup) -> Bool {
   earlier.marks.to < later.marks.from and earlier.end() <= later.start()
 }
 
-pub fn find(totals: Totals, patience: Patience) -> List<Pileup> {
+pub fn find(totals: Totals, limit: Limit) -> List<Pileup> {
   claim every pileup in result { has_true_figures(totals, pileup) }
   claim every pileup in result { has_jobs_waiting(totals, pileup.marks) }
-  claim every pileup in result { is_whole_pileup(totals, pileup.marks, patience) }
-  claim every pileup in result { outlasts_its_waits(totals, pileup, patience) }
+  claim every pileup in result { is_whole_pileup(totals, pileup.marks, limit) }
+  claim every pileup in result { outlasts_its_waits(totals, pileup, limit) }
   claim every later in 0..result.size {
     every earlier in 0..later { comes_before(result[earlier], result[later]) }
   }
 
   // No long wait is left out, and no pileup is reported without one.
   claim every mark in 0..=totals.last_mark() {
-    if wait_at(totals, mark).seconds() >= patience * 60 { result.any(it => it.marks.has(mark)) }
+    if wait_at(totals, mark).seconds() >= limit * 60 { result.any(it => it.marks.has(mark)) }
   }
 
-  claim every pileup in result { pileup.longest_wait.seconds() >= patience * 60 }
+  claim every pileup in result { pileup.longest_wait.seconds() >= limit * 60 }
 
   // A pileup that has a job still waiting is never given a final figure for its longest wait.
   claim every pileup in result {
@@ -166,23 +166,23 @@ pub fn find(totals: Totals, patience: Patience) -> List<Pileup> {
     }
   }
 
-  candidates = stretches_behind(totals, patience).map(marks => measure(totals, marks))
-  candidates.filter(pileup => pileup.longest_wait.seconds() >= patience * 60)
+  candidates = stretches_behind(totals, limit).map(marks => measure(totals, marks))
+  candidates.filter(pileup => pileup.longest_wait.seconds() >= limit * 60)
 }
 
-fn stretches_behind(totals: Totals, patience: Patience) -> List<Span> {
+fn stretches_behind(totals: Totals, limit: Limit) -> List<Span> {
   claim every marks in result { marks.to <= totals.last_mark() + 1 }
   claim every marks in result { has_jobs_waiting(totals, marks) }
-  claim every marks in result { is_whole_pileup(totals, marks, patience) }
+  claim every marks in result { is_whole_pileup(totals, marks, limit) }
   claim every later in 0..result.size {
     every earlier in 0..later { result[earlier].to < result[later].from }
   }
 
   claim every mark in 0..=totals.last_mark() {
-    if wait_at(totals, mark).seconds() >= patience * 60 { result.any(marks => marks.has(mark)) }
+    if wait_at(totals, mark).seconds() >= limit * 60 { result.any(marks => marks.has(mark)) }
   }
 
-  spans.runs(marks_behind(totals, patience))
+  spans.runs(marks_behind(totals, limit))
 }
 
 fn measure(totals: Totals, marks: Span) -> Pileup {

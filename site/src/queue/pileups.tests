@@ -55,12 +55,12 @@ test "pileups match the waits of held-up jobs, laid over each other" (
   first = totals_of(start, stretches)
   emptied = steady(1, 0, first.backlog(first.last_mark()))
   totals = Totals(start, first.minutes + emptied + totals_of(0, later).minutes)
-  patience = each(5, 6, 15, 30, 60)
+  limit = each(5, 6, 15, 30, 60)
   var is_covered = List.filled(totals.last_mark() + 1, false)
   for mark in 0..=totals.last_mark() {
     marks_waited = match wait_at(totals, mark) {
       :at_least(_) => is_covered.size - mark
-      :about(seconds) if seconds * 5 > patience * 60 => seconds.ceil_div(60)
+      :about(seconds) if seconds * 5 > limit * 60 => seconds.ceil_div(60)
       else => 0
     }
 
@@ -69,7 +69,7 @@ test "pileups match the waits of held-up jobs, laid over each other" (
 
   long_waits = List
     .filled_by(is_covered.size, mark => mark)
-    .filter(mark => wait_at(totals, mark).seconds() >= patience * 60)
-  expect find(totals, patience).map(pileup => pileup.marks)
+    .filter(mark => wait_at(totals, mark).seconds() >= limit * 60)
+  expect find(totals, limit).map(pileup => pileup.marks)
     == spans.runs(is_covered).filter(marks => long_waits.any(mark => marks.has(mark)))
 }

@@ -1,5 +1,5 @@
 // How many of the jobs that were queued in some minutes went out on time.
-import ./pileups { Patience }
+import ./pileups { Limit }
 import ./replay { Replay }
 import ./spans { Span }
 import ./totals { Totals, never_falls }
@@ -27,69 +27,69 @@ pub fn Punctuality.share(self) -> Int {
   @on_time * 1000 / @queued()
 }
 
-spec fn if_on_time(jobs: Int, wait: Wait, patience: Patience) -> Int {
-  if wait is :about(seconds) and seconds < patience * 60 { jobs } else { 0 }
+spec fn if_on_time(jobs: Int, wait: Wait, limit: Limit) -> Int {
+  if wait is :about(seconds) and seconds < limit * 60 { jobs } else { 0 }
 }
 
-spec fn if_late(jobs: Int, wait: Wait, patience: Patience) -> Int {
-  if wait.seconds() >= patience * 60 { jobs } else { 0 }
+spec fn if_late(jobs: Int, wait: Wait, limit: Limit) -> Int {
+  if wait.seconds() >= limit * 60 { jobs } else { 0 }
 }
 
 // A minute's jobs, if the last of them had left a second before the limit.
-spec fn if_gone(arrived: [Int], departed: [Int], at: Int, patience: Patience) -> Int {
+spec fn if_gone(arrived: [Int], departed: [Int], at: Int, limit: Limit) -> Int {
   require 0 <= at and at + 1 < arrived.size == departed.size
 
   place = arrived[at + 1]
-  is_gone = is_cleared_by(departed, place, (at + 1 + patience) * 60 - 1)
+  is_gone = is_cleared_by(departed, place, (at + 1 + limit) * 60 - 1)
   if is_gone and departed[at + 1] <= place { place - arrived[at] } else { 0 }
 }
 
-pub fn real(totals: Totals, minutes: Span, patience: Patience) -> Punctuality {
+pub fn real(totals: Totals, minutes: Span, limit: Limit) -> Punctuality {
   require minutes.to <= totals.last_mark()
   claim result.queued() == totals.minutes[minutes.from..minutes.to].sum(minute => minute.queued)
 
   // A minute's jobs take the wait that the caliper reads at its end.
   claim result.on_time == range_list(minutes.from, minutes.to).sum(at => {
-    if_on_time(totals.minutes[at].queued, wait_at(totals, at + 1), patience)
+    if_on_time(totals.minutes[at].queued, wait_at(totals, at + 1), limit)
   })
 
   claim result.late == range_list(minutes.from, minutes.to).sum(at => {
-    if_late(totals.minutes[at].queued, wait_at(totals, at + 1), patience)
+    if_late(totals.minutes[at].queued, wait_at(totals, at + 1), limit)
   })
 
-  proof reads_as_caliper(totals, minutes, patience)
-  count(totals.arrived, totals.departed, minutes, patience)
+  proof reads_as_caliper(totals, minutes, limit)
+  count(totals.arrived, totals.departed, minutes, limit)
 }
 
-pub fn imagined(replay: Replay, minutes: Span, patience: Patience) -> Punctuality {
+pub fn imagined(replay: Replay, minutes: Span, limit: Limit) -> Punctuality {
   require minutes.to < replay.arrived.size
   claim result.queued() == replay.arrived[minutes.to] - replay.arrived[minutes.from]
   claim result.on_time == range_list(minutes.from, minutes.to).sum(at => {
-    if_on_time(replay.arrived[at + 1] - replay.arrived[at], replay.wait_at(at + 1), patience)
+    if_on_time(replay.arrived[at + 1] - replay.arrived[at], replay.wait_at(at + 1), limit)
   })
 
-  count(replay.arrived, replay.departed, minutes, patience)
+  count(replay.arrived, replay.departed, minutes, limit)
 }
 
-fn count(arrived: [Int], departed: [Int], minutes: Span, patience: Patience) -> Punctuality {
+fn count(arrived: [Int], departed: [Int], minutes: Span, limit: Limit) -> Punctuality {
   require minutes.to < arrived.size == departed.size
   proved require never_falls(arrived) and never_falls(departed)
   claim result.queued() == arrived[minutes.to] - arrived[minutes.from]
   claim result.on_time == range_list(minutes.from, minutes.to).sum(at => {
-    if_on_time(arrived[at + 1] - arrived[at], wait_between(arrived, departed, at + 1), patience)
+    if_on_time(arrived[at + 1] - arrived[at], wait_between(arrived, departed, at + 1), limit)
   })
 
   claim result.late == range_list(minutes.from, minutes.to).sum(at => {
-    if_late(arrived[at + 1] - arrived[at], wait_between(arrived, departed, at + 1), patience)
+    if_late(arrived[at + 1] - arrived[at], wait_between(arrived, departed, at + 1), limit)
   })
 
   // Jobs are called on time just when they were seen to leave in time, and never while they wait.
   claim result.on_time
-    == range_list(minutes.from, minutes.to).sum(at => if_gone(arrived, departed, at, patience))
+    == range_list(minutes.from, minutes.to).sum(at => if_gone(arrived, departed, at, limit))
   claim result.on_time <= max(departed[departed.size - 1] - arrived[minutes.from], 0)
 
   // Once the counts run on for as long as the limit, every job is either on time or late.
-  claim if minutes.to + patience < arrived.size
+  claim if minutes.to + limit < arrived.size
       and every mark in 0..arrived.size { departed[mark] <= arrived[mark] } {
     result.undecided == 0
   }
@@ -100,14 +100,14 @@ fn count(arrived: [Int], departed: [Int], minutes: Span, patience: Patience) -> 
     wait = wait_between(arrived, departed, at + 1)
 
     // A wait is under the limit exactly when its job has left a second before it.
-    prove if_on_time(queued, wait, patience) == if_gone(arrived, departed, at, patience) by {
+    prove if_on_time(queued, wait, limit) == if_gone(arrived, departed, at, limit) by {
       if wait is not :unknown {
-        waits.is_within(departed, arrived[at + 1], at + 1, wait, patience * 60 - 1)
+        waits.is_within(departed, arrived[at + 1], at + 1, wait, limit * 60 - 1)
       }
     }
 
     match wait {
-      :about(seconds) | :at_least(seconds) if seconds >= patience * 60 => jobs.late += queued
+      :about(seconds) | :at_least(seconds) if seconds >= limit * 60 => jobs.late += queued
       :about(_) => jobs.on_time += queued
       :at_least(_) | :unknown => jobs.undecided += queued
     }
@@ -117,7 +117,7 @@ fn count(arrived: [Int], departed: [Int], minutes: Span, patience: Patience) -> 
 }
 
 // The running totals give each minute the jobs that it really had, and the caliper's wait.
-proof fn reads_as_caliper(totals: Totals, minutes: Span, patience: Patience) {
+proof fn reads_as_caliper(totals: Totals, minutes: Span, limit: Limit) {
   require minutes.to <= totals.last_mark()
   claim every at in minutes.from..minutes.to {
     totals.arrived[at + 1] - totals.arrived[at] == totals.minutes[at].queued
@@ -126,12 +126,7 @@ proof fn reads_as_caliper(totals: Totals, minutes: Span, patience: Patience) {
 }
 
 // A longer limit never lowers the share.
-pub proof fn longer_limit_never_hurts(
-  totals: Totals,
-  minutes: Span,
-  short: Patience,
-  long: Patience,
-) {
+pub proof fn longer_limit_never_hurts(totals: Totals, minutes: Span, short: Limit, long: Limit) {
   require minutes.to <= totals.last_mark() and short <= long
   claim if real(totals, minutes, short) returns strict and real(totals, minutes, long) returns lax {
     strict.queued() == lax.queued() and (lax.queued() == 0 or strict.share() <= lax.share())
@@ -153,8 +148,8 @@ pub proof fn replayed_share_never_falls(
   minutes: Span,
   fewer: Workers,
   more: Workers,
-  short: Patience,
-  long: Patience,
+  short: Limit,
+  long: Limit,
 ) {
   require minutes.to <= totals.last_mark() and fewer <= more and short <= long
   claim if Replay(totals, fewer) returns slow

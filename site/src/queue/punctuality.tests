@@ -7,14 +7,14 @@ const drained = Totals(0, drained_surge)
 fn all_of(totals: Totals) -> Span { Span { from: 0, to: totals.last_mark() } }
 
 // The jobs queued, on time and late, and the share.
-fn figures(totals: Totals, minutes: Span? = none, patience: Patience = 5) -> (Int, Int, Int, Int) {
-  jobs = real(totals, minutes else all_of(totals), patience)
+fn figures(totals: Totals, minutes: Span? = none, limit: Limit = 5) -> (Int, Int, Int, Int) {
+  jobs = real(totals, minutes else all_of(totals), limit)
   (jobs.queued(), jobs.on_time, jobs.late, jobs.share())
 }
 
 test "a surge makes most jobs late, and fewer with a longer limit" {
   expect figures(drained) == (35_000, 8800, 26_200, 251)
-  expect figures(drained, patience: 15) == (35_000, 13_200, 21_800, 377)
+  expect figures(drained, limit: 15) == (35_000, 13_200, 21_800, 377)
 }
 
 test "the replay's share rises with the setting" {
@@ -69,7 +69,7 @@ test "the share is exact for the most jobs that are allowed" {
 }
 
 // Runs the queue a job at a time, and judges each job by the last one to come in its minute.
-fn model(totals: Totals, setting: Workers, minutes: Span, patience: Patience) -> Punctuality {
+fn model(totals: Totals, setting: Workers, minutes: Span, limit: Limit) -> Punctuality {
   var joined = Int(totals.starting_backlog)
   var newest = List<Int>(), left_at = List<Int>()
   for at, minute in totals.minutes {
@@ -81,7 +81,7 @@ fn model(totals: Totals, setting: Workers, minutes: Span, patience: Patience) ->
 
   var jobs = Punctuality {}
   for at in minutes.from..minutes.to {
-    deadline = (at + 1 + patience) * 60
+    deadline = (at + 1 + limit) * 60
     for _ in 0..totals.minutes[at].queued {
       match left_at.get(newest[at]) {
         some(second) if second < deadline => jobs.on_time += 1
@@ -100,7 +100,7 @@ test "the figures match a queue that's run one job at a time" (
   starting_backlog: u8,
   stretches: Stretches,
   setting: Workers,
-  patience: ShortLimit,
+  limit: ShortLimit,
   skipped: (u8, u8),
 ) {
   totals = totals_of(starting_backlog, stretches)
@@ -108,8 +108,8 @@ test "the figures match a queue that's run one job at a time" (
   from = Int(skipped.0) % totals.last_mark()
   part = Span { from, to: totals.last_mark() - Int(skipped.1) % (totals.last_mark() - from) }
   for minutes in [all_of(totals), part] {
-    expect real(totals, minutes, patience) == model(totals, 10, minutes, patience)
-    expect imagined(Replay(totals, setting), minutes, patience)
-      == model(totals, setting, minutes, patience)
+    expect real(totals, minutes, limit) == model(totals, 10, minutes, limit)
+    expect imagined(Replay(totals, setting), minutes, limit)
+      == model(totals, setting, minutes, limit)
   }
 }

@@ -1,5 +1,5 @@
 // Runs the counts again, as if there had been more workers all along.
-import ./pileups { Patience }
+import ./pileups { Limit }
 import ./spans { Span }
 import ./totals { Totals, never_falls }
 import ./waits { Wait, cleared_in_faster, is_cleared_by, is_wait, wait_at, wait_between }
@@ -95,27 +95,27 @@ pub fn Replay.figures(self, marks: Span) -> Figures {
 }
 
 // Whether the job at each of `marks` has left a second before the limit, and before the counts end.
-spec fn leave_in_time(arrived: [Int], departed: [Int], marks: Span, patience: Patience) -> Bool {
+spec fn leave_in_time(arrived: [Int], departed: [Int], marks: Span, limit: Limit) -> Bool {
   require marks.to <= arrived.size == departed.size
 
   every mark in marks.from..marks.to {
-    is_cleared_by(departed, arrived[mark], (mark + patience) * 60 - 1)
+    is_cleared_by(departed, arrived[mark], (mark + limit) * 60 - 1)
   }
 }
 
-spec fn is_enough(totals: Totals, setting: Workers, marks: Span, patience: Patience) -> Bool {
+spec fn is_enough(totals: Totals, setting: Workers, marks: Span, limit: Limit) -> Bool {
   require marks.to <= totals.last_mark() + 1
 
-  leave_in_time(totals.arrived, departures_with(totals, setting), marks, patience)
+  leave_in_time(totals.arrived, departures_with(totals, setting), marks, limit)
 }
 
 // Returns the lowest setting whose replay keeps all the waits at `marks` under the limit.
-pub fn enough_workers(totals: Totals, marks: Span, patience: Patience) -> Workers? {
+pub fn enough_workers(totals: Totals, marks: Span, limit: Limit) -> Workers? {
   require marks.to <= totals.last_mark() + 1
 
   // That setting and all above it do so, and no other does.
   claim every setting: Workers {
-    is_enough(totals, setting, marks, patience) == (result is some(lowest) and setting >= lowest)
+    is_enough(totals, setting, marks, limit) == (result is some(lowest) and setting >= lowest)
   }
 
   // More workers never hurt, so seven replays can settle all 91 settings.
@@ -123,20 +123,20 @@ pub fn enough_workers(totals: Totals, marks: Span, patience: Patience) -> Worker
   while enough - too_few > 1 {
     invariant every setting: Workers {
       if setting <= too_few or setting >= enough {
-        is_enough(totals, setting, marks, patience) == (setting >= enough)
+        is_enough(totals, setting, marks, limit) == (setting >= enough)
       }
     }
 
     middle: Workers = (too_few + enough) / 2
     prove every other: Workers {
-      if is_enough(totals, min(middle, other), marks, patience) {
-        is_enough(totals, max(middle, other), marks, patience)
+      if is_enough(totals, min(middle, other), marks, limit) {
+        is_enough(totals, max(middle, other), marks, limit)
       }
     } by {
-      more_are_enough(totals, min(middle, other), max(middle, other), marks, patience)
+      more_are_enough(totals, min(middle, other), max(middle, other), marks, limit)
     }
 
-    if Replay(totals, middle).keeps_waits_under(marks, patience) {
+    if Replay(totals, middle).keeps_waits_under(marks, limit) {
       enough = middle
     } else {
       too_few = middle
@@ -147,17 +147,17 @@ pub fn enough_workers(totals: Totals, marks: Span, patience: Patience) -> Worker
 }
 
 // A job that's still waiting may yet pass the limit, however short its minimum is.
-fn Replay.keeps_waits_under(self, marks: Span, patience: Patience) -> Bool {
+fn Replay.keeps_waits_under(self, marks: Span, limit: Limit) -> Bool {
   require marks.to <= @arrived.size
-  claim result == leave_in_time(@arrived, @departed, marks, patience)
+  claim result == leave_in_time(@arrived, @departed, marks, limit)
   claim result == every mark in marks.from..marks.to {
-    @wait_at(mark) is :about(seconds) and seconds < patience * 60
+    @wait_at(mark) is :about(seconds) and seconds < limit * 60
   }
 
   for mark in marks.from..marks.to {
     wait = @wait_at(mark)
-    proof waits.is_within(@departed, @arrived[mark], mark, wait, patience * 60 - 1)
-    if wait is :at_least(_) or wait.seconds() >= patience * 60 { return false }
+    proof waits.is_within(@departed, @arrived[mark], mark, wait, limit * 60 - 1)
+    if wait is :at_least(_) or wait.seconds() >= limit * 60 { return false }
   }
 
   true
@@ -203,15 +203,9 @@ pub proof fn backlogs_fall(totals: Totals, fewer: Workers, more: Workers, until:
   if until > 0 { backlogs_fall(totals, fewer, more, until - 1) }
 }
 
-proof fn more_are_enough(
-  totals: Totals,
-  fewer: Workers,
-  more: Workers,
-  marks: Span,
-  patience: Patience,
-) {
+proof fn more_are_enough(totals: Totals, fewer: Workers, more: Workers, marks: Span, limit: Limit) {
   require fewer <= more and marks.to <= totals.last_mark() + 1
-  claim if is_enough(totals, fewer, marks, patience) { is_enough(totals, more, marks, patience) }
+  claim if is_enough(totals, fewer, marks, limit) { is_enough(totals, more, marks, limit) }
 
   backlogs_fall(totals, fewer, more, totals.last_mark())
 }

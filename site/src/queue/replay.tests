@@ -77,13 +77,13 @@ test "the replay matches a queue that's run one job at a time" (
   }
 }
 
-fn enough_for(totals: Totals, patience: Patience = 5) -> Workers? {
-  enough_workers(totals, only_pileup(totals, patience).marks, patience)
+fn enough_for(totals: Totals, limit: Limit = 5) -> Workers? {
+  enough_workers(totals, only_pileup(totals, limit).marks, limit)
 }
 
 test "a setting is enough only if every wait is under the limit, and not at it" {
   expect enough_for(drained) == 33
-  expect enough_for(drained, patience: 15) == 23
+  expect enough_for(drained, limit: 15) == 23
   expect enough_for(stopped) is none
 }
 

@@ -4,7 +4,7 @@ import storage
 import ../input/counts { Counts, parse }
 import ../input/samples
 import ../queue/causes
-import ../queue/pileups { Patience }
+import ../queue/pileups { Limit }
 import ../queue/totals { Backlog, Totals }
 
 pub table Sample | title: Str {
@@ -22,14 +22,14 @@ data Opened { counts: Counts, starting_backlog: Backlog = 0, sample: Sample? = n
 live saved = storage.slot("pasted", Pasted {})
 pub var pasted = @saved.value
 var opened = from_pasted(@pasted) else from_sample(:week)
-pub var patience: Patience = 5
+pub var limit: Limit = 5
 
 pub live title: Text = @opened.sample?.title else "Your counts"
 pub live timeline = @opened.counts.timeline
 pub live notes = @opened.counts.notes
 pub live totals = Totals(@opened.starting_backlog, @opened.counts.minutes)
 pub live inconsistent_marks = @totals.inconsistent_marks()
-pub live findings = causes.explain(@totals, @patience)
+pub live findings = causes.explain(@totals, @limit)
 
 fn from_sample(sample: Sample) -> Opened {
   match sample {
@@ -63,4 +63,4 @@ pub fn set_starting_backlog(starting_backlog: Backlog) {
   @saved.change(it => if it.text == text { it.starting_backlog = starting_backlog })
 }
 
-pub fn set_patience(minutes: Patience) { @patience = minutes }
+pub fn set_limit(minutes: Limit) { @limit = minutes }

@@ -37,7 +37,7 @@ pub view Diagnosis() {
     if lens.finding_index is some(index) {
       <Explanation finding={source.findings[index]}/>
     } else if source.findings.is_empty() {
-      <p class="muted">"These counts show no wait of {source.patience} minutes or more."</p>
+      <p class="muted">"These counts show no wait of {source.limit} minutes or more."</p>
     } else {
       <p class="muted">
         "Move the caliper into a pileup, or step to one with the arrows, to see what caused it."

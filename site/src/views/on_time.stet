@@ -21,8 +21,8 @@ pub view OnTime() {
 }
 
 view Figures() {
-  live jobs = punctuality.real(source.totals, @shown, source.patience)
-  live replayed = what_if.replayed.map(it => punctuality.imagined(it, @shown, source.patience))
+  live jobs = punctuality.real(source.totals, @shown, source.limit)
+  live replayed = what_if.replayed.map(it => punctuality.imagined(it, @shown, source.limit))
   live discarded = tally(source.totals.minutes[@shown.from..@shown.to]).discarded
   live has_hole = source.totals.minutes[@shown.from..@shown.to].any(minute => minute.is_in_hole)
 
@@ -53,7 +53,7 @@ fn share(jobs: Punctuality, at_least: Str) -> Text {
 
 fn breakdown(jobs: Punctuality) -> Text {
   decided = "Of {words.jobs(jobs.queued())} queued, {so_many_were(jobs.on_time)} on time "
-    + "(a wait of under {source.patience} minutes) and {so_many_were(jobs.late)} late."
+    + "(a wait of under {source.limit} minutes) and {so_many_were(jobs.late)} late."
   if jobs.undecided == 0 { return decided }
   "{decided} The other {jobs.undecided.with_commas()} came too near the end of the counts to tell."
 }

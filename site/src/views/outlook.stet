@@ -60,8 +60,8 @@ view AddingNow(pileup: Pileup, trend: Trend) {
 }
 
 view EnoughWorkers(pileup: Pileup) {
-  live enough = replay.enough_workers(source.totals, pileup.marks, source.patience)
-  live goal = "keeps all of this pileup's waits under {source.patience} minutes"
+  live enough = replay.enough_workers(source.totals, pileup.marks, source.limit)
+  live goal = "keeps all of this pileup's waits under {source.limit} minutes"
 
   <div id="enough">
     <h3>"If you'd had more workers all along"</h3>

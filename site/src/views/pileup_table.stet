@@ -9,7 +9,7 @@ import ../state/what_if
 import ./verdicts { Badge, verdict_for }
 import ./words
 
-const patience_choices = [5, 15, 30, 60]
+const limit_choices = [5, 15, 30, 60]
 
 // A pileup's figures, in the form that the table sorts them by.
 pub data Row {
@@ -56,10 +56,10 @@ pub view PileupTable() {
         "Count waits of at least"
         <select
           aria-label="Count waits of at least"
-          value={source.patience}
-          on.change={source.set_patience(value)}
+          value={source.limit}
+          on.change={source.set_limit(value)}
         >
-          for minutes in patience_choices { <option value="{minutes}">"{minutes} minutes"</option> }
+          for minutes in limit_choices { <option value="{minutes}">"{minutes} minutes"</option> }
         </select>
       </label>
     </header>
