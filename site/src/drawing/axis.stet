@@ -1,7 +1,7 @@
 // The time axis that every chart shares. Positions are in pixels.
 import ../input/timeline { Timeline }
-import ../queue/rates { minutes_a_day }
 import ../queue/spans { Span }
+import ../units { minutes_a_day }
 import ./viewport { Viewport }
 
 const tick_steps = [1, 2, 5, 10, 15, 30, 60, 120, 180, 360, 720, 1440, 2880, 10_080, 20_160]

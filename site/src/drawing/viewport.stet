@@ -17,7 +17,7 @@ pub fn Viewport.new(from: Int, length: Int, last_mark: Size) -> Viewport {
 
 pub fn Viewport.whole(last_mark: Size) -> Viewport { Viewport(0, last_mark, last_mark) }
 
-// Leaves some calm on each side, to compare with.
+// Leaves a margin on each side, to compare with.
 pub fn Viewport.around(from: Size, to: Size, last_mark: Size) -> Viewport {
   margin = max((to - from) / 6, narrowest)
   Viewport(from - margin, to - from + 2 * margin, last_mark)

@@ -1,6 +1,6 @@
 // Puts each row's counts in its own minute.
-import ../queue/rates { minutes_a_day }
 import ../queue/totals { Minute }
+import ../units { minutes_a_day }
 import ./columns { Columns }
 import ./problems { Problem, max_days }
 import ./sheet { Row, number_in }
@@ -117,7 +117,8 @@ spec fn is_in_order(entries: [Entry], at: Size) -> Bool {
 spec fn step_to(entries: [Entry], at: Int) -> Int { place(entries, at) - place(entries, at - 1) }
 
 // A query that groups by minute leaves out the minutes in which nothing happened. But if no two
-// lines are a minute apart, they're coarser counts, and would look like bursts with stalls between.
+// lines are a minute apart, they're coarser counts, and would look like spikes with nothing
+// between.
 pub fn fill_gaps(entries: [Entry]) -> List<Minute> {
   require not entries.is_empty()
   claim succeeds == is_by_the_minute(entries)

@@ -1,8 +1,8 @@
 // Made-up counts, from a simulated server that has an eventful week.
 import math { tau }
 import random
-import ../queue/rates { minutes_a_day }
 import ../queue/totals { Count, Minute, max_count }
+import ../units { minutes_a_day }
 import ./counts { Counts }
 import ./timeline { Timeline }
 

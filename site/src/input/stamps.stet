@@ -1,6 +1,6 @@
 // Reads the times in a pasted table, in the forms that databases and dashboards export.
 import time
-import ../queue/rates { minutes_a_day }
+import ../units { minutes_a_day }
 
 pub type Form = dated | time_of_day | minute_number
 

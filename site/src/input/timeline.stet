@@ -1,6 +1,6 @@
 // Gives each mark its name on the clock and the calendar.
 import time
-import ../queue/rates { minutes_a_day }
+import ../units { minutes_a_day }
 
 const weekdays: [Str; 7] = ["Mon", "Tue", "Wed", "Thu", "Fri", "Sat", "Sun"]
 

@@ -1,6 +1,7 @@
 // Says when a pileup will clear, if the counts end in it.
+import ../units { minutes_a_day }
 import ./pileups { Pileup }
-import ./rates { jobs_finished, jobs_queued, minutes_a_day }
+import ./rates { jobs_finished, jobs_queued }
 import ./stops { is_stop }
 import ./totals { Count, Totals, tally }
 import ./workers { Workers }

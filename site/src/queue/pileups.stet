@@ -18,8 +18,7 @@ pub data Pileup {
   is_open: Bool,
 }
 
-// A pileup is timed from the last calm mark before it, so that it includes the minute that began
-// it.
+// A pileup is timed from the mark before its first, so that it includes the minute that began it.
 pub fn Pileup.start(self) -> Size {
   claim result == if @marks.from == 0 { 0 } else { @marks.from - 1 }
 
@@ -41,26 +40,24 @@ fn marks_behind(totals: Totals, limit: Limit) -> List<Bool> {
   var place = 0
   for mark in 0..=totals.last_mark() {
     invariant place == 0 or any came in 0..mark {
-      is_late(totals, came, limit) and totals.arrived[came] == place
+      is_held_up(totals, came, limit) and totals.arrived[came] == place
     }
 
     invariant every came in 0..mark {
-      if is_late(totals, came, limit) { totals.arrived[came] <= place }
+      if is_held_up(totals, came, limit) { totals.arrived[came] <= place }
     }
 
-    if is_held_up(totals, mark, limit) { place = totals.arrived[mark] }
+    if holds_up(wait_at(totals, mark), limit) { place = totals.arrived[mark] }
     flags.push(totals.departed[mark] < place)
   }
 
   flags
 }
 
-// A job counts as held up at a fifth of the wait that makes a pileup. Otherwise a wait that hovered
-// around the limit would be cut into many pileups.
-fn is_held_up(totals: Totals, mark: Size, limit: Limit) -> Bool {
-  require mark <= totals.last_mark()
-
-  match wait_at(totals, mark) {
+// A job is held up by a wait of over a fifth of the limit, long before it's late. Otherwise a wait
+// that hovered around the limit would be cut into many pileups.
+fn holds_up(wait: Wait, limit: Limit) -> Bool {
+  match wait {
     :about(seconds) => seconds * 5 > limit * 60
     :at_least(_) => true
     :unknown => false
@@ -68,7 +65,7 @@ fn is_held_up(totals: Totals, mark: Size, limit: Limit) -> Bool {
 }
 
 // Whether the job at `mark` waited over a fifth of the limit, or was still waiting at the end.
-spec fn is_late(totals: Totals, mark: Int, limit: Limit) -> Bool {
+spec fn is_held_up(totals: Totals, mark: Int, limit: Limit) -> Bool {
   if mark < 0 or mark > totals.last_mark() { return false }
   wait = wait_at(totals, mark)
   wait is :at_least(_) or wait.seconds() > limit * 12
@@ -77,14 +74,15 @@ spec fn is_late(totals: Totals, mark: Int, limit: Limit) -> Bool {
 // Whether a job that was held up, at this mark or an earlier one, is still in the queue.
 spec fn is_behind(totals: Totals, mark: Int, limit: Limit) -> Bool {
   0 <= mark <= totals.last_mark() and any came in 0..=mark {
-    is_late(totals, came, limit) and totals.departed[mark] < totals.arrived[came]
+    is_held_up(totals, came, limit) and totals.departed[mark] < totals.arrived[came]
   }
 }
 
 // With a limit of 5, that's just when a job was held up at this mark or the one before.
 pub proof fn five_minutes_look_back_one_mark(totals: Totals, mark: Size) {
   require mark <= totals.last_mark()
-  claim is_behind(totals, mark, 5) == (is_late(totals, mark, 5) or is_late(totals, mark - 1, 5))
+  claim is_behind(totals, mark, 5)
+    == (is_held_up(totals, mark, 5) or is_held_up(totals, mark - 1, 5))
 }
 
 // Whether the queue was behind at all of `marks`, and they couldn't be extended.
@@ -98,7 +96,7 @@ pub spec fn is_whole_pileup(totals: Totals, marks: Span, limit: Limit) -> Bool {
 // Whether every job that the pileup held up had left by its end, or else the counts end in it.
 pub spec fn outlasts_its_waits(totals: Totals, pileup: Pileup, limit: Limit) -> Bool {
   every mark in pileup.marks.from..pileup.marks.to {
-    if is_late(totals, mark, limit) {
+    if is_held_up(totals, mark, limit) {
       wait = wait_at(totals, mark)
       mark * 60 + wait.seconds() <= pileup.end() * 60 and (wait is :about(_) or pileup.is_open)
     }

@@ -1,12 +1,12 @@
 // How fast jobs came and went, and how fast they usually do.
+import ../units { minutes_a_day }
 import ./spans { Span }
 import ./totals { Count, Minute, Totals, max_count, tally }
 
-pub const minutes_a_day = 1440
 const enough_minutes = 60
 
 // These are in jobs an hour, rounded down.
-pub data Rates { queued: Int, finished: Int, discarded: Int }
+pub data RoundedRates { queued: Int, finished: Int, discarded: Int }
 
 // So many jobs in so many minutes, with nothing rounded away.
 pub data Rate { jobs: Int, minutes: Size } where jobs >= 0 and minutes > 0
@@ -40,14 +40,14 @@ pub spec fn jobs_queued(minutes: [Minute]) -> Int { minutes.sum(minute => minute
 
 pub spec fn jobs_finished(minutes: [Minute]) -> Int { minutes.sum(minute => minute.finished) }
 
-pub fn average(minutes: [Minute]) -> Rates {
+pub fn rounded(minutes: [Minute]) -> RoundedRates {
   require not minutes.is_empty()
   claim is_hourly_rate(result.queued, jobs_queued(minutes), minutes.size)
   claim is_hourly_rate(result.finished, jobs_finished(minutes), minutes.size)
   claim is_hourly_rate(result.discarded, minutes.sum(minute => minute.discarded), minutes.size)
 
   sum = tally(minutes)
-  Rates {
+  RoundedRates {
     queued: sum.queued * 60 / minutes.size,
     finished: sum.finished * 60 / minutes.size,
     discarded: sum.discarded * 60 / minutes.size,

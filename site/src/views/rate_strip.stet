@@ -11,7 +11,7 @@ const headroom = 4.0
 
 pub view RateStrip(axis: Axis) {
   live slices = axis.slices(2.0)
-  live averages = @slices.map(slice => rates.average(source.totals.minutes[slice.from..slice.to]))
+  live averages = @slices.map(slice => rates.rounded(source.totals.minutes[slice.from..slice.to]))
   live most = @averages.map(it => max(it.queued, max(it.finished, it.discarded))).max() else 0
   live queued = steps(axis, @slices, @averages.map(it => it.queued), @most)
   live finished = steps(axis, @slices, @averages.map(it => it.finished), @most)

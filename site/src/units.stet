@@ -1,0 +1,2 @@
+// The units of time that the rules, the input and the drawings share.
+pub const minutes_a_day = 1440
