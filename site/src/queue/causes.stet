@@ -1,16 +1,17 @@
 // Says why each pileup happened.
-import ./bursts { Burst, has_burst, is_busiest }
+import ./bursts { Burst, has_burst }
+import ./calm { calm_among, calm_minutes }
+import ./evidence {
+  Evidence, evidence_for, has_true_burst, has_true_rates, has_true_usual, kept_pace, never_ran_dry,
+  stop_in,
+}
 import ./pileups {
-  Limit, Pileup, comes_before, has_jobs_waiting, has_true_figures, is_whole_pileup,
-  outlasts_its_waits,
+  Limit, Pileup, comes_before, has_true_figures, is_whole_pileup, outlasts_its_waits,
 }
-import ./rates {
-  Rate, Usual, in_same_time, is_level, is_rate, is_rising, is_slowest, is_usual_for, jobs_finished,
-  jobs_queued,
-}
+import ./rates { Rate, Usual, in_same_time, is_level }
 import ./spans { Span }
 import ./stops { is_longest_stop }
-import ./totals { Count, Minute, Totals }
+import ./totals { Count, Totals }
 import ./waits { wait_at }
 
 // A smaller change than this isn't a cause.
@@ -18,20 +19,6 @@ const least_percent = 5
 const least_jobs = 10
 
 pub type Cause = surge | slowdown | both | unclear
-
-// A pileup's rates, and the usual ones that they're judged by.
-pub data Evidence {
-  // The jobs queued, from the pileup's start to its peak.
-  arrivals: Rate,
-  build_up: Span,
-  // The jobs finished, in its slowest stretch.
-  work: Rate,
-  slowest: Span,
-  // This is none if it was never calm.
-  usual: Usual?,
-  // The build-up's busiest minutes, if they're enough to name the arrivals.
-  burst: Burst?,
-}
 
 pub data Finding {
   pileup: Pileup,
@@ -48,7 +35,7 @@ pub data Finding {
 pub fn Finding.cause(self) -> Cause? {
   claim (result is none) == @began_earlier
   claim if result is some(cause) {
-    cause == if @evidence is some(given) { given.cause(@stop is not none) } else { :unclear }
+    cause == if @evidence is some(given) { weigh(given, @stop is not none) } else { :unclear }
   }
 
   // A small change is never blamed, though workers who stopped are.
@@ -66,38 +53,51 @@ pub fn Finding.cause(self) -> Cause? {
 
   if @began_earlier { return none }
   evidence = @evidence else return :unclear
-  evidence.cause(@stop is not none)
+  weigh(evidence, @stop is not none)
 }
 
 // Returns the burst, if nothing else names the arrivals.
-pub fn Evidence.deciding_burst(self) -> Burst? {
+pub fn deciding_burst(evidence: Evidence) -> Burst? {
   claim every has_stop: Bool {
-    is_named_anyway = Evidence { ..self, burst: none }.cause(has_stop) is :surge | :both
-    result == if is_named_anyway { none } else { @burst }
+    is_named_anyway = weigh(Evidence { ..evidence, burst: none }, has_stop) is :surge | :both
+    result == if is_named_anyway { none } else { evidence.burst }
   }
 
-  if Evidence { ..self, burst: none }.cause(false) is :surge | :both { none } else { @burst }
+  if weigh(Evidence { ..evidence, burst: none }, false) is :surge | :both {
+    none
+  } else {
+    evidence.burst
+  }
 }
 
-fn Evidence.cause(self, has_stop: Bool) -> Cause {
+fn weigh(evidence: Evidence, has_stop: Bool) -> Cause {
   // Workers are blamed only if they stopped, or finished fewer jobs than usual.
   claim if result is :slowdown | :both {
-    has_stop or @work.jobs == 0 or (@usual is some(usual) and @work.hourly() < usual.work.hourly())
+    has_stop
+      or evidence.work.jobs == 0
+      or (evidence.usual is some(usual) and evidence.work.hourly() < usual.work.hourly())
   }
 
   // Workers that did nothing while jobs waited are never let off, however quiet it usually is.
-  claim if has_stop or @work.jobs == 0 { result is :slowdown | :both }
+  claim if has_stop or evidence.work.jobs == 0 { result is :slowdown | :both }
 
   // If it was never calm, nothing else is named. Otherwise all that `compare` claims holds here
   // too.
-  claim if @usual is none { result is :slowdown | :unclear }
-  claim if @usual is some(usual) {
-    result == compare(@arrivals, @work, usual, @burst is not none, has_stop or @work.jobs == 0)
+  claim if evidence.usual is none { result is :slowdown | :unclear }
+  claim if evidence.usual is some(usual) {
+    result == compare(
+      evidence.arrivals,
+      evidence.work,
+      usual,
+      evidence.burst is not none,
+      has_stop or evidence.work.jobs == 0,
+    )
   }
 
-  has_stopped = has_stop or @work.jobs == 0
-  match @usual {
-    some(usual) => compare(@arrivals, @work, usual, @burst is not none, has_stopped)
+  has_stopped = has_stop or evidence.work.jobs == 0
+  match evidence.usual {
+    some(usual) =>
+      compare(evidence.arrivals, evidence.work, usual, evidence.burst is not none, has_stopped)
     none => if has_stopped { :slowdown } else { :unclear }
   }
 }
@@ -180,47 +180,6 @@ pub spec fn began_earlier(totals: Totals, pileup: Pileup) -> Bool {
     and (totals.backlog(pileup.peak) - totals.starting_backlog) * 10 <= totals.starting_backlog
 }
 
-// Whether the evidence has the arrivals up to the pileup's peak, and the work in its slowest
-// stretch. That's as long as the build-up, but from 5 to 15 minutes if they fit. It leaves out the
-// pileup's last minute, unless the counts ended with a job that had waited right through it.
-pub spec fn has_true_rates(totals: Totals, pileup: Pileup, evidence: Evidence) -> Bool {
-  opaque
-  if not (pileup.start() < pileup.peak <= pileup.end() <= totals.last_mark()) { return false }
-  is_still_busy = pileup.is_open and wait_at(totals, pileup.end() - 1) is :at_least(_)
-  busy_until = if is_still_busy { pileup.end() } else { pileup.end() - 1 }
-  if busy_until <= pileup.start() or evidence.slowest.to > totals.last_mark() { return false }
-  busy = Span { from: pileup.start(), to: busy_until }
-  build_up = totals.minutes[pileup.start()..pileup.peak]
-  slowest = totals.minutes[evidence.slowest.from..evidence.slowest.to]
-  evidence.build_up == Span { from: pileup.start(), to: pileup.peak }
-    and is_rate(evidence.arrivals, jobs_queued(build_up), build_up.size)
-    and is_rate(evidence.work, jobs_finished(slowest), slowest.size)
-    and is_slowest(totals.minutes, busy, evidence.slowest)
-    and slowest.size == min(min(max(build_up.size, 5), 15), busy.to - busy.from)
-}
-
-pub spec fn never_ran_dry(totals: Totals, minutes: Span) -> Bool {
-  opaque
-  minutes.to <= totals.last_mark()
-    and every at in minutes.from..minutes.to { totals.backlog(at + 1) > 0 }
-}
-
-// Whether all the jobs that began this minute in the queue left it, and under `pace` new ones
-// stayed.
-spec fn caught_up(totals: Totals, at: Size, pace: Count) -> Bool {
-  require at < totals.last_mark()
-
-  totals.departed[at + 1] >= totals.arrived[at] and totals.backlog(at + 1) < pace
-}
-
-// Whether, in each minute of the pileup, the workers either finished `pace` jobs or caught up.
-pub spec fn kept_pace(totals: Totals, pileup: Pileup, pace: Count) -> Bool {
-  opaque
-  pace > 0 and every at in pileup.start()..min(pileup.end(), totals.last_mark()) {
-    caught_up(totals, at, pace) or totals.minutes[at].finished >= pace
-  }
-}
-
 pub spec fn has_hole(totals: Totals, pileup: Pileup) -> Bool {
   any at in pileup.start()..min(pileup.end(), totals.last_mark()) { totals.minutes[at].is_in_hole }
 }
@@ -229,45 +188,6 @@ spec fn waits_through_hole(totals: Totals, mark: Size) -> Bool {
   any at in mark..totals.last_mark() {
     totals.minutes[at].is_in_hole and (at - mark) * 60 < wait_at(totals, mark).seconds()
   }
-}
-
-// A minute is calm if it's in no pileup or hole, and doesn't end with a negative backlog.
-spec fn is_calm(totals: Totals, found: [Pileup], at: Size) -> Bool {
-  at < totals.last_mark()
-    and not totals.minutes[at].is_in_hole
-    and totals.backlog(at + 1) >= 0
-    and every pileup in found { at < pileup.start() or at >= pileup.end() }
-}
-
-spec fn indexes_of(minutes: [Minute]) -> [Size] {
-  claim result.size == minutes.size and every at, index in result { index == at }
-
-  List.filled_by(minutes.size, at => at)
-}
-
-pub spec fn calm_among(totals: Totals, found: [Pileup]) -> [Size] {
-  opaque
-  indexes_of(totals.minutes).filter(at => is_calm(totals, found, at))
-}
-
-// So no minute of a hole goes into a usual rate.
-pub proof fn holes_are_never_calm(totals: Totals, found: [Pileup]) {
-  claim every at in calm_among(totals, found) {
-    at < totals.last_mark() and not totals.minutes[at].is_in_hole
-  }
-}
-
-// Whether the evidence has the usual rates for its build-up, which it lacks only if nothing's calm.
-pub spec fn has_true_usual(totals: Totals, calm: [Size], evidence: Evidence) -> Bool {
-  usual = evidence.usual else return calm.is_empty()
-  is_usual_for(totals, calm, evidence.build_up, usual)
-}
-
-// Whether the evidence has a burst exactly when the build-up did, and gives its busiest minutes.
-pub spec fn has_true_burst(totals: Totals, pileup: Pileup, evidence: Evidence) -> Bool {
-  usual = evidence.usual else return evidence.burst is none
-  (evidence.burst is not none) == has_burst(totals, pileup, usual.arrivals)
-    and if evidence.burst is some(burst) { is_busiest(totals, pileup, burst) }
 }
 
 // Returns the list that the page shows.
@@ -375,111 +295,19 @@ pub fn explain(totals: Totals, limit: Limit) -> List<Finding> {
   found.map(pileup => {
     minutes_in_holes = totals.minutes[pileup.start()..pileup.end()].count(it => it.is_in_hole)
     is_complete = minutes_in_holes == 0
+    is_earlier = is_inherited(totals, pileup)
     Finding {
       pileup,
-      began_earlier: is_inherited(totals, pileup),
+      began_earlier: is_earlier,
       minutes_in_holes,
       stop: if is_complete { stop_in(totals, pileup) } else { none },
-      evidence: if is_complete { evidence_for(totals, calm, pileup) } else { none },
+      evidence: if is_complete and not is_earlier {
+        evidence_for(totals, calm, pileup)
+      } else {
+        none
+      },
     }
   })
-}
-
-fn calm_minutes(totals: Totals, found: [Pileup]) -> List<Size> {
-  claim result == calm_among(totals, found)
-  claim is_rising(result) and every at in result { at < totals.last_mark() }
-
-  var is_troubled = List.filled_by(
-    totals.minutes.size,
-    at => totals.minutes[at].is_in_hole or totals.backlog(at + 1) < 0,
-  )
-  for pileup in found {
-    for at in pileup.start()..pileup.end() { is_troubled[at] = true }
-  }
-
-  prove every at, troubled in is_troubled { troubled != is_calm(totals, found, at) }
-  var calm = List<Size>()
-  for at, troubled in is_troubled {
-    if not troubled { calm.push(at) }
-  }
-
-  calm
-}
-
-fn stop_in(totals: Totals, pileup: Pileup) -> Span? {
-  proved require has_true_figures(totals, pileup) and has_jobs_waiting(totals, pileup.marks)
-  claim is_longest_stop(totals, pileup.start(), pileup.end(), result)
-  claim every pace: Count {
-    if kept_pace(totals, pileup, pace) { result is none }
-  }
-
-  stop = try stops.longest(totals, pileup.start(), pileup.end())
-
-  // Workers can't catch up twice running in a pileup, so one of these minutes fell short.
-  prove totals.minutes[stop.from + 1].finished == 0 and totals.minutes[stop.from + 2].finished == 0
-  prove every pace: Count {
-    not caught_up(totals, stop.from + 1, pace) or not caught_up(totals, stop.from + 2, pace)
-  }
-
-  stop
-}
-
-fn evidence_for(totals: Totals, calm: [Size], pileup: Pileup) -> Evidence? {
-  proved require has_true_figures(totals, pileup) and has_jobs_waiting(totals, pileup.marks)
-  proved require is_rising(calm) and every at in calm { at < totals.last_mark() }
-  claim (result is none) == began_earlier(totals, pileup)
-  claim if result is some(evidence) { has_true_usual(totals, calm, evidence) }
-  claim if result is some(evidence) { has_true_rates(totals, pileup, evidence) }
-  claim if result is some(evidence) { has_true_burst(totals, pileup, evidence) }
-  claim if result is some(evidence) { never_ran_dry(totals, evidence.slowest) }
-  claim every pace: Count {
-    if kept_pace(totals, pileup, pace) and result is some(evidence) {
-      evidence.work.hourly() >= pace * 60 > 0
-    }
-  }
-
-  claim every pace: Count {
-    if rates.never_faster(totals, calm, pace)
-        and result is some(evidence)
-        and evidence.usual is some(usual) {
-      usual.work.hourly() <= pace * 60
-    }
-  }
-
-  claim if is_level(totals.minutes) and result is some(evidence) and evidence.usual is some(usual) {
-    evidence.arrivals.hourly() == usual.arrivals.hourly() and evidence.burst is none
-  }
-
-  if is_inherited(totals, pileup) { return none }
-  build_up = Span { from: pileup.start(), to: pileup.peak }
-
-  // An average would let an hour of running flat out hide a stall.
-  busy = busy_minutes(totals, pileup)
-  slowest = rates.slowest(totals, busy, min(build_up.length().clamp(5, 15), busy.length()))
-  usual = rates.usual(totals, calm, build_up)
-  Evidence {
-    arrivals: rates.arrivals_in(totals.minutes[build_up.from..build_up.to]),
-    build_up,
-    work: rates.work_in(totals.minutes[slowest.from..slowest.to]),
-    slowest,
-    usual,
-    burst: if usual is some(known) { bursts.find(totals, pileup, known.arrivals) } else { none },
-  }
-}
-
-// Workers can run out of jobs in a pileup's last minute, even if one that has just come keeps it
-// open. Any slow stretch before that is real.
-fn busy_minutes(totals: Totals, pileup: Pileup) -> Span {
-  proved require has_true_figures(totals, pileup) and has_jobs_waiting(totals, pileup.marks)
-  claim every pace: Count {
-    if kept_pace(totals, pileup, pace) {
-      every at in result.from..result.to { totals.minutes[at].finished >= pace }
-    }
-  }
-
-  last = pileup.end() - 1
-  is_still_busy = pileup.is_open and wait_at(totals, last) is :at_least(_)
-  Span { from: pileup.start(), to: if is_still_busy { last + 1 } else { last } }
 }
 
 // Whether the pileup was there at the first mark, and never grew by more than a tenth.

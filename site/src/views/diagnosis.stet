@@ -2,7 +2,8 @@
 import icons { Icon }
 import widgets/toasts
 import ../queue/bursts { Burst }
-import ../queue/causes { Evidence, Finding }
+import ../queue/causes { Finding, deciding_burst }
+import ../queue/evidence { Evidence }
 import ../queue/pileups { Pileup }
 import ../queue/rates { Basis }
 import ../state/lens
@@ -66,7 +67,9 @@ view Explanation(finding: Finding) {
     <p class="muted">"It had built up before the counts began, so they can't show its cause."</p>
   }
 
-  if finding.evidence?.deciding_burst() is some(burst) { <p class="burst">{burst_note(burst)}</p> }
+  if finding.evidence is some(evidence) and deciding_burst(evidence) is some(burst) {
+    <p class="burst">{burst_note(burst)}</p>
+  }
   if stop_note(finding) is some(note) { <p class="stop">{note}</p> }
   if hole_note(finding) is some(note) {
     <p class="holes">{note}</p>
