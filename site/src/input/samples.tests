@@ -1,9 +1,9 @@
-import ../queue/causes
+import ../queue/findings { explain }
 import ../queue/totals { Totals }
 
 test "each pileup of the week is blamed on what was simulated" {
   totals = Totals(0, week().minutes)
-  findings = causes.explain(totals, 5)
+  findings = explain(totals, 5)
   expect totals.inconsistent_marks().is_empty()
   expect findings.map(it => it.cause()) == [:slowdown, :surge, :slowdown, :both, :surge]
   expect findings.map(it => it.pileup.is_open) == [false, false, false, false, true]
@@ -12,7 +12,7 @@ test "each pileup of the week is blamed on what was simulated" {
 
 test "with a limit of 60, Friday's pileup lasts until its jobs have left" {
   counts = week()
-  findings = causes.explain(Totals(0, counts.minutes), 60)
+  findings = explain(Totals(0, counts.minutes), 60)
   expect findings
     .map(it => counts.timeline.between(it.pileup.start(), it.pileup.end()))
     .has("Fri 11 Dec, 17:39 to Sat 12 Dec, 03:41")

@@ -1,19 +1,6 @@
-import ./helpers { calm_hour, hole, steady }
-import ./totals { Backlog, Minute }
-
-fn causes_of(minutes: [Minute], starting_backlog: Backlog = 0) -> List<Cause?> {
-  explain(Totals(starting_backlog, minutes), 5).map(finding => finding.cause())
-}
-
-// Returns each pileup's cause, and the start and length of its stop.
-fn stops_of(
-  minutes: [Minute],
-  starting_backlog: Backlog = 0,
-  limit: Limit = 5,
-) -> List<(Cause?, (Int, Int)?)> {
-  explain(Totals(starting_backlog, minutes), limit)
-    .map(finding => (finding.cause(), finding.stop.map(stop => (stop.from, stop.length()))))
-}
+import ./findings { explain }
+import ./helpers { calm_hour, causes_of, hole, steady, stops_of }
+import ./totals { Minute }
 
 test "more arrivals, with workers running flat out, is a surge" {
   minutes = calm_hour + steady(20, 400, 150) + steady(100, 100, 150)
@@ -196,30 +183,9 @@ test "five minutes' stop after a surge is named whatever the limit, and four are
   expect stops_of(surge + steady(4, 100, 0) + recovery, limit: limit) == [(:surge, none)]
 }
 
-test "a long stop has the same times, peak and length at every limit" {
-  totals = Totals(0, calm_hour + steady(70, 100, 0) + steady(1, 100, 7100) + calm_hour)
-  [finding] = explain(totals, each(5, 15, 30, 60)) else panic("there's one pileup")
-  pileup = finding.pileup
-  expect (pileup.start(), pileup.end(), totals.backlog(pileup.peak)) == (60, 131, 7000)
-  expect finding.stop == Span { from: 60, to: 130 }
-}
-
-test "a pileup that began earlier keeps that label, and reports its stop" {
-  minutes = steady(47, 100, 200) + steady(45, 100, 0) + steady(48, 100, 200)
-  expect stops_of(minutes, starting_backlog: 5000) == [(none, (47, 45))]
-}
-
 test "stopped workers are blamed, even with no usual work to compare with" {
   expect causes_of(steady(60, 100, 0)) == [:slowdown]
   expect causes_of(steady(60, 0, 0) + steady(60, 100, 0)) == [:both]
-}
-
-test "inconsistent minutes don't count toward what's usual" {
-  miscounted = steady(10, 100, 1000) + steady(1, 9000, 0)
-  findings = explain(Totals(0, calm_hour + miscounted + steady(60, 200, 100)), 5)
-
-  // That leaves 59 calm minutes, and the idle one that puts the backlog right.
-  expect findings[0].evidence?.usual?.work.hourly() == 5900
 }
 
 test "no cause is guessed for a pileup from before the counts" {
@@ -230,68 +196,4 @@ test "no cause is guessed for a pileup from before the counts" {
 test "a pileup from before the counts is explained once it grows by over a tenth" {
   expect causes_of(steady(100, 5, 0), starting_backlog: 5000) == [none]
   expect causes_of(steady(100, 5, 0), starting_backlog: 4999) == [:slowdown]
-}
-
-test "the slowest stretch is as long as the build-up, but from 5 to 15 minutes" {
-  (build_up, expected) = each((1, 5), (5, 5), (9, 9), (15, 15), (16, 15))
-  minutes = calm_hour + steady(build_up, 2000, 100) + steady(30, 0, 100)
-  expect explain(Totals(0, minutes), 5)[0].evidence?.slowest.length() == expected
-}
-
-test "a hole leaves a surge unexplained, but a shorter gap doesn't" {
-  (swamped, recovery) = (steady(10, 800, 200), steady(30, 100, 200))
-  expect stops_of(calm_hour + swamped + steady(4, 0, 0) + swamped + recovery) == [(:surge, none)]
-  expect stops_of(calm_hour + swamped + hole(5) + swamped + recovery) == [(:unclear, none)]
-}
-
-test "a hole hides even a stop that the counts do show" {
-  [finding] = explain(
-    Totals(0, calm_hour + steady(30, 100, 0) + hole(5) + steady(1, 1, 1) + hole(6) + calm_hour),
-    5,
-  ) else panic("there's one pileup")
-  expect finding.minutes_in_holes == 11 and finding.cause() == :unclear
-  expect finding.stop is none and finding.evidence is none
-}
-
-test "a hole that ends as a pileup begins is no part of it, or of what's usual" {
-  [finding] = explain(Totals(0, calm_hour + hole(50) + steady(60, 200, 25)), 5)
-    else panic("there's one pileup")
-  expect finding.minutes_in_holes == 0 and finding.cause() == :both
-  expect finding.evidence?.usual?.arrivals == Rate { jobs: 6000, minutes: 60 }
-}
-
-test "a hole in the same hours of another day isn't what's usual" {
-  yesterday = calm_hour + hole(120) + steady(1260, 100, 100)
-  expect causes_of(yesterday + calm_hour + steady(90, 100, 25)) == [:slowdown]
-}
-
-type Length = Int where 1 <= it <= 12
-
-test "any counts give pileups that are in order and apart" (
-  start: u8,
-  parts: List<(Length, u8, u8)>,
-) {
-  minutes = parts.flat_map(((length, queued, finished)) => steady(length, queued, finished))
-  var last_end = 0
-  for finding in explain(Totals(start, minutes), 5) {
-    pileup = finding.pileup
-    expect last_end <= pileup.start() <= pileup.peak <= pileup.end() <= minutes.size
-    expect finding.cause() is not none or pileup.start() == 0
-    last_end = pileup.end()
-  }
-}
-
-test "level arrivals are always the usual ones, whatever leaves the queue" (
-  start: u8,
-  queued: u8,
-  parts: List<(Length, u8, u8)>,
-) {
-  minutes = parts.flat_map(
-    ((length, finished, discarded)) => steady(length, queued, finished, discarded: discarded)
-  )
-  for finding in explain(Totals(start, minutes), 5) {
-    expect finding.cause() != :surge and finding.cause() != :both
-    usual = finding.evidence?.usual else continue
-    expect usual.arrivals.hourly() == Int(queued) * 60
-  }
 }

@@ -1,5 +1,7 @@
+import ./causes { Cause }
+import ./findings { explain }
 import ./pileups { Limit, Pileup }
-import ./totals { Count, Minute, Totals }
+import ./totals { Backlog, Count, Minute, Totals }
 
 // Returns the minutes that a long gap between two lines is read as.
 pub fn hole(length: Size) -> List<Minute> { List.filled(length, Minute { is_in_hole: true }) }
@@ -23,6 +25,20 @@ pub const drained_surge = the_surge + steady(120, 100, 200) + steady(10, 100, 10
 pub fn only_pileup(totals: Totals, limit: Limit = 5) -> Pileup {
   [pileup] = pileups.find(totals, limit) else panic("there's one pileup")
   pileup
+}
+
+pub fn causes_of(minutes: [Minute], starting_backlog: Backlog = 0) -> List<Cause?> {
+  explain(Totals(starting_backlog, minutes), 5).map(finding => finding.cause())
+}
+
+// Returns each pileup's cause, and the start and length of its stop.
+pub fn stops_of(
+  minutes: [Minute],
+  starting_backlog: Backlog = 0,
+  limit: Limit = 5,
+) -> List<(Cause?, (Int, Int)?)> {
+  explain(Totals(starting_backlog, minutes), limit)
+    .map(finding => (finding.cause(), finding.stop.map(stop => (stop.from, stop.length()))))
 }
 
 type Few = Int where 0 <= it <= 12

@@ -3,7 +3,7 @@ import json { Json }
 import storage
 import ../input/counts { Counts, parse }
 import ../input/samples
-import ../queue/causes
+import ../queue/findings { explain }
 import ../queue/pileups { Limit }
 import ../queue/totals { Backlog, Totals }
 
@@ -29,7 +29,7 @@ pub live timeline = @opened.counts.timeline
 pub live notes = @opened.counts.notes
 pub live totals = Totals(@opened.starting_backlog, @opened.counts.minutes)
 pub live inconsistent_marks = @totals.inconsistent_marks()
-pub live findings = causes.explain(@totals, @limit)
+pub live findings = explain(@totals, @limit)
 
 fn from_sample(sample: Sample) -> Opened {
   match sample {

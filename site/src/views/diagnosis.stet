@@ -2,8 +2,9 @@
 import icons { Icon }
 import widgets/toasts
 import ../queue/bursts { Burst }
-import ../queue/causes { Finding, deciding_burst }
+import ../queue/causes { deciding_burst }
 import ../queue/evidence { Evidence }
+import ../queue/findings { Finding }
 import ../queue/pileups { Pileup }
 import ../queue/rates { Basis }
 import ../state/lens

@@ -1,6 +1,6 @@
 // A labeled bar over each pileup that's on show.
 import ../drawing/axis { Axis }
-import ../queue/causes { Finding }
+import ../queue/findings { Finding }
 import ../queue/pileups { Pileup }
 import ../state/lens
 import ../state/source

@@ -1,5 +1,5 @@
 // The part of a pileup's explanation that says when it will clear, and how many workers it takes.
-import ../queue/causes { Finding }
+import ../queue/findings { Finding }
 import ../queue/forecast { Forecast, Trend }
 import ../queue/pileups { Pileup }
 import ../queue/replay

@@ -1,6 +1,6 @@
 import fields
 import extra/data_table { column }
-import ../queue/causes { Finding }
+import ../queue/findings { Finding }
 import ../queue/replay { Figures }
 import ../queue/totals { tally }
 import ../state/lens

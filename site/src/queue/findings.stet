@@ -1,0 +1,182 @@
+// Puts each pileup together with its evidence and its cause.
+import ./bursts { has_burst }
+import ./calm { calm_among, calm_minutes }
+import ./causes { Cause, began_earlier, fell_enough, is_inherited, rose_enough, weigh }
+import ./evidence {
+  Evidence, evidence_for, has_true_burst, has_true_rates, has_true_usual, kept_pace, never_ran_dry,
+  stop_in,
+}
+import ./pileups {
+  Limit, Pileup, comes_before, has_true_figures, is_whole_pileup, outlasts_its_waits,
+}
+import ./rates { is_level }
+import ./spans { Span }
+import ./stops { is_longest_stop }
+import ./totals { Count, Totals }
+import ./waits { wait_at }
+
+pub data Finding {
+  pileup: Pileup,
+  // Whether it had already built up when the counts began.
+  began_earlier: Bool,
+  minutes_in_holes: Int,
+  // The minutes of its longest stop. None is given if it has a hole.
+  stop: Span?,
+  // This is none if it began earlier, or has a hole.
+  evidence: Evidence?,
+}
+
+// This is none if the pileup began earlier.
+pub fn Finding.cause(self) -> Cause? {
+  claim (result is none) == @began_earlier
+  claim if result is some(cause) {
+    cause == if @evidence is some(given) { weigh(given, @stop is not none) } else { :unclear }
+  }
+
+  // A small change is never blamed, though workers who stopped are.
+  claim if result is some(:surge | :both) {
+    @evidence is some(given)
+      and given.usual is some(usual)
+      and (rose_enough(given.arrivals, usual.arrivals) or given.burst is not none)
+  }
+
+  claim if result is some(:slowdown | :both) and @stop is none {
+    @evidence is some(given)
+      and (given.work.jobs == 0
+        or (given.usual is some(usual) and fell_enough(given.work, usual.work)))
+  }
+
+  if @began_earlier { return none }
+  evidence = @evidence else return :unclear
+  weigh(evidence, @stop is not none)
+}
+
+pub spec fn has_hole(totals: Totals, pileup: Pileup) -> Bool {
+  any at in pileup.start()..min(pileup.end(), totals.last_mark()) { totals.minutes[at].is_in_hole }
+}
+
+spec fn waits_through_hole(totals: Totals, mark: Size) -> Bool {
+  any at in mark..totals.last_mark() {
+    totals.minutes[at].is_in_hole and (at - mark) * 60 < wait_at(totals, mark).seconds()
+  }
+}
+
+// Returns the list that the page shows.
+pub fn explain(totals: Totals, limit: Limit) -> List<Finding> {
+  // Every wait that reaches the limit is in a pileup, and every pileup has such a wait.
+  claim every mark in 0..=totals.last_mark() {
+    if wait_at(totals, mark).seconds() >= limit * 60 { result.any(it => it.pileup.marks.has(mark)) }
+  }
+
+  claim every finding in result { finding.pileup.longest_wait.seconds() >= limit * 60 }
+  claim every finding in result { has_true_figures(totals, finding.pileup) }
+  claim every finding in result { is_whole_pileup(totals, finding.pileup.marks, limit) }
+  claim every later in 0..result.size {
+    every earlier in 0..later { comes_before(result[earlier].pileup, result[later].pileup) }
+  }
+
+  // A pileup never ends while a job that it held up is still waiting.
+  claim every finding in result { outlasts_its_waits(totals, finding.pileup, limit) }
+
+  // So a wait that reaches the limit, and runs through a hole, is never blamed on anyone.
+  claim every finding in result {
+    every mark in finding.pileup.marks.from..finding.pileup.marks.to {
+      if wait_at(totals, mark).seconds() >= limit * 60 and waits_through_hole(totals, mark) {
+        finding.minutes_in_holes > 0 and finding.cause() is none | some(:unclear)
+      }
+    }
+  }
+
+  // "Began earlier" comes before any other label.
+  claim every finding in result {
+    (finding.cause() is none) == began_earlier(totals, finding.pileup)
+  }
+
+  // Only a pileup that began earlier, or has a hole, goes without evidence.
+  claim every finding in result {
+    (finding.evidence is none)
+      == (began_earlier(totals, finding.pileup) or has_hole(totals, finding.pileup))
+  }
+
+  // Nobody is blamed for a pileup that has a hole, and its holes are counted.
+  claim every finding in result {
+    if has_hole(totals, finding.pileup) {
+      finding.stop is none and finding.cause() is none | some(:unclear)
+    }
+  }
+
+  claim every finding in result {
+    finding.minutes_in_holes
+      == totals.minutes[finding.pileup.start()..finding.pileup.end()].count(it => it.is_in_hole)
+  }
+
+  claim every finding in result {
+    if finding.evidence is some(evidence) { has_true_rates(totals, finding.pileup, evidence) }
+  }
+
+  claim every finding in result {
+    if finding.evidence is some(evidence) { has_true_burst(totals, finding.pileup, evidence) }
+  }
+
+  // Workers are judged only by minutes that ended with jobs still waiting for them.
+  claim every finding in result {
+    if finding.evidence is some(evidence) { never_ran_dry(totals, evidence.slowest) }
+  }
+
+  // The usual rates come from calm minutes alone.
+  spec truly_calm = calm_among(totals, result.map(finding => finding.pileup))
+  claim every finding in result {
+    if finding.evidence is some(evidence) { has_true_usual(totals, truly_calm, evidence) }
+  }
+
+  // Workers aren't blamed if they matched their best calm minute whenever they didn't catch up.
+  claim every finding in result {
+    every pace: Count {
+      if kept_pace(totals, finding.pileup, pace) and rates.never_faster(totals, truly_calm, pace) {
+        finding.cause() != :slowdown and finding.cause() != :both
+      }
+    }
+  }
+
+  // With no hole, a stop is always reported, and names the workers unless the pileup began earlier.
+  claim every finding in result {
+    has_hole(totals, finding.pileup)
+      or is_longest_stop(totals, finding.pileup.start(), finding.pileup.end(), finding.stop)
+  }
+
+  claim every finding in result {
+    if finding.stop is not none { finding.cause() is none | some(:slowdown | :both) }
+  }
+
+  // A burst always names the arrivals, wherever it is in the build-up and whatever else happened.
+  claim every finding in result {
+    if finding.evidence?.usual is some(usual)
+        and has_burst(totals, finding.pileup, usual.arrivals) {
+      finding.cause() is some(:surge | :both)
+    }
+  }
+
+  // If the same number of jobs is queued every minute, no pileup is called a surge.
+  claim if is_level(totals.minutes) {
+    every finding in result { finding.cause() != :surge and finding.cause() != :both }
+  }
+
+  found = pileups.find(totals, limit)
+  calm = calm_minutes(totals, found)
+  found.map(pileup => {
+    minutes_in_holes = totals.minutes[pileup.start()..pileup.end()].count(it => it.is_in_hole)
+    is_complete = minutes_in_holes == 0
+    is_earlier = is_inherited(totals, pileup)
+    Finding {
+      pileup,
+      began_earlier: is_earlier,
+      minutes_in_holes,
+      stop: if is_complete { stop_in(totals, pileup) } else { none },
+      evidence: if is_complete and not is_earlier {
+        evidence_for(totals, calm, pileup)
+      } else {
+        none
+      },
+    }
+  })
+}
