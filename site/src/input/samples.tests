@@ -5,7 +5,7 @@ test "each pileup of the week is blamed on what was simulated" {
   totals = Totals(0, week().minutes)
   findings = explain(totals, 5)
   expect totals.inconsistent_marks().is_empty()
-  expect findings.map(it => it.cause()) == [:slowdown, :surge, :slowdown, :both, :surge]
+  expect findings.map(it => it.cause) == [:slowdown, :surge, :slowdown, :both, :surge]
   expect findings.map(it => it.pileup.is_open) == [false, false, false, false, true]
   expect week().timeline.moment(0) == "Mon 7 Dec, 00:00"
 }

@@ -13,7 +13,7 @@ test "inconsistent minutes don't count toward what's usual" {
 test "a hole that ends as a pileup begins is no part of it, or of what's usual" {
   [finding] = explain(Totals(0, calm_hour + hole(50) + steady(60, 200, 25)), 5)
     else panic("there's one pileup")
-  expect finding.minutes_in_holes == 0 and finding.cause() == :both
+  expect finding.minutes_in_holes == 0 and finding.cause == :both
   expect finding.evidence?.usual?.arrivals == Rate { jobs: 6000, minutes: 60 }
 }
 

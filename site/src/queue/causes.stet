@@ -9,7 +9,8 @@ import ./totals { Totals }
 const least_percent = 5
 const least_jobs = 10
 
-pub type Cause = surge | slowdown | both | unclear
+// A pileup's cause is `earlier` if it had already built up when the counts began.
+pub type Cause = surge | slowdown | both | unclear | earlier
 
 // Returns the burst, if nothing else names the arrivals.
 pub fn deciding_burst(evidence: Evidence) -> Burst? {

@@ -53,7 +53,7 @@ test "a burst doesn't outrank a hole, an earlier start, or counts that were neve
   expect causes_of(
     steady(40, 100, 200) + burst + steady(55, 100, 200) + calm_hour,
     starting_backlog: 5000,
-  ) == [none]
+  ) == [:earlier]
 }
 
 test "mild causes are judged against each other" {
@@ -165,7 +165,7 @@ test "the morning's ordinary rise isn't taken for a surge" {
 test "a queue that's never calm has no usual rates, and its cause isn't guessed" {
   finding = explain(Totals(500, steady(60, 200, 100)), 5)[0]
   evidence = finding.evidence else panic("it built up")
-  expect evidence.usual is none and finding.cause() == :unclear
+  expect evidence.usual is none and finding.cause == :unclear
 }
 
 test "a stop names the workers, even if it was never calm" {
@@ -189,11 +189,11 @@ test "stopped workers are blamed, even with no usual work to compare with" {
 }
 
 test "no cause is guessed for a pileup from before the counts" {
-  expect causes_of(steady(100, 100, 150), starting_backlog: 5000) == [none]
-  expect causes_of(steady(100, 1, 0), starting_backlog: 5000) == [none]
+  expect causes_of(steady(100, 100, 150), starting_backlog: 5000) == [:earlier]
+  expect causes_of(steady(100, 1, 0), starting_backlog: 5000) == [:earlier]
 }
 
 test "a pileup from before the counts is explained once it grows by over a tenth" {
-  expect causes_of(steady(100, 5, 0), starting_backlog: 5000) == [none]
+  expect causes_of(steady(100, 5, 0), starting_backlog: 5000) == [:earlier]
   expect causes_of(steady(100, 5, 0), starting_backlog: 4999) == [:slowdown]
 }

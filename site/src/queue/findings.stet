@@ -7,49 +7,38 @@ import ./evidence {
   stop_in,
 }
 import ./pileups {
-  Limit, Pileup, comes_before, has_true_figures, is_whole_pileup, outlasts_its_waits,
+  Limit, Pileup, comes_before, has_jobs_waiting, has_true_figures, is_whole_pileup,
+  outlasts_its_waits,
 }
-import ./rates { is_level }
+import ./rates { is_level, is_rising }
 import ./spans { Span }
 import ./stops { is_longest_stop }
 import ./totals { Count, Totals }
 import ./waits { wait_at }
 
-pub data Finding {
-  pileup: Pileup,
-  // Whether it had already built up when the counts began.
-  began_earlier: Bool,
-  minutes_in_holes: Int,
+pub type Finding {
+  pub readonly pileup: Pileup,
+  pub readonly cause: Cause,
+  pub readonly minutes_in_holes: Int,
   // The minutes of its longest stop. None is given if it has a hole.
-  stop: Span?,
+  pub readonly stop: Span?,
   // This is none if it began earlier, or has a hole.
-  evidence: Evidence?,
+  pub readonly evidence: Evidence?,
 }
-
-// This is none if the pileup began earlier.
-pub fn Finding.cause(self) -> Cause? {
-  claim (result is none) == @began_earlier
-  claim if result is some(cause) {
-    cause == if @evidence is some(given) { weigh(given, @stop is not none) } else { :unclear }
-  }
-
+  // Unless it began earlier, its cause is the one that its evidence shows.
+  claim @cause == :earlier
+    or @cause == if @evidence is some(given) { weigh(given, @stop is not none) } else { :unclear }
   // A small change is never blamed, though workers who stopped are.
-  claim if result is some(:surge | :both) {
+  claim if @cause is :surge | :both {
     @evidence is some(given)
       and given.usual is some(usual)
       and (rose_enough(given.arrivals, usual.arrivals) or given.burst is not none)
   }
-
-  claim if result is some(:slowdown | :both) and @stop is none {
+  claim if @cause is :slowdown | :both and @stop is none {
     @evidence is some(given)
       and (given.work.jobs == 0
         or (given.usual is some(usual) and fell_enough(given.work, usual.work)))
   }
-
-  if @began_earlier { return none }
-  evidence = @evidence else return :unclear
-  weigh(evidence, @stop is not none)
-}
 
 pub spec fn has_hole(totals: Totals, pileup: Pileup) -> Bool {
   any at in pileup.start()..min(pileup.end(), totals.last_mark()) { totals.minutes[at].is_in_hole }
@@ -82,14 +71,14 @@ pub fn explain(totals: Totals, limit: Limit) -> List<Finding> {
   claim every finding in result {
     every mark in finding.pileup.marks.from..finding.pileup.marks.to {
       if wait_at(totals, mark).seconds() >= limit * 60 and waits_through_hole(totals, mark) {
-        finding.minutes_in_holes > 0 and finding.cause() is none | some(:unclear)
+        finding.minutes_in_holes > 0 and finding.cause is :earlier | :unclear
       }
     }
   }
 
   // "Began earlier" comes before any other label.
   claim every finding in result {
-    (finding.cause() is none) == began_earlier(totals, finding.pileup)
+    (finding.cause == :earlier) == began_earlier(totals, finding.pileup)
   }
 
   // Only a pileup that began earlier, or has a hole, goes without evidence.
@@ -101,7 +90,7 @@ pub fn explain(totals: Totals, limit: Limit) -> List<Finding> {
   // Nobody is blamed for a pileup that has a hole, and its holes are counted.
   claim every finding in result {
     if has_hole(totals, finding.pileup) {
-      finding.stop is none and finding.cause() is none | some(:unclear)
+      finding.stop is none and finding.cause is :earlier | :unclear
     }
   }
 
@@ -133,7 +122,7 @@ pub fn explain(totals: Totals, limit: Limit) -> List<Finding> {
   claim every finding in result {
     every pace: Count {
       if kept_pace(totals, finding.pileup, pace) and rates.never_faster(totals, truly_calm, pace) {
-        finding.cause() != :slowdown and finding.cause() != :both
+        finding.cause != :slowdown and finding.cause != :both
       }
     }
   }
@@ -145,38 +134,41 @@ pub fn explain(totals: Totals, limit: Limit) -> List<Finding> {
   }
 
   claim every finding in result {
-    if finding.stop is not none { finding.cause() is none | some(:slowdown | :both) }
+    if finding.stop is not none { finding.cause is :earlier | :slowdown | :both }
   }
 
   // A burst always names the arrivals, wherever it is in the build-up and whatever else happened.
   claim every finding in result {
     if finding.evidence?.usual is some(usual)
         and has_burst(totals, finding.pileup, usual.arrivals) {
-      finding.cause() is some(:surge | :both)
+      finding.cause is :surge | :both
     }
   }
 
   // If the same number of jobs is queued every minute, no pileup is called a surge.
   claim if is_level(totals.minutes) {
-    every finding in result { finding.cause() != :surge and finding.cause() != :both }
+    every finding in result { finding.cause != :surge and finding.cause != :both }
   }
 
   found = pileups.find(totals, limit)
   calm = calm_minutes(totals, found)
-  found.map(pileup => {
-    minutes_in_holes = totals.minutes[pileup.start()..pileup.end()].count(it => it.is_in_hole)
-    is_complete = minutes_in_holes == 0
-    is_earlier = is_inherited(totals, pileup)
-    Finding {
-      pileup,
-      began_earlier: is_earlier,
-      minutes_in_holes,
-      stop: if is_complete { stop_in(totals, pileup) } else { none },
-      evidence: if is_complete and not is_earlier {
-        evidence_for(totals, calm, pileup)
-      } else {
-        none
-      },
-    }
-  })
+  found.map(pileup => finding_for(totals, calm, pileup))
+}
+
+fn finding_for(totals: Totals, calm: [Size], pileup: Pileup) -> Finding {
+  proved require has_true_figures(totals, pileup) and has_jobs_waiting(totals, pileup.marks)
+  proved require is_rising(calm) and every at in calm { at < totals.last_mark() }
+
+  minutes_in_holes = totals.minutes[pileup.start()..pileup.end()].count(it => it.is_in_hole)
+  stop = if minutes_in_holes == 0 { stop_in(totals, pileup) } else { none }
+  if is_inherited(totals, pileup) {
+    return Finding { pileup, cause: :earlier, minutes_in_holes, stop, evidence: none }
+  }
+
+  if minutes_in_holes > 0 {
+    return Finding { pileup, cause: :unclear, minutes_in_holes, stop, evidence: none }
+  }
+
+  evidence = evidence_for(totals, calm, pileup)
+  Finding { pileup, cause: weigh(evidence, stop is not none), minutes_in_holes, stop, evidence }
 }

@@ -27,8 +27,8 @@ pub fn only_pileup(totals: Totals, limit: Limit = 5) -> Pileup {
   pileup
 }
 
-pub fn causes_of(minutes: [Minute], starting_backlog: Backlog = 0) -> List<Cause?> {
-  explain(Totals(starting_backlog, minutes), 5).map(finding => finding.cause())
+pub fn causes_of(minutes: [Minute], starting_backlog: Backlog = 0) -> List<Cause> {
+  explain(Totals(starting_backlog, minutes), 5).map(finding => finding.cause)
 }
 
 // Returns each pileup's cause, and the start and length of its stop.
@@ -36,9 +36,9 @@ pub fn stops_of(
   minutes: [Minute],
   starting_backlog: Backlog = 0,
   limit: Limit = 5,
-) -> List<(Cause?, (Int, Int)?)> {
+) -> List<(Cause, (Int, Int)?)> {
   explain(Totals(starting_backlog, minutes), limit)
-    .map(finding => (finding.cause(), finding.stop.map(stop => (stop.from, stop.length()))))
+    .map(finding => (finding.cause, finding.stop.map(stop => (stop.from, stop.length()))))
 }
 
 type Few = Int where 0 <= it <= 12

@@ -2,15 +2,15 @@
 import icons { Icon }
 import widgets/toasts
 import ../queue/bursts { Burst }
-import ../queue/causes { deciding_burst }
+import ../queue/causes { Cause, deciding_burst }
 import ../queue/evidence { Evidence }
 import ../queue/findings { Finding }
 import ../queue/pileups { Pileup }
 import ../queue/rates { Basis }
 import ../state/lens
 import ../state/source
+import ./labels { Badge }
 import ./outlook { Outlook, forecast_note }
-import ./verdicts { Badge, verdict_for }
 import ./words
 
 table basis_note(basis: Basis?) -> Str {
@@ -61,10 +61,10 @@ view StepButton(label: Literal, to: Pileup?, children: view()) {
 }
 
 view Explanation(finding: Finding) {
-  <Badge verdict={verdict_for(finding.cause())}/>
+  <Badge cause={finding.cause}/>
   if finding.evidence is some(evidence) {
     <Comparison evidence={evidence}/>
-  } else if finding.began_earlier {
+  } else if finding.cause == :earlier {
     <p class="muted">"It had built up before the counts began, so they can't show its cause."</p>
   }
 
@@ -78,7 +78,7 @@ view Explanation(finding: Finding) {
       "Supply the missing lines, as zeros if the server was really idle. "
       "If the clocks changed, give the times in UTC or with their offsets instead."
     </p>
-  } else if finding.cause() == :unclear {
+  } else if finding.cause == :unclear {
     <p class="advice">
       "These counts can't settle the cause. Try counts that begin before the trouble, or a longer "
       "limit under “Count waits of at least” if the queue always has some wait."
@@ -141,6 +141,14 @@ action copy_summary(finding: Finding) {
   }
 }
 
+table reason_for(cause: Cause) -> Str? {
+  :surge    => "more jobs arrived than usual"
+  :slowdown => "the workers slowed down"
+  :both     => "more jobs arrived than usual, and the workers slowed down"
+  :unclear  => none
+  :earlier  => "jobs had piled up before the counts began"
+}
+
 fn summary(finding: Finding) -> Text {
   pileup = finding.pileup
   period = if pileup.is_open {
@@ -149,7 +157,7 @@ fn summary(finding: Finding) -> Text {
     source.timeline.between(pileup.start(), pileup.end())
   }
 
-  because = verdict_for(finding.cause()).reason.map(reason => ", probably because {reason}") else ""
+  because = reason_for(finding.cause).map(reason => ", probably because {reason}") else ""
   "Deliveries lagged from {period}{because}. "
     + "The backlog reached {words.jobs(source.totals.backlog(pileup.peak))}, "
     + "and the longest wait was {words.wait(pileup.longest_wait)}."

@@ -1,13 +1,14 @@
 // A labeled bar over each pileup that's on show.
 import ../drawing/axis { Axis }
+import ../queue/causes { Cause }
 import ../queue/findings { Finding }
 import ../queue/pileups { Pileup }
 import ../state/lens
 import ../state/source
-import ./verdicts { Verdict, verdict_for }
+import ./labels { label_for }
 
 // `label_x` is none if the label would run into the one before it.
-data Flag { pileup: Pileup, verdict: Verdict, label: Text, left: F64, width: F64, label_x: F64? }
+data Flag { pileup: Pileup, cause: Cause, label: Text, left: F64, width: F64, label_x: F64? }
 
 fn lay_out(findings: [Finding], axis: Axis) -> List<Flag> {
   var flags = List<Flag>()
@@ -16,15 +17,15 @@ fn lay_out(findings: [Finding], axis: Axis) -> List<Flag> {
     left = axis.x(axis.viewport.nearest(finding.pileup.start()))
     right = axis.x(axis.viewport.nearest(finding.pileup.end()))
     if left == right { continue }
-    verdict = verdict_for(finding.cause())
-    label: Text = if verdict == :both and axis.width < 500.0 { "Both" } else { verdict.label }
+    cause = finding.cause
+    label: Text = if cause == :both and axis.width < 500.0 { "Both" } else { label_for(cause) }
     half_label = F64(label.size) * 3.5 + 3.0
     middle = max(min((left + right) / 2.0, axis.width - half_label), half_label)
     label_x: F64? = if middle - half_label >= taken { middle } else { none }
     if label_x is not none { taken = middle + half_label }
     flags.push(Flag {
       pileup: finding.pileup,
-      verdict,
+      cause,
       label,
       left,
       width: max(right - left, 3.0),
@@ -39,10 +40,10 @@ pub view Flags(axis: Axis) {
   <svg id="flags" viewBox="0 0 {axis.width} 24" role="group" aria-label="The pileups on show">
     for flag in lay_out(source.findings, axis) key flag.pileup.peak {
       <g
-        class="cause-{flag.verdict.name}"
+        class="cause-{flag.cause.name}"
         role="button"
         tabindex={if flag.label_x is none { -1 } else { 0 }}
-        aria-label="{flag.verdict.label}, from {source.timeline.moment(flag.pileup.start())}"
+        aria-label="{label_for(flag.cause)}, from {source.timeline.moment(flag.pileup.start())}"
         on.click={lens.show_pileup(flag.pileup)}
         on.keydown.enter={lens.show_pileup(flag.pileup)}
         on.keydown.space.prevent={lens.show_pileup(flag.pileup)}

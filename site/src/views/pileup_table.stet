@@ -6,7 +6,7 @@ import ../queue/totals { tally }
 import ../state/lens
 import ../state/source
 import ../state/what_if
-import ./verdicts { Badge, verdict_for }
+import ./labels { Badge, label_for }
 import ./words
 
 const limit_choices = [5, 15, 30, 60]
@@ -29,7 +29,7 @@ fn row_for(index: Size, finding: Finding) -> Row {
   Row {
     index,
     began: pileup.start().zero_pad(6),
-    cause: verdict_for(finding.cause()).label,
+    cause: label_for(finding.cause),
     minutes: pileup.end() - pileup.start(),
     backlog: source.totals.backlog(pileup.peak),
     wait: pileup.longest_wait.seconds(),
@@ -86,7 +86,7 @@ view Cell(row: Row, field: Str) {
     >
       {source.timeline.moment(finding.pileup.start())}
     </button>
-    "cause" => <Badge verdict={verdict_for(finding.cause())}/>
+    "cause" => <Badge cause={finding.cause}/>
     "minutes" => "{words.duration(row.minutes * 60)}{if finding.pileup.is_open { " so far" } else { "" }}"
     "backlog" => <div>
       {words.jobs(row.backlog)}<Replayed finding={finding} text_of={peak_text}/>
