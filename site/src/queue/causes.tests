@@ -141,7 +141,7 @@ test "a small change isn't blamed because its rates were rounded" {
   // One job in 7 minutes is 8.6 an hour, which is under 5% short of 9, though it rounds to 8.
   usual = Rate { jobs: 9, minutes: 60 }
   work = Rate { jobs: 1, minutes: 7 }
-  expect compare(usual, work, Usual { arrivals: usual, work: usual, basis: :nearby }, false, false)
+  expect compare(usual, work, Usual { arrivals: usual, work: usual, basis: :nearby }).cause()
     == :unclear
 }
 

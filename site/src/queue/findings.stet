@@ -27,7 +27,7 @@ pub type Finding {
 }
   // Unless it began earlier, its cause is the one that its evidence shows.
   claim @cause == :earlier
-    or @cause == if @evidence is some(given) { weigh(given, @stop is not none) } else { :unclear }
+    or @cause == if @evidence is some(given) { weigh(given, @stop) } else { :unclear }
   // A small change is never blamed, though workers who stopped are.
   claim if @cause is :surge | :both {
     @evidence is some(given)
@@ -170,5 +170,5 @@ fn finding_for(totals: Totals, calm: [Size], pileup: Pileup) -> Finding {
   }
 
   evidence = evidence_for(totals, calm, pileup)
-  Finding { pileup, cause: weigh(evidence, stop is not none), minutes_in_holes, stop, evidence }
+  Finding { pileup, cause: weigh(evidence, stop), minutes_in_holes, stop, evidence }
 }
