@@ -50,8 +50,10 @@ spec fn waits_through_hole(totals: Totals, mark: Size) -> Bool {
   }
 }
 
-// Returns the list that the page shows.
+// Returns the list that the page shows. Its claims are in six groups.
 pub fn explain(totals: Totals, limit: Limit) -> List<Finding> {
+  // 1. Where the pileups are.
+
   // Every wait that reaches the limit is in a pileup, and every pileup has such a wait.
   claim every mark in 0..=totals.last_mark() {
     if wait_at(totals, mark).seconds() >= limit * 60 { result.any(it => it.pileup.marks.has(mark)) }
@@ -67,25 +69,14 @@ pub fn explain(totals: Totals, limit: Limit) -> List<Finding> {
   // A pileup never ends while a job that it held up is still waiting.
   claim every finding in result { outlasts_its_waits(totals, finding.pileup, limit) }
 
-  // So a wait that reaches the limit, and runs through a hole, is never blamed on anyone.
-  claim every finding in result {
-    every mark in finding.pileup.marks.from..finding.pileup.marks.to {
-      if wait_at(totals, mark).seconds() >= limit * 60 and waits_through_hole(totals, mark) {
-        finding.minutes_in_holes > 0 and finding.cause is :earlier | :unclear
-      }
-    }
-  }
+  // 2. Pileups that began earlier.
 
   // "Began earlier" comes before any other label.
   claim every finding in result {
     (finding.cause == :earlier) == began_earlier(totals, finding.pileup)
   }
 
-  // Only a pileup that began earlier, or has a hole, goes without evidence.
-  claim every finding in result {
-    (finding.evidence is none)
-      == (began_earlier(totals, finding.pileup) or has_hole(totals, finding.pileup))
-  }
+  // 3. Holes.
 
   // Nobody is blamed for a pileup that has a hole, and its holes are counted.
   claim every finding in result {
@@ -99,12 +90,25 @@ pub fn explain(totals: Totals, limit: Limit) -> List<Finding> {
       == totals.minutes[finding.pileup.start()..finding.pileup.end()].count(it => it.is_in_hole)
   }
 
+  // A wait that reaches the limit, and runs through a hole, is never blamed on anyone.
   claim every finding in result {
-    if finding.evidence is some(evidence) { has_true_rates(totals, finding.pileup, evidence) }
+    every mark in finding.pileup.marks.from..finding.pileup.marks.to {
+      if wait_at(totals, mark).seconds() >= limit * 60 and waits_through_hole(totals, mark) {
+        finding.minutes_in_holes > 0 and finding.cause is :earlier | :unclear
+      }
+    }
+  }
+
+  // 4. The rates.
+
+  // Only a pileup that began earlier, or has a hole, goes without evidence.
+  claim every finding in result {
+    (finding.evidence is none)
+      == (began_earlier(totals, finding.pileup) or has_hole(totals, finding.pileup))
   }
 
   claim every finding in result {
-    if finding.evidence is some(evidence) { has_true_burst(totals, finding.pileup, evidence) }
+    if finding.evidence is some(evidence) { has_true_rates(totals, finding.pileup, evidence) }
   }
 
   // Workers are judged only by minutes that ended with jobs still waiting for them.
@@ -118,14 +122,7 @@ pub fn explain(totals: Totals, limit: Limit) -> List<Finding> {
     if finding.evidence is some(evidence) { has_true_usual(totals, truly_calm, evidence) }
   }
 
-  // Workers aren't blamed if they matched their best calm minute whenever they didn't catch up.
-  claim every finding in result {
-    every pace: Count {
-      if kept_pace(totals, finding.pileup, pace) and rates.never_faster(totals, truly_calm, pace) {
-        finding.cause != :slowdown and finding.cause != :both
-      }
-    }
-  }
+  // 5. Stops, and when the workers are blamed.
 
   // With no hole, a stop is always reported, and names the workers unless the pileup began earlier.
   claim every finding in result {
@@ -135,6 +132,21 @@ pub fn explain(totals: Totals, limit: Limit) -> List<Finding> {
 
   claim every finding in result {
     if finding.stop is not none { finding.cause is :earlier | :slowdown | :both }
+  }
+
+  // Workers aren't blamed if they matched their best calm minute whenever they didn't catch up.
+  claim every finding in result {
+    every pace: Count {
+      if kept_pace(totals, finding.pileup, pace) and rates.never_faster(totals, truly_calm, pace) {
+        finding.cause != :slowdown and finding.cause != :both
+      }
+    }
+  }
+
+  // 6. Bursts, and when the arrivals are blamed.
+
+  claim every finding in result {
+    if finding.evidence is some(evidence) { has_true_burst(totals, finding.pileup, evidence) }
   }
 
   // A burst always names the arrivals, wherever it is in the build-up and whatever else happened.
