@@ -80,7 +80,7 @@ pub spec fn kept_pace(totals: Totals, pileup: Pileup, pace: Count) -> Bool {
 pub fn evidence_for(totals: Totals, calm: [Size], pileup: Pileup) -> Evidence {
   proved require has_true_figures(totals, pileup) and has_jobs_waiting(totals, pileup.marks)
   proved require is_rising(calm) and every at in calm { at < totals.last_mark() }
-  require pileup.start() < pileup.peak
+  proved require pileup.start() < pileup.peak
   claim has_true_usual(totals, calm, result)
   claim has_true_rates(totals, pileup, result)
   claim has_true_burst(totals, pileup, result)
