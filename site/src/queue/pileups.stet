@@ -103,7 +103,8 @@ pub spec fn outlasts_its_waits(totals: Totals, pileup: Pileup, limit: Limit) -> 
   }
 }
 
-// Whether the pileup's figures are the ones that its marks have.
+// Whether the pileup's figures are the ones that its marks have. Any job that's still waiting may
+// yet turn out to have waited longest, so the longest wait is then only a minimum.
 pub spec fn has_true_figures(totals: Totals, pileup: Pileup) -> Bool {
   opaque
   marks = pileup.marks
@@ -155,17 +156,20 @@ pub fn find(totals: Totals, limit: Limit) -> List<Pileup> {
 
   claim every pileup in result { pileup.longest_wait.seconds() >= limit * 60 }
 
-  // A pileup that has a job still waiting is never given a final figure for its longest wait.
-  claim every pileup in result {
-    every mark in 0..=totals.last_mark() {
-      if pileup.marks.has(mark) and wait_at(totals, mark) is :at_least(_) {
-        pileup.longest_wait is :at_least(_)
-      }
-    }
+  candidates = stretches_behind(totals, limit).map(marks => measure(totals, marks))
+  prove every pileup in candidates { outlasts_its_waits(totals, pileup, limit) } by {
+    whole_pileup_outlasts_its_waits(totals, pileup, limit)
   }
 
-  candidates = stretches_behind(totals, limit).map(marks => measure(totals, marks))
   candidates.filter(pileup => pileup.longest_wait.seconds() >= limit * 60)
+}
+
+// No held-up job is waiting at the mark after a pileup, so all of its own had left by then.
+proof fn whole_pileup_outlasts_its_waits(totals: Totals, pileup: Pileup, limit: Limit) {
+  require has_true_figures(totals, pileup) and is_whole_pileup(totals, pileup.marks, limit)
+  claim outlasts_its_waits(totals, pileup, limit)
+
+  prove pileup.is_open or not is_behind(totals, pileup.end(), limit)
 }
 
 fn stretches_behind(totals: Totals, limit: Limit) -> List<Span> {
@@ -185,18 +189,7 @@ fn stretches_behind(totals: Totals, limit: Limit) -> List<Span> {
 
 fn measure(totals: Totals, marks: Span) -> Pileup {
   require marks.to <= totals.last_mark() + 1
-  claim has_true_figures(totals, result)
-  claim result.marks == marks and marks.has(result.peak) and marks.has(result.worst)
-  claim result.longest_wait.seconds() == wait_at(totals, result.worst).seconds()
-  claim every mark in marks.from..marks.to {
-    totals.backlog(mark) <= totals.backlog(result.peak)
-      and wait_at(totals, mark).seconds() <= result.longest_wait.seconds()
-  }
-
-  // Any job that's still waiting may yet turn out to have waited longest.
-  claim every mark in marks.from..marks.to {
-    if wait_at(totals, mark) is :at_least(_) { result.longest_wait is :at_least(_) }
-  }
+  claim result.marks == marks and has_true_figures(totals, result)
 
   var peak = marks.from, worst = marks.from
   var longest = wait_at(totals, worst).seconds()

@@ -9,7 +9,6 @@ pub fn Span.has(self, at: Int) -> Bool { @from <= at < @to }
 pub fn runs(flags: [Bool]) -> List<Span> {
   claim every run in result { run.to <= flags.size }
   claim every at in 0..flags.size { flags[at] == result.any(run => run.has(at)) }
-  claim every i in 1..result.size { result[i - 1].to < result[i].from }
   claim every later in 0..result.size {
     every earlier in 0..later { result[earlier].to < result[later].from }
   }
