@@ -40,6 +40,9 @@ pub type Finding {
         or (given.usual is some(usual) and fell_enough(given.work, usual.work)))
   }
 
+// A pileup with a hole gets no replay figures, suggested setting or forecast.
+pub fn Finding.has_hole(self) -> Bool { @minutes_in_holes > 0 }
+
 pub spec fn has_hole(totals: Totals, pileup: Pileup) -> Bool {
   any at in pileup.start()..min(pileup.end(), totals.last_mark()) { totals.minutes[at].is_in_hole }
 }

@@ -29,6 +29,11 @@ pub live timeline = @opened.counts.timeline
 pub live notes = @opened.counts.notes
 pub live totals = Totals(@opened.starting_backlog, @opened.counts.minutes)
 pub live inconsistent_marks = @totals.inconsistent_marks()
+
+// Inconsistent counts are drawn as they are, but until they're mended, they get no replay,
+// suggested setting, forecast, on-time figures or summary.
+pub live is_consistent = @inconsistent_marks.is_empty()
+
 pub live findings = explain(@totals, @limit)
 
 fn from_sample(sample: Sample) -> Opened {

@@ -5,11 +5,8 @@ import ./source
 
 pub var setting = workers.actual
 
-// Inconsistent counts can't be replayed, or give a forecast.
-pub live is_offered = source.inconsistent_marks.is_empty()
-
 // This is none at 1.0×, where it would only repeat the real counts.
-pub live replayed: Replay? = if @is_offered and @setting > workers.actual {
+pub live replayed: Replay? = if source.is_consistent and @setting > workers.actual {
   Replay(source.totals, @setting)
 } else {
   none

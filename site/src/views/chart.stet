@@ -42,7 +42,7 @@ view Legend() {
     <li class="finished">"Total finished or discarded"</li>
     <li class="discarded">"Mostly discards"</li>
     <li class="backlog">"Backlog"</li>
-    if not source.inconsistent_marks.is_empty() { <li class="inconsistent">"Inconsistent"</li> }
+    if not source.is_consistent { <li class="inconsistent">"Inconsistent"</li> }
     if what_if.replayed is not none {
       <li class="imagined">"Imagined: replay with {words.setting(what_if.setting)} workers"</li>
     }

@@ -88,7 +88,7 @@ view Explanation(finding: Finding) {
   <Outlook finding={finding}/>
 
   // Nobody should be helped to publish figures that are known to be wrong.
-  if source.inconsistent_marks.is_empty() {
+  if source.is_consistent {
     <blockquote>{summary(finding)}</blockquote>
     <button class="small" on.click={copy_summary(finding)}>
       <Icon name={icons.clipboard_copy}/>"Copy a summary to post"
@@ -168,7 +168,7 @@ fn summary(finding: Finding) -> Text {
 }
 
 fn hole_note(finding: Finding) -> Text? {
-  if finding.minutes_in_holes == 0 { return none }
+  if not finding.has_hole() { return none }
   "The counts have holes for {finding.minutes_in_holes.with_noun("minute", "minutes")} of this pileup, "
     + "so its figures may be off."
 }

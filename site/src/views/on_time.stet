@@ -12,7 +12,7 @@ live period = source.timeline.between(@shown.from, @shown.to)
 
 pub view OnTime() {
   <p id="on-time">
-    if source.inconsistent_marks.is_empty() {
+    if source.is_consistent {
       <Figures/>
     } else {
       "These counts are inconsistent, so there are no on-time figures until they're mended."
@@ -59,10 +59,12 @@ fn breakdown(jobs: Punctuality) -> Text {
 }
 
 fn discards_sentence(count: Int) -> Text {
-  "In that time, {words.jobs(count)} {if count == 1 { "was" } else { "were" }} discarded. "
+  "In that time, {words.jobs(count)} {was_or_were(count)} discarded. "
     + "Discards count as leaving, so on time doesn't mean delivered."
 }
 
-fn so_many_were(count: Int) -> Text {
-  "{count.with_commas()} {if count == 1 { "was" } else { "were" }}"
+fn so_many_were(count: Int) -> Text { "{count.with_commas()} {was_or_were(count)}" }
+
+fn was_or_were(count: Int) -> Str {
+  if count == 1 { "was" } else { "were" }
 }

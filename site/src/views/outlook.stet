@@ -10,12 +10,12 @@ import ./words
 
 pub view Outlook(finding: Finding) {
   <div id="outlook">
-    if not what_if.is_offered {
+    if not source.is_consistent {
       <p>
         "These counts are inconsistent, so there's no replay, suggested setting or forecast until "
         "they're mended."
       </p>
-    } else if finding.minutes_in_holes > 0 {
+    } else if finding.has_hole() {
       <p>
         "Because of its holes, this pileup gets no replay figures, suggested setting or forecast."
       </p>
@@ -88,7 +88,7 @@ view ChooseButton(setting: Workers) {
 // ends with it too.
 pub fn forecast_note(finding: Finding) -> Text? {
   if not finding.pileup.is_open { return none }
-  if finding.minutes_in_holes > 0 { return "There's no forecast, because of those holes." }
+  if finding.has_hole() { return "There's no forecast, because of those holes." }
   trend = forecast.trend(source.totals, finding.pileup)
     else return "There's no forecast until the workers run again."
   expected = trend.forecast(workers.actual)

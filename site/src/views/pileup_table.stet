@@ -14,6 +14,8 @@ const limit_choices = [5, 15, 30, 60]
 // A pileup's figures, in the form that the table sorts them by.
 pub data Row {
   index: Int,
+  // It's text because the table aligns a column of numbers to the right, which doesn't suit a date.
+  // Zeros in front make it sort by time, and six digits are enough for 62 days of minutes.
   began: Text,
   cause: Text,
   minutes: Int,
@@ -102,7 +104,7 @@ view Cell(row: Row, field: Str) {
 view Replayed(finding: Finding, text_of: fn(Figures) -> Text) {
   replayed = what_if.replayed else return
 
-  if finding.minutes_in_holes > 0 {
+  if finding.has_hole() {
     <small class="replayed muted">"no replay: " <span>"it has a hole"</span></small>
   } else {
     <small class="replayed imagined">

@@ -1,4 +1,5 @@
 import ../queue/workers
+import ../state/source
 import ../state/what_if
 import ./words
 
@@ -12,7 +13,7 @@ pub view WorkersSlider() {
         min={workers.actual}
         max={workers.most}
         value={what_if.setting}
-        disabled={not what_if.is_offered}
+        disabled={not source.is_consistent}
         aria-valuetext={words.setting(what_if.setting)}
         aria-describedby="workers-note"
         on.input={what_if.choose(value)}
@@ -20,7 +21,7 @@ pub view WorkersSlider() {
       <strong>{words.setting(what_if.setting)}</strong>
     </div>
     <small id="workers-note" class="muted">
-      if what_if.is_offered {
+      if source.is_consistent {
         "This assumes that work grows in step with workers, which a struggling database may not "
         "allow."
       } else {
