@@ -5,15 +5,6 @@ h2 { flex: 1 }
 p { margin: 0 }
 .advice, .burst, .holes, .stop { font-size: 0.85rem }
 
-blockquote {
-  margin: auto 0 0;
-  padding: 0 0 0 0.7rem;
-  border-inline-start: 3px solid var(--rule);
-  color: var(--foreground);
-  font-size: 0.78rem;
-  line-height: 1.4;
-}
-
 .arrivals { --bar: var(--queued) }
 .work { --bar: var(--finished) }
 .gauge p { display: flex; gap: 0.5rem; justify-content: space-between }

@@ -1,16 +1,18 @@
 // Explains the pileup that the caliper is in.
 import icons { Icon }
-import widgets/toasts
 import ../queue/bursts { Burst }
-import ../queue/causes { Cause, deciding_burst }
+import ../queue/causes { deciding_burst }
 import ../queue/evidence { Evidence }
 import ../queue/findings { Finding }
 import ../queue/pileups { Pileup }
+import ../queue/prospects { prospect_of }
 import ../queue/rates { Basis }
 import ../state/lens
 import ../state/source
 import ./labels { Badge }
-import ./outlook { Outlook, forecast_note }
+import ./outlook { Outlook }
+import ./sentences { hole_note, stop_note }
+import ./summary { Summary }
 import ./words
 
 table basis_note(basis: Basis?) -> Str {
@@ -61,6 +63,8 @@ view StepButton(label: Literal, to: Pileup?, children: view()) {
 }
 
 view Explanation(finding: Finding) {
+  live prospect = prospect_of(source.totals, finding, source.is_consistent)
+
   <Badge cause={finding.cause}/>
   if finding.evidence is some(evidence) {
     <Comparison evidence={evidence}/>
@@ -85,15 +89,8 @@ view Explanation(finding: Finding) {
     </p>
   }
 
-  <Outlook finding={finding}/>
-
-  // Nobody should be helped to publish figures that are known to be wrong.
-  if source.is_consistent {
-    <blockquote>{summary(finding)}</blockquote>
-    <button class="small" on.click={copy_summary(finding)}>
-      <Icon name={icons.clipboard_copy}/>"Copy a summary to post"
-    </button>
-  }
+  <Outlook pileup={finding.pileup} prospect={@prospect}/>
+  <Summary finding={finding} prospect={@prospect}/>
 }
 
 view Comparison(evidence: Evidence) {
@@ -131,57 +128,8 @@ fn times_usual(rate: Int, usual: Int) -> Text {
   "{(F64(rate) / F64(usual)).to_fixed(1)}× the usual {words.rate(F64(usual) / 60.0)}"
 }
 
-action copy_summary(finding: Finding) {
-  skip if running
-
-  if await Clipboard.write(summary(finding)) {
-    toasts.show("Copied the summary.", kind: :success)
-  } else {
-    toasts.show("This browser wouldn't copy it.", kind: :error)
-  }
-}
-
-table reason_for(cause: Cause) -> Str? {
-  :surge    => "more jobs arrived than usual"
-  :slowdown => "the workers slowed down"
-  :both     => "more jobs arrived than usual, and the workers slowed down"
-  :unclear  => none
-  :earlier  => "jobs had piled up before the counts began"
-}
-
-fn summary(finding: Finding) -> Text {
-  pileup = finding.pileup
-  period = if pileup.is_open {
-    "{source.timeline.moment(pileup.start())} onward"
-  } else {
-    source.timeline.between(pileup.start(), pileup.end())
-  }
-
-  because = reason_for(finding.cause).map(reason => ", probably because {reason}") else ""
-  "Deliveries lagged from {period}{because}. "
-    + "The backlog reached {words.jobs(source.totals.backlog(pileup.peak))}, "
-    + "and the longest wait was {words.wait(pileup.longest_wait)}."
-    + [stop_note(finding), hole_note(finding), forecast_note(finding)]
-      .filter_map(it => it)
-      .map(note => " {note}")
-      .join("")
-}
-
-fn hole_note(finding: Finding) -> Text? {
-  if not finding.has_hole() { return none }
-  "The counts have holes for {finding.minutes_in_holes.with_noun("minute", "minutes")} of this pileup, "
-    + "so its figures may be off."
-}
-
 fn burst_note(burst: Burst) -> Text {
   rate = words.rate(F64(burst.arrivals.jobs) / F64(burst.arrivals.minutes))
   "At their busiest, arrivals averaged {rate} for {words.duration(burst.arrivals.minutes * 60)} "
     + "from {source.timeline.moment(burst.from)}."
-}
-
-fn stop_note(finding: Finding) -> Text? {
-  stop = try finding.stop
-  ending = if stop.to == source.totals.last_mark() { ", until the counts end" } else { "" }
-  "The workers stopped for {words.duration(stop.length() * 60)} "
-    + "from {source.timeline.moment(stop.from)}{ending}."
 }

@@ -57,15 +57,6 @@ test "the page names a change of 5%, but not one of 4%" {
   expect not tab.has_text(css("blockquote"), "because")
 }
 
-test "a summary gives the pileup's times, cause, peak and wait" {
-  tab = open_with(two_pileups)
-  tab.click("Copy a summary to post")
-  expect tab.copied()
-    == "Deliveries lagged from Tue 5 Jan, 03:30 onward, probably because the workers slowed down. "
-      + "The backlog reached 2,400 jobs, and the longest wait was at least 24 min. "
-      + "The backlog isn't clearing at the recent rates."
-}
-
 test "an unclear pileup keeps its place, says what would help, and has no cause in its summary" {
   tab = open_with(unclear_pileup)
   for place in ["#diagnosis .badge", "tbody .badge"] {

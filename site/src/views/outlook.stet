@@ -1,39 +1,38 @@
 // The part of a pileup's explanation that says when it will clear, and how many workers it takes.
-import ../queue/findings { Finding }
-import ../queue/forecast { Forecast, Trend }
+import ../queue/forecast { Trend }
 import ../queue/pileups { Pileup }
+import ../queue/prospects { Prospect }
 import ../queue/replay
 import ../queue/workers { Workers }
 import ../state/source
 import ../state/what_if
+import ./sentences { forecast_note, outcome }
 import ./words
 
-pub view Outlook(finding: Finding) {
+pub view Outlook(pileup: Pileup, prospect: Prospect) {
   <div id="outlook">
-    if not source.is_consistent {
-      <p>
+    match prospect {
+      :inconsistent => <p>
         "These counts are inconsistent, so there's no replay, suggested setting or forecast until "
         "they're mended."
       </p>
-    } else if finding.has_hole() {
-      <p>
+      :has_hole => <p>
         "Because of its holes, this pileup gets no replay figures, suggested setting or forecast."
       </p>
-    } else {
-      if finding.pileup.is_open { <Clearing finding={finding}/> }
-      <EnoughWorkers pileup={finding.pileup}/>
+      :over | :stopped | :running(_) => {
+        if forecast_note(pileup, prospect) is some(note) { <Clearing note={note}/> }
+        if prospect is :running(trend) { <AddingNow pileup={pileup} trend={trend}/> }
+        <EnoughWorkers pileup={pileup}/>
+      }
     }
   </div>
 }
 
-view Clearing(finding: Finding) {
-  live trend = forecast.trend(source.totals, finding.pileup)
-
+view Clearing(note: Str) {
   <div id="forecast">
     <h3>"Forecast, as of {source.timeline.moment(source.totals.last_mark())}"</h3>
-    <p>{forecast_note(finding) else ""}</p>
+    <p>{note}</p>
   </div>
-  if @trend is some(known) { <AddingNow pileup={finding.pileup} trend={known}/> }
 }
 
 view AddingNow(pileup: Pileup, trend: Trend) {
@@ -82,28 +81,4 @@ view ChooseButton(setting: Workers) {
   >
     "Set workers to {words.setting(setting)}"
   </button>
-}
-
-// The forecast with the workers that there really are, or what's said in its place. The summary
-// ends with it too.
-pub fn forecast_note(finding: Finding) -> Text? {
-  if not finding.pileup.is_open { return none }
-  if finding.has_hole() { return "There's no forecast, because of those holes." }
-  trend = forecast.trend(source.totals, finding.pileup)
-    else return "There's no forecast until the workers run again."
-  expected = trend.forecast(workers.actual)
-  comma = if expected is :clears_in(_) { "," } else { "" }
-  "The backlog {outcome(expected, finding.pileup)}{comma} at the recent rates."
-}
-
-// The time names its day unless the pileup began on it, since a summary may give no other.
-fn outcome(expected: Forecast, pileup: Pileup) -> Text {
-  match expected {
-    :clears_in(minutes) => {
-      time = source.timeline.moment_after(pileup.start(), source.totals.last_mark() + minutes)
-      "should clear in {words.duration(minutes * 60)}, around {time}"
-    }
-    :over_a_day => "would take over a day to clear"
-    :not_clearing => "isn't clearing"
-  }
 }
