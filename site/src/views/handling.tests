@@ -140,3 +140,24 @@ test "two fingers zoom, and a touch that's taken over for scrolling moves nothin
   ends = ["First minute on show", "Last minute on show"].filter_map(end => tab.value(end).to_int())
   expect ends[1] - ends[0] == 120
 }
+
+test "a tap that slips a little up the strip still moves the time on show" {
+  tab = open_on_phone()
+  paste_counts(tab, steady(40, 100, 100))
+  tab.click("Zoom in")
+  center(tab, "#overview")
+  x = tab.bounding_box(css("#overview")).width * 0.85
+  tab.finger_down(css("#overview"), x, 40.0)
+  tab.finger_move(css("#overview"), x, 27.0)
+  tab.finger_up()
+  expect place(tab).0 == "Tue 5 Jan, 00:20 to 00:40"
+}
+
+test "a touch that's interrupted after other counts open leaves a view that fits them" {
+  tab = open_on_phone()
+  tab.finger_down("Caliper", 100.0, 100.0)
+  tab.press_in("Samples", "enter")
+  tab.press_in("Sample that doesn't add up", "enter")
+  tab.cancel_touch()
+  expect place(tab) == ("Fri 11 Dec, 18:00 to Sat 12 Dec, 06:00", "Sat 12 Dec, 06:00")
+}
