@@ -13,8 +13,8 @@ import ./views/on_time { OnTime }
 import ./views/paste_dialog { PasteDialog }
 import ./views/pileup_table { PileupTable }
 import ./views/readout { Readout }
-import ./views/swipes
 import ./views/toolbar { Toolbar }
+import ./views/touch
 import ./views/workers_slider { WorkersSlider }
 
 view Page() {
@@ -22,18 +22,12 @@ view Page() {
     <Masthead/>
     <Inconsistency/>
     <div id="bench" class="bench">
-      <section
-        class="panel"
-        aria-label="Curves"
-        on.pointerdown={swipes.press(event)}
-        on.pointerup={swipes.lift()}
-        on.pointercancel={swipes.cancel()}
-      >
+      <touch.Panel class="panel" aria-label="Curves">
         <Toolbar/>
         <WorkersSlider/>
         <Chart/>
         <OnTime/>
-      </section>
+      </touch.Panel>
       <div class="beside">
         <Readout/>
         <Diagnosis/>

@@ -1,8 +1,9 @@
 // What the pointer and the keys do on the main chart.
 import extra/gestures
 import ../state/lens
-import ./swipes
+import ./touch
 
+// This tells a pinch from a drag, and follows the pinch.
 var pointers = gestures.Pointers.new()
 
 // The view changes by whole minutes. These keep what was rounded off a zoom and a pan, so that the
@@ -13,24 +14,23 @@ var drift = 0.0
 pub fn press(event: PointerEvent) {
   if event.button != 0 { return }
   @pointers.press(event)
-
-  // A finger may be about to scroll, so it moves nothing until it's dragged or lifted.
-  if not swipes.can_scroll(event) { place_caliper(event) }
+  touch.press(event, () => place_caliper(event))
 }
 
 pub fn move(event: PointerEvent) {
   motion = @pointers.move(event) else return
   if motion.pointer_count > 1 {
     follow(motion, event.width)
-  } else if swipes.is_dragging(event) {
-    place_caliper(event)
+  } else {
+    touch.drag(event, () => place_caliper(event))
   }
 }
 
 pub fn lift(event: PointerEvent) {
-  // A finger that slipped a little, but neither dragged nor scrolled, was a tap too.
-  has_slipped = @pointers.count() == 1 and not swipes.is_dragging(event)
-  if @pointers.lift(event) or has_slipped { place_caliper(event) }
+  if @pointers.count() == 1 { touch.lift(event, () => place_caliper(event)) }
+
+  // `pointers` reports no move of just a few pixels, so the caliper catches up with one here.
+  if @pointers.lift(event) { place_caliper(event) }
 }
 
 pub fn cancel(event: PointerEvent) { @pointers.cancel(event) }

@@ -8,8 +8,8 @@ import ../drawing/viewport { Viewport }
 import ../state/lens
 import ../state/source
 import ./curves { NegativeZones }
-import ./swipes
 import ./time_labels { TimeLabels }
+import ./touch
 import ./words
 
 const height = 52.0
@@ -27,16 +27,16 @@ pub view Overview(width: F64) {
     if event.button != 0 { return }
     into = @axis.viewport.mark_at(event.x / event.width) - lens.viewport.from
     @grip = if 0 <= into <= lens.viewport.length() { into } else { lens.viewport.length() / 2 }
-    if not swipes.can_scroll(event) { drag(event) }
+    touch.press(event, () => move_frame(event))
   }
 
-  fn drag(event: PointerEvent) {
+  fn move_frame(event: PointerEvent) {
     into = @grip else return
     lens.pan(@axis.viewport.mark_at(event.x / event.width) - into - lens.viewport.from)
   }
 
   fn let_go(event: PointerEvent) {
-    if not swipes.is_dragging(event) { drag(event) }
+    touch.lift(event, () => move_frame(event))
     @grip = none
   }
 
@@ -50,7 +50,7 @@ pub view Overview(width: F64) {
     role="img"
     aria-labelledby="peak"
     on.pointerdown={take_hold(event)}
-    on.pointermove={if swipes.is_dragging(event) { drag(event) }}
+    on.pointermove={if @grip is not none { touch.drag(event, () => move_frame(event)) }}
     on.pointerup={let_go(event)}
     on.pointercancel={@grip = none}
   >
