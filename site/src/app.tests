@@ -10,6 +10,32 @@ test "the page opens on the sample week's worst pileup" {
   expect tab.count(css(".curve")) == 3
 }
 
+const readme_example = """
+  time,queued,finished,discarded
+  2027-01-05 14:00,100,100,0
+  2027-01-05 14:01,100,100,0
+  2027-01-05 14:02,1400,200,0
+  2027-01-05 14:03,50,200,0
+  2027-01-05 14:04,50,200,0
+  2027-01-05 14:05,50,200,0
+  2027-01-05 14:06,50,200,0
+  2027-01-05 14:07,50,200,0
+  2027-01-05 14:08,50,200,0
+  2027-01-05 14:09,50,200,0
+  2027-01-05 14:10,50,200,0
+  2027-01-05 14:11,100,100,0
+  """
+
+test "README.md's example runs as it's shown there" {
+  tab = open_tab("/")
+  paste_table(tab, readme_example)
+  expect tab.texts(css("#diagnosis :is(h2, .badge)")) == ["Pileup 1 of 1", "Surge"]
+  tab.click("Copy a summary to post")
+  expect tab.copied()
+    == "Deliveries lagged from Tue 5 Jan, 14:02 to 14:11, probably because more jobs arrived than usual. "
+      + "The backlog reached 1,200 jobs, and the longest wait was about 6 min."
+}
+
 // The views' own tests begin at midnight, where a mark's number is also its time of day.
 test "every time on the page runs from the first line's" {
   tab = open_tab("/")
