@@ -39,8 +39,8 @@ counts**, and then **Clear** if it holds earlier ones. Paste these, and choose *
 
 The page finds one pileup, and labels it **Surge**. That's because 1,400 jobs came in one minute,
 and only 100 came in each of the minutes outside the pileup. The page calls those minutes *calm*,
-and takes the *usual* rates from them. Its explanation ends with this summary, and **Copy a summary
-to post** copies it:
+and takes the *usual* rates from them. The pileup's explanation ends with this summary, and **Copy a
+summary to post** copies it:
 
 > Deliveries lagged from Tue 5 Jan, 14:02 to 14:11, probably because more jobs arrived than usual.
 > The backlog reached 1,200 jobs, and the longest wait was about 6 min.
